@@ -1,7 +1,9 @@
 // Values that several modules' tests share.
 import json
 import time { Date }
+import ./money { Amount }
 import ./policy { Jurisdiction, Policy }
+import ./records { Action, Event, Item }
 
 pub const policy_json: Str = embed "../example/policy.json"
 
@@ -10,3 +12,12 @@ pub fn date(text: Str) -> Date { Date.read(text) else panic("a test's date is va
 pub fn example_policy() -> Policy { json.decode_strict<Policy>(policy_json) }
 pub fn north() -> Jurisdiction { example_policy().jurisdictions["North"] }
 pub fn south() -> Jurisdiction { example_policy().jurisdictions["South"] }
+
+// An item of Ann's that has been payable since 2020-01-15.
+pub fn anns(id: Str, property_type: Str, amount: Amount = 100) -> Item {
+  opened_on = date("2020-01-15")
+  Item { id, owner: "ann", property_type, amount, opened_on, payable_on: opened_on }
+}
+
+// An event of Ann's.
+pub fn on(day: Str, action: Action) -> Event { Event { date: date(day), owner: "ann", action } }

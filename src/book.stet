@@ -1,0 +1,70 @@
+// A company's policy, items and events, checked against each other as they're added.
+import ./money { Amount }
+import ./policy { Kind, Policy }
+import ./records { Event, Item }
+
+pub type Book {
+  pub readonly policy: Policy,
+  pub readonly items: Map<Text, Item> = Map(),  // by id
+  pub readonly events: List<Event> = [],
+  owners: Set<Text> = Set(),
+  // All the money that ever came in. As this fits in an Amount, so does any balance or total.
+  received: Amount = 0,
+}
+
+pub table Refusal        | message: Str {
+  duplicate_item         | "another item has that id"
+  unknown_property_type  | "the policy doesn't list that property type"
+  payable_before_opening | "the item is payable before it was opened"
+  unknown_owner          | "no item has that owner"
+  unknown_item           | "no item has that id"
+  wrong_owner            | "the item belongs to another owner"
+  before_opening         | "the item wasn't open yet"
+  unknown_jurisdiction   | "the policy doesn't list that jurisdiction"
+  too_much_money         | "the amounts add up to more than can be counted"
+}
+
+pub fn Book.new(take policy: Policy) -> Book { Book { policy } }
+
+pub fn Book.add_item(edit self, item: Item) {
+  claim if fails { identical(self, old self) } else { @items.get(item.id) == item }
+  claim every id, earlier in old @items { @items.get(id) == earlier }
+
+  if @items.has(item.id) { fail Refusal.duplicate_item }
+  if not @policy.property_types.has(item.property_type) { fail Refusal.unknown_property_type }
+  if item.payable_on < item.opened_on { fail Refusal.payable_before_opening }
+  @receive(item.amount)
+  _ = @owners.add(item.owner)
+  @items[item.id] = item
+}
+
+// Events may be added in any order of dates, once their owner's items have been. Those of one day
+// are taken to have happened in the order that they're added.
+pub fn Book.add_event(edit self, event: Event) {
+  claim if fails { identical(self, old self) } else { @events == old @events + [event] }
+
+  // A misspelled name would lose a contact or an address, and so misdirect someone's money.
+  if not @owners.has(event.owner) { fail Refusal.unknown_owner }
+  if event.action.item() is some(id) {
+    item = @items.get(id) else fail Refusal.unknown_item
+    if item.owner != event.owner { fail Refusal.wrong_owner }
+    if event.date < item.opened_on { fail Refusal.before_opening }
+  }
+
+  if event.action.address() is some(:within(name)) { @check_jurisdiction(name) }
+  if event.action is :handover(_, _, name) { @check_jurisdiction(name) }
+  @receive(event.action.inflow())
+  @events.push(event)
+}
+
+pub fn Book.kind_of(self, item_id: Str) -> Kind {
+  @policy.property_types[@items[item_id].property_type]
+}
+
+fn Book.check_jurisdiction(self, name: Str) {
+  if not @policy.jurisdictions.has(name) { fail Refusal.unknown_jurisdiction }
+}
+
+fn Book.receive(edit self, amount: Amount) {
+  @received = @received.checked_add(amount) else fail Refusal.too_much_money
+}

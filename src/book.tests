@@ -1,0 +1,35 @@
+import ./fixtures { anns, date, example_policy, on }
+
+fn two_owners() -> Book {
+  var book = Book.new(example_policy())
+  book.add_item(anns("S1", "savings"))
+  book.add_item(Item { ..anns("S2", "savings"), owner: "bo" })
+  book
+}
+
+test "an item that doesn't fit the book is refused" {
+  var book = two_owners()
+  expect book.add_item(anns("S1", "payroll")) fails :duplicate_item
+  expect book.add_item(anns("G1", "gold")) fails :unknown_property_type
+  early = Item { ..anns("S3", "savings"), payable_on: date("2020-01-14") }
+  expect book.add_item(early) fails :payable_before_opening
+}
+
+test "an event that doesn't fit the book is refused" {
+  var book = two_owners()
+  day = "2020-01-15"
+  expect book.add_event(Event { ..on(day, :death), owner: "anne" }) fails :unknown_owner
+  expect book.add_event(on(day, :contact("S9"))) fails :unknown_item
+  expect book.add_event(on(day, :withdrawal("S2", 1))) fails :wrong_owner
+  expect book.add_event(on("2020-01-14", :final_letter("S1"))) fails :before_opening
+  expect book.add_event(on(day, :address_change(:within("West")))) fails :unknown_jurisdiction
+  expect book.add_event(on(day, :handover("S1", 1, "West"))) fails :unknown_jurisdiction
+  expect book.add_event(on(day, :contact("S1"))) succeeds
+}
+
+test "money that couldn't be totaled is refused as it comes in" {
+  var book = two_owners()
+  book.add_item(anns("S3", "savings", 92_233_720_368_547_558.07))
+  expect book.add_item(anns("S4", "savings", 0.01)) fails :too_much_money
+  expect book.add_event(on("2021-01-01", :deposit("S1", 0.01))) fails :too_much_money
+}

@@ -1,0 +1,55 @@
+// What the company records: the items that it holds, and what happens to them and their owners.
+import time { Date }
+import ./money { Amount }
+
+pub data Item {
+  id: Text,
+  owner: Text,
+  property_type: Text,
+  amount: Amount,  // what it opened with
+  opened_on: Date,
+  payable_on: Date,  // when the owner could first ask for it, such as a term deposit's maturity
+}
+
+// Where an owner lives. A foreign address is in none of the jurisdictions that can take the money.
+pub type Address = within(jurisdiction: Text) | foreign
+
+pub data Event { date: Date, owner: Text, action: Action }
+
+pub type Action =
+  // What the owner does, or the owner's estate.
+  | contact(item: Text?)
+  | estate_contact(item: Text?)
+  | address_change(Address)
+  | deposit(item: Text, amount: Amount)
+  | withdrawal(item: Text, amount: Amount)  // which includes cashing a check and using a credit
+  // What the company does.
+  | mailing(item: Text?)
+  | final_letter(item: Text)
+  | automatic_credit(item: Text, amount: Amount)
+  | automatic_payment(item: Text, amount: Amount)
+  | handover(item: Text, amount: Amount, jurisdiction: Text)
+  // What the company learns from others.
+  | address_on_file(Address)
+  | returned_mail(item: Text?)
+  | death
+
+// The id of the item that the action names.
+pub fn Action.item(self) -> Str? {
+  match self {
+    :contact(item) | :estate_contact(item) | :mailing(item) | :returned_mail(item) => (try item)[..]
+    :deposit(item, _) | :withdrawal(item, _) | :final_letter(item) | :handover(item, _, _) => item
+    :automatic_credit(item, _) | :automatic_payment(item, _) => item
+    :address_change(_) | :address_on_file(_) | :death => none
+  }
+}
+
+// The owner's new address, if the action gives one.
+pub fn Action.address(self) -> Address? {
+  if self is :address_change(address) | :address_on_file(address) { address } else { none }
+}
+
+// What the action adds to its item.
+pub fn Action.inflow(self) -> Amount {
+  if self is :deposit(_, amount) | :automatic_credit(_, amount) { amount } else { 0 }
+}
