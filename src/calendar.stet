@@ -13,6 +13,10 @@ pub fn days_after(start: Date, days: Int) -> Date {
   start.plus_days(days) else fail OutsideCalendar {}
 }
 
+pub fn later(date: Date, other: Date?) -> Date {
+  if other is some(rival) and rival > date { rival } else { date }
+}
+
 // A day that comes once a year, written as 06-30. 02-29 is the last day of February in any year.
 pub data AnnualDay { month: time.Month, day: time.Day }
 

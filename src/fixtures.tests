@@ -1,6 +1,7 @@
 // Values that several modules' tests share.
 import json
 import time { Date }
+import ./book { Book }
 import ./money { Amount }
 import ./policy { Jurisdiction, Policy }
 import ./records { Action, Event, Item }
@@ -21,3 +22,10 @@ pub fn anns(id: Str, property_type: Str, amount: Amount = 100) -> Item {
 
 // An event of Ann's.
 pub fn on(day: Str, action: Action) -> Event { Event { date: date(day), owner: "ann", action } }
+
+pub fn book_of(items: [Item], events: [Event] = []) -> Book {
+  var book = Book.new(example_policy())
+  for item in items { book.add_item(item) }
+  for event in events { book.add_event(event) }
+  book
+}

@@ -1,0 +1,47 @@
+// What an owner's events say about them. Clocks are worked out from this, and never from events.
+import time { Date }
+import ./book { Book }
+import ./interest { Interest, is_company_action, judge }
+import ./records { Address, Event }
+
+pub type Owner {
+  pub readonly interest: Interest,
+  pub readonly died_on: Date? = none,
+  pub readonly residence: Residence? = none,
+  pub readonly mail_returned_on: List<Date> = [],
+}
+
+// The last known address, and when the company learned it.
+pub data Residence { address: Address, since: Date }
+
+// Sums up one owner's events, which are in order.
+pub fn Owner.of(book: Book, events: [Event]) -> Owner {
+  var owner = Owner { interest: Interest.new() }
+  for event in events { owner.record(book, event) }
+  owner
+}
+
+fn Owner.record(edit self, book: Book, event: Event) {
+  // The company's mailings and automatic postings leave no trace for a clock to see.
+  claim if is_company_action(event.action) { identical(self, old self) }
+
+  if judge(book, event, @died_on) is :interest(reach) { @interest.refresh(reach, event.date) }
+  if event.action.address() is some(address) {
+    @residence = Residence { address, since: event.date }
+  }
+
+  if event.action is :returned_mail(_) { @mail_returned_on.push(event.date) }
+  if event.action is :death and @died_on is none { @died_on = event.date }
+}
+
+// The jurisdiction that receives this owner's money. An address still decides that after mail to it
+// has come back.
+pub fn Owner.jurisdiction(self, home: Str) -> Text {
+  if @residence?.address is some(:within(name)) { name } else { home }
+}
+
+// Mail that comes back on the day that an address is recorded was sent to the one before.
+pub fn Owner.is_reachable(self) -> Bool {
+  residence = @residence else return false
+  not (@mail_returned_on.last() is some(returned_on) and returned_on > residence.since)
+}
