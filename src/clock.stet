@@ -1,0 +1,72 @@
+// When an item becomes dormant, if nothing else happens.
+import time { Date }
+import ./calendar { later, months_after }
+import ./owner { Owner }
+import ./policy { Dormancy, Kind, Months }
+import ./records { Item }
+
+pub data DormancyClock { started_on: Date, dormant_on: Date }
+
+// Returns none if the clock is waiting for mail to come back, and so hasn't started.
+pub fn clock_of(item: Item, kind: Kind, owner: Owner, rule: Dormancy) -> DormancyClock? {
+  claim if succeeds and result is some(clock) {
+    follows_silence(clock.dormant_on, item, kind, owner, rule)
+  }
+
+  claim if succeeds and rule.trigger is :silence { result is not none }
+
+  last_interest = owner.interest.last_shown(item.id, kind)
+  quiet_since = later(item.payable_on, last_interest)
+  triggered_on: Date? = match rule.trigger {
+    :silence => quiet_since
+    :returned_mail => first_unanswered_return(owner, item, last_interest)
+  }
+
+  usual = run_from(triggered_on, quiet_since, rule.months)
+  after_death = run_from(owner.died_on, quiet_since, rule.months_after_death) else return usual
+  if usual is some(clock) and clock.dormant_on <= after_death.dormant_on {
+    usual
+  } else {
+    after_death
+  }
+}
+
+fn run_from(trigger: Date?, quiet_since: Date, months: Months?) -> DormancyClock? {
+  started_on = later(try trigger, quiet_since)
+  DormancyClock { started_on, dormant_on: months_after(started_on, try months) }
+}
+
+// The first return, so that more mailings which come back don't restart the clock.
+fn first_unanswered_return(owner: Owner, item: Item, last_interest: Date?) -> Date? {
+  too_early = owner.mail_returned_on.partition_point(returned_on => {
+    returned_on < item.opened_on or (last_interest is some(shown_on) and returned_on <= shown_on)
+  })
+
+  owner.mail_returned_on.get(too_early)
+}
+
+// By `date`, the item has been payable and its owner silent for a whole dormancy period.
+pub spec fn follows_silence(
+  date: Date,
+  item: Item,
+  kind: Kind,
+  owner: Owner,
+  rule: Dormancy,
+) -> Bool {
+  months = if owner.died_on is none {
+    rule.months
+  } else {
+    min(rule.months, rule.months_after_death else rule.months)
+  }
+
+  are_months_apart(item.payable_on, date, months)
+    and (owner.interest.last_shown(item.id, kind) is not some(shown_on)
+      or are_months_apart(shown_on, date, months))
+}
+
+// At least this many months lie between the dates. A month's last day completes it.
+pub spec fn are_months_apart(start: Date, end: Date, months: Int) -> Bool {
+  apart = (end.year - start.year) * 12 + end.month - start.month
+  apart > months
+    or (apart == months and end.day >= min(start.day, time.days_in_month(end.year, end.month)))
+}

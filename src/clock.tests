@@ -1,0 +1,44 @@
+import ./calendar { OutsideCalendar }
+import ./fixtures { anns, book_of, date, on }
+import ./records { Event }
+
+const by_silence = Dormancy { months: 36, months_after_death: 24 }
+const by_returned_mail = Dormancy { ..by_silence, trigger: :returned_mail }
+
+fn dormant_on(rule: Dormancy, events: [Event], payable_on: Str = "2020-01-15") -> Text {
+  item = Item { ..anns("S1", "savings"), payable_on: date(payable_on) }
+  clock = clock_of(item, :deposit, Owner.of(book_of([item]), events), rule) else return "never"
+  "{clock.dormant_on}"
+}
+
+test "silence runs from the later of the payable date and the last interest" {
+  call = on("2021-05-05", :contact(none))
+  expect dormant_on(by_silence, []) == "2023-01-15"
+  expect dormant_on(by_silence, [call]) == "2024-05-05"
+  expect dormant_on(by_silence, [call], payable_on: "2024-02-29") == "2027-02-28"
+  expect dormant_on(by_silence, [], payable_on: "9999-12-31") fails OutsideCalendar {}
+}
+
+test "a returned-mail clock runs from the first return since the last interest" {
+  first = on("2021-01-01", :returned_mail(none))
+  second = on("2022-01-01", :returned_mail(none))
+  call = on("2021-01-01", :contact(none))
+  expect dormant_on(by_returned_mail, []) == "never"
+  expect dormant_on(by_returned_mail, [on("2020-01-14", :returned_mail(none))]) == "never"
+  expect dormant_on(by_returned_mail, [first, second]) == "2024-01-01"
+  expect dormant_on(by_returned_mail, [call, first]) == "never"
+  expect dormant_on(by_returned_mail, [first, call, second]) == "2025-01-01"
+  expect dormant_on(by_returned_mail, [first], payable_on: "2025-06-01") == "2028-06-01"
+}
+
+test "a death can bring dormancy forward, and never puts it off" {
+  early = on("2020-06-01", :death)
+  expect dormant_on(each(by_silence, by_returned_mail), [early]) == "2022-06-01"
+  expect dormant_on(by_silence, [on("2022-06-01", :death)]) == "2023-01-15"
+  expect dormant_on(Dormancy { months: 36 }, [early]) == "2023-01-15"
+}
+
+test "an estate's interest restarts the shorter period" {
+  events = [on("2020-06-01", :death), on("2021-03-01", :estate_contact(none))]
+  expect dormant_on(by_silence, events) == "2023-03-01"
+}
