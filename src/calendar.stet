@@ -10,6 +10,8 @@ pub fn months_after(start: Date, months: Int) -> Date {
 }
 
 pub fn days_after(start: Date, days: Int) -> Date {
+  claim if succeeds { time.days_between(start, result) == days }
+
   start.plus_days(days) else fail OutsideCalendar {}
 }
 
