@@ -14,7 +14,7 @@ pub fn balance_of(item: Item, events: [Event]) -> Balance {
   // Every cent that came in is held, returned or handed over.
   claim if succeeds {
     result.held + result.returned + result.handovers.sum(handover => handover.amount)
-      == item.amount + events.sum(event => paid_in(event.action))
+      == item.amount + total_paid_in(events)
   }
 
   claim if succeeds {
@@ -47,10 +47,12 @@ fn Balance.release(edit self, amount: Amount, date: Date) {
   @held -= amount
 }
 
-pub spec fn paid_in(action: Action) -> Money {
+pub spec fn total_paid_in(events: [Event]) -> Money { events.sum(event => paid_in(event.action)) }
+
+spec fn paid_in(action: Action) -> Money {
   if action is :deposit(_, amount) | :automatic_credit(_, amount) { amount } else { 0 }
 }
 
-pub spec fn paid_back(action: Action) -> Money {
+spec fn paid_back(action: Action) -> Money {
   if action is :withdrawal(_, amount) | :automatic_payment(_, amount) { amount } else { 0 }
 }

@@ -1,4 +1,5 @@
 // A company's policy, items and events, checked against each other as they're added.
+import time { Date }
 import ./money { Amount }
 import ./policy { Kind, Policy }
 import ./records { Event, Item }
@@ -55,6 +56,15 @@ pub fn Book.add_event(edit self, event: Event) {
   if event.action is :handover(_, _, name) { @check_jurisdiction(name) }
   @receive(event.action.inflow())
   @events.push(event)
+}
+
+// What had happened by the end of that day, in order.
+pub fn Book.events_through(self, today: Date) -> List<Event> {
+  claim is_permutation(result, @events.filter(event => event.date <= today))
+
+  var past = @events.filter(event => event.date <= today)
+  past.sort_by_int(event => event.date.day_number())
+  past
 }
 
 pub fn Book.kind_of(self, item_id: Str) -> Kind {

@@ -1,8 +1,10 @@
 // What an owner's events say about them. Clocks are worked out from this, and never from events.
 import time { Date }
 import ./book { Book }
+import ./calendar { later }
 import ./interest { Interest, is_company_action, judge }
 import ./records { Address, Event }
+import ./policy
 
 pub type Owner {
   pub readonly interest: Interest,
@@ -24,6 +26,18 @@ pub fn Owner.of(book: Book, events: [Event]) -> Owner {
 fn Owner.record(edit self, book: Book, event: Event) {
   // The company's mailings and automatic postings leave no trace for a clock to see.
   claim if is_company_action(event.action) { identical(self, old self) }
+
+  // No sign of interest is lost, and nothing else passes for one.
+  claim every id: Text {
+    every kind: policy.Kind {
+      before = (old @interest).last_shown(id, kind)
+      if judge(book, event, old @died_on) is :interest(reach) and reach.covers(id, kind) {
+        @interest.last_shown(id, kind) == later(event.date, before)
+      } else {
+        @interest.last_shown(id, kind) == before
+      }
+    }
+  }
 
   if judge(book, event, @died_on) is :interest(reach) { @interest.refresh(reach, event.date) }
   if event.action.address() is some(address) {

@@ -1,0 +1,146 @@
+// Where each of a book's items stands on a given day.
+import time { Date, days_between }
+import ./balance { Balance, Overdrawn, balance_of, total_paid_in }
+import ./book { Book }
+import ./calendar { OutsideCalendar }
+import ./clock { clock_of, follows_silence }
+import ./money { Money }
+import ./notice { NoticeFacts, notice_of }
+import ./owner { Owner }
+import ./records { Event, Item }
+import ./status { Status, Timeline }
+
+pub data Entry {
+  item: Item,
+  balance: Balance,
+  jurisdiction: Text,  // who would receive what's held
+  is_reachable: Bool,  // whether the owner has a working address
+  status: Status,
+  timeline: Timeline? = none,  // none if no clock is running
+}
+
+pub data Unreviewable { item: Text, reason: Reason }
+pub type Reason = overdrawn(Overdrawn) | missing_period(MissingPeriod) | outside_calendar
+
+// The policy has neither a period nor an exemption here, and a guess could misdirect the money.
+pub data MissingPeriod { jurisdiction: Text, property_type: Text }
+
+Unreviewable is Shown {
+  fn text(self) -> Text {
+    problem = match @reason {
+      :overdrawn(e) => "{e.taken} was taken on {e.date}, when it held {e.held}"
+      :missing_period(e) => "{e.jurisdiction} has no dormancy period for {e.property_type}"
+      :outside_calendar => "one of its deadlines is outside the years 0 to 9999"
+    }
+
+    "item {@item}: {problem}"
+  }
+}
+
+// Returns an entry for each item that had been opened by `today`. Later events are left out.
+pub fn review(book: Book, today: Date) -> List<Entry> {
+  claim if succeeds {
+    result.map(entry => entry.item) == book.items.values().filter(item => item.opened_on <= today)
+  }
+
+  claim if succeeds {
+    every entry in result {
+      if entry.status is :handover { has_had_notice(entry, book, today) }
+    }
+  }
+
+  claim if succeeds {
+    every entry in result { is_accounted_for(entry, book, today) }
+  }
+
+  events = book.events_through(today)
+  by_item = events.group_by(event => event.action.item())
+  var owners = Map<Text, Owner>()
+  for id, history in events.group_by(event => event.owner) { owners[id] = Owner.of(book, history) }
+  silent_owner = Owner.of(book, [])
+
+  book.items.values().filter(item => item.opened_on <= today).map(item => {
+    owner = owners.get(item.owner) else silent_owner
+    own_events = by_item.get(item.id) else []
+    prove own_events == events.filter(event => event.action.item() == item.id)
+    review_item(book, item, owner, own_events, today) catch e {
+      reason: Reason = match e {
+        Overdrawn(overdrawn) => :overdrawn(overdrawn)
+        MissingPeriod(missing) => :missing_period(missing)
+        OutsideCalendar(_) => :outside_calendar
+      }
+
+      fail Unreviewable { item: item.id, reason }
+    }
+  })
+}
+
+fn review_item(book: Book, item: Item, owner: Owner, events: [Event], today: Date) -> Entry {
+  proved require every event in events { book.events.has(event) and event.action.item() == item.id }
+  proved require total_paid_in(events) == paid_into(item, book, today)
+  claim if succeeds {
+    result.item == item and is_accounted_for(result, book, today)
+  }
+
+  claim if succeeds { result.jurisdiction == owner.jurisdiction(book.policy.home) }
+  claim if succeeds { result.is_reachable == owner.is_reachable() }
+  claim if succeeds and result.status is :handover { has_had_notice(result, book, today) }
+  claim if succeeds and result.status is :handover {
+    book.policy.jurisdictions.get(result.jurisdiction) is some(law)
+      and law.dormancy.get(item.property_type) is some(rule)
+      and follows_silence(today, item, book.kind_of(item.id), owner, rule)
+  }
+
+  entry = Entry {
+    item,
+    balance: balance_of(item, events),
+    jurisdiction: owner.jurisdiction(book.policy.home),
+    is_reachable: owner.is_reachable(),
+    status: :active,
+  }
+
+  law = book.policy.jurisdictions[entry.jurisdiction]
+  if entry.balance.held == 0 { return Entry { ..entry, status: :closed } }
+  if law.exempt.has(item.property_type) { return Entry { ..entry, status: :exempt } }
+
+  kind = book.kind_of(item.id)
+  dormancy = law.dormancy.get(item.property_type)
+    else fail MissingPeriod { jurisdiction: entry.jurisdiction, property_type: item.property_type }
+  clock = clock_of(item, kind, owner, dormancy) else return entry
+
+  report_due = law.first_report_for(clock.dormant_on)
+  facts = NoticeFacts {
+    held: entry.balance.held,
+    report_due,
+    letters: events.filter(event => event.action is :final_letter(_)).map(event => event.date),
+    last_interest: owner.interest.last_shown(item.id, kind),
+    address_since: owner.residence?.since,
+    is_reachable: owner.is_reachable(),
+  }
+
+  timeline = Timeline { clock, report_due, notice: notice_of(facts, law.notice) }
+  Entry { ..entry, status: timeline.status(today, law.next_report(today)), timeline }
+}
+
+spec fn has_had_notice(entry: Entry, book: Book, today: Date) -> Bool {
+  law = book.policy.jurisdictions.get(entry.jurisdiction) else return false
+  entry.balance.held < law.notice.waived_below
+    or (law.notice.waived_if_unreachable and not entry.is_reachable)
+    or any event in book.events {
+      event.action is :final_letter(id)
+        and id == entry.item.id
+        and days_between(event.date, today) >= law.notice.days
+    }
+}
+
+spec fn is_accounted_for(entry: Entry, book: Book, today: Date) -> Bool {
+  entry.balance.held
+      + entry.balance.returned
+      + entry.balance.handovers.sum(handover => handover.amount)
+    == entry.item.amount + paid_into(entry.item, book, today)
+}
+
+spec fn paid_into(item: Item, book: Book, today: Date) -> Money {
+  past = book.events.filter(event => event.date <= today)
+  total_paid_in(past.filter(event => event.action.item() == item.id))
+}

@@ -1,0 +1,49 @@
+import ./fixtures { anns, book_of, date, on }
+
+fn statuses(book: Book, today: Str) -> List<Status> {
+  review(book, date(today)).map(entry => entry.status)
+}
+
+test "a paycheck goes from active to handed over" {
+  book = book_of(
+    [anns("P1", "payroll")],
+    [on("2021-10-29", :handover("P1", 100, "North")), on("2021-06-01", :final_letter("P1"))],
+  )
+  expect statuses(book, "2020-01-14") == []
+  expect statuses(book, "2021-01-14") == [:active]
+  expect statuses(book, "2021-01-15") == [:waiting]
+  expect statuses(book, "2021-05-31") == [:needs_letter]
+  expect statuses(book, "2021-07-30") == [:in_notice]
+  expect statuses(book, "2021-07-31") == [:handover]
+  expect statuses(book, "2021-10-29") == [:closed]
+}
+
+test "a letter about one item is no notice for another, and a late answer still saves its item" {
+  book = book_of(
+    [anns("P1", "payroll"), anns("P2", "payroll")],
+    [on("2021-06-01", :final_letter("P1")), on("2021-10-30", :contact("P1"))],
+  )
+  expect statuses(book, "2021-10-29") == [:handover, :needs_letter]
+  expect statuses(book, "2021-10-30") == [:active, :needs_letter]
+}
+
+test "a move puts each item under the new jurisdiction's rules" {
+  items = [anns("V1", "vendor_check"), anns("S1", "savings"), anns("C1", "store_credit")]
+  book = book_of(items, [on("2023-07-01", :address_on_file(:within("South")))])
+  expect statuses(book, "2023-06-30") == [:needs_letter, :needs_letter, :needs_letter]
+  expect statuses(book, "2023-07-01") == [:active, :active, :exempt]
+}
+
+test "a missing period is reported, and never guessed" {
+  var policy = fixtures.example_policy()
+  _ = policy.jurisdictions["North"].dormancy.swap_remove("payroll")
+  var book = Book.new(policy)
+  book.add_item(anns("P1", "payroll"))
+  expect statuses(book, "2021-01-01") fails Unreviewable { item: "P1", reason: :missing_period(_) }
+}
+
+test "the end of the calendar is reported" {
+  book = book_of([anns("P1", "payroll")])
+  expect statuses(book, "9999-10-31") == [:needs_letter]
+  expect statuses(book, "9999-11-01") fails Unreviewable { item: "P1", reason: :outside_calendar }
+}
