@@ -4,7 +4,7 @@ import ./book { Book }
 import ./calendar { later }
 import ./interest { Interest, is_company_action, judge }
 import ./records { Address, Event }
-import ./policy
+import ./policy { Kind }
 
 pub type Owner {
   pub readonly interest: Interest,
@@ -29,7 +29,7 @@ fn Owner.record(edit self, book: Book, event: Event) {
 
   // No sign of interest is lost, and nothing else passes for one.
   claim every id: Text {
-    every kind: policy.Kind {
+    every kind: Kind {
       before = (old @interest).last_shown(id, kind)
       if judge(book, event, old @died_on) is :interest(reach) and reach.covers(id, kind) {
         @interest.last_shown(id, kind) == later(event.date, before)

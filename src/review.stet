@@ -119,6 +119,14 @@ fn review_item(book: Book, item: Item, owner: Owner, events: [Event], today: Dat
   }
 
   timeline = Timeline { clock, report_due, notice: notice_of(facts, law.notice) }
+
+  // The letter that started the notice period is one of the book's.
+  prove if timeline.notice is :sent(sent_on, _) {
+    any event in book.events {
+      event.action is :final_letter(id) and id == item.id and event.date == sent_on
+    }
+  }
+
   Entry { ..entry, status: timeline.status(today, law.next_report(today)), timeline }
 }
 
