@@ -41,7 +41,11 @@ fn read_policy(text: Str) -> Policy {
   policy
 }
 
-fn for_each_row<Row: csv.Csv + Owned>(file: File, text: Str, add: fn(Row) fails Refusal | BadCell) {
+fn for_each_row<Row: csv.Csv + Owned>(
+  file: File,
+  text: Str,
+  add: fn(take Row) fails Refusal | BadCell,
+) {
   var rows = csv.named_reader(text, ',') catch e { fail BadInput { file, problem: "{e}" } }
 
   // The header is checked even if there are no rows, or an empty file would pass for silence.

@@ -1,0 +1,84 @@
+// Lays out what the library decided as rows and columns.
+import csv
+import time { Date }
+import unicode
+import ../review { Entry }
+import ../totals { Totals }
+
+pub data Sheet { headings: List<Text>, rows: List<List<Text>> }
+
+pub fn Sheet.to_table(take self) -> Text {
+  alignments = @headings.map(heading => alignment_of(heading))
+  @rows.insert(0, @headings)
+  unicode.format_table(@rows, alignments)
+}
+
+fn alignment_of(heading: Str) -> unicode.Align {
+  if heading is "held" | "amount" { :right } else { :left }
+}
+
+pub fn Sheet.to_csv(self) -> Text {
+  var writer = csv.Writer.for_people(',', line_ending: :lf)
+  writer.write_row(@headings)
+  for row in @rows { writer.write_row(row) }
+  writer.take_text()
+}
+
+// The most urgent items come first.
+pub fn list_sheet(take entries: List<Entry>, today: Date) -> Sheet {
+  entries.sort_by_int(entry => Int(entry.status))
+  Sheet {
+    headings: ["status", "item", "owner", "held", "jurisdiction", "dormant", "report", "note"],
+    rows: entries.map(entry => list_row(entry, today)),
+  }
+}
+
+fn list_row(entry: Entry, today: Date) -> List<Text> {
+  [
+    entry.status.name,
+    entry.item.id,
+    entry.item.owner,
+    "{entry.balance.held}",
+    // A closed item's money may have gone somewhere else, before its owner moved.
+    if entry.status is :closed { "" } else { entry.jurisdiction },
+    date_cell(entry.timeline?.clock.dormant_on),
+    date_cell(entry.timeline?.report_due),
+    note_on(entry, today),
+  ]
+}
+
+fn date_cell(date: Date?) -> Text {
+  if date is some(day) { "{day}" } else { "" }
+}
+
+fn note_on(entry: Entry, today: Date) -> Text {
+  timeline = entry.timeline
+    else return if entry.status is :active { "no clock until mail comes back" } else { "" }
+  var note: Text = match timeline.notice {
+    :unsent(_, send_by) if entry.status is :needs_letter => if today <= send_by {
+      "write by {send_by}"
+    } else {
+      "write now"
+    }
+    :unsent(send_from, _) => "write from {send_from}"
+    :sent(_, ends_on) if today < ends_on => "notice ends {ends_on}"
+    :sent(_, ends_on) => "notice ended {ends_on}"
+    :waived(:small_balance) => "no letter: small balance"
+    :waived(:unreachable_owner) => "no letter: no working address"
+  }
+
+  if entry.status is :needs_letter and not entry.is_reachable { note += " (no working address)" }
+  if timeline.report_due < today { note += " (overdue)" }
+  note
+}
+
+pub fn totals_sheet(totals: Totals) -> Sheet {
+  var rows: List<List<Text>> = [
+    ["kept", "", "{totals.kept}"],
+    ["returned", "", "{totals.returned}"],
+  ]
+  for name, amount in totals.to_hand_over { rows.push(["to_hand_over", name, "{amount}"]) }
+  for name, amount in totals.handed_over { rows.push(["handed_over", name, "{amount}"]) }
+  rows.push(["total", "", "{totals.sum()}"])
+  Sheet { headings: ["money", "jurisdiction", "amount"], rows }
+}
