@@ -6,6 +6,7 @@ import time { Date }
 import ./book { Book }
 import ./command/input
 import ./command/sheets { Sheet }
+import ./explain { explain }
 import ./review { review }
 import ./totals { totals_of }
 
@@ -17,8 +18,9 @@ data Options {
 }
 
 type Command =
-  | list(folder: cli.File)    // list the items, with the most urgent first
-  | totals(folder: cli.File)  // add up where the money is
+  | list(folder: cli.File)                 // list the items, with the most urgent first
+  | totals(folder: cli.File)               // add up where the money is
+  | explain(folder: cli.File, item: Text)  // say which events refreshed an item
 
 Options is cli.Cli {
   as_of as "--as-of DATE", as_csv as "--csv", command as "COMMAND"
@@ -36,6 +38,7 @@ fn run(command: Command, today: Date) -> Sheet {
   match command {
     :list(folder) => sheets.list_sheet(review(load(folder), today), today)
     :totals(folder) => sheets.totals_sheet(totals_of(review(load(folder), today)))
+    :explain(folder, item) => sheets.findings_sheet(explain(load(folder), item, today))
   }
 }
 

@@ -7,11 +7,11 @@ const events_csv: Str = embed "../example/events.csv"
 
 fn with_example(scene: fn()) {
   files = [
-    ("book/policy.json", policy_json),
-    ("book/items.csv", items_csv),
-    ("book/events.csv", events_csv),
+    ("book/policy.json", policy_json.bytes),
+    ("book/items.csv", items_csv.bytes),
+    ("book/events.csv", events_csv.bytes),
   ]
-  scenarios.run(main, autostart: false, files: files.map(x => (x.0, x.1.bytes)), scene)
+  scenarios.run(main, autostart: false, files: files, scene)
 }
 
 test "list shows what's to be done, most urgent first" with scenarios {
@@ -56,6 +56,23 @@ test "totals adds up to all that came in" with scenarios {
     """
   with_example(() => {
     expect run_command("totals book --as-of 2026-08-15") == CommandResult { stdout: "{expected}\n" }
+  })
+}
+
+test "explain gives a reason for each of the owner's events" with scenarios {
+  expected = """
+    date        event            item   refreshes
+    2018-02-20  address_on_file         no: it didn't come from the owner
+    2023-12-05  contact                 yes
+    2024-03-09  death                   no: it didn't come from the owner
+    2024-04-01  withdrawal       SAV-3  no: the owner had died
+    2026-07-20  final_letter     SAV-3  no: the company did it
+    """
+  with_example(() => {
+    expect run_command("explain book SAV-3 --as-of 2026-08-15")
+      == CommandResult { stdout: "{expected}\n" }
+    expect run_command("explain book SAV-9 --as-of 2026-08-15")
+      == CommandResult { exit_code: 1, stderr: "unclaimed: there's no item SAV-9\n" }
   })
 }
 

@@ -2,6 +2,7 @@
 import csv
 import time { Date }
 import unicode
+import ../explain { Effect, Finding }
 import ../review { Entry }
 import ../totals { Totals }
 
@@ -81,4 +82,21 @@ pub fn totals_sheet(totals: Totals) -> Sheet {
   for name, amount in totals.handed_over { rows.push(["handed_over", name, "{amount}"]) }
   rows.push(["total", "", "{totals.sum()}"])
   Sheet { headings: ["money", "jurisdiction", "amount"], rows }
+}
+
+pub fn findings_sheet(findings: [Finding]) -> Sheet {
+  Sheet { headings: ["date", "event", "item", "refreshes"], rows: findings.map(finding_row) }
+}
+
+fn finding_row(finding: Finding) -> List<Text> {
+  action = finding.event.action
+  ["{finding.event.date}", action.name, action.item() else "", describe(finding.effect)]
+}
+
+table describe(effect: Effect) -> Str {
+  :refreshes          => "yes"
+  :interest_elsewhere => "no: it isn't about this item"
+  :company_action     => "no: the company did it"
+  :news_from_others   => "no: it didn't come from the owner"
+  :after_death        => "no: the owner had died"
 }
