@@ -23,3 +23,24 @@ SPEC.md is a brief, so these were decided here, mostly after common practice in 
    period.
 5. Money goes to the jurisdiction of its owner's last known address. It goes to the company's home
    only if that address is there, is foreign or was never known.
+
+## Other rules
+- One day's events happen in the order given. Items and events after the as-of day are left out.
+- Opening an item isn't interest in the owner's others. Record a contact or a deposit for that.
+- A period that starts on a day which its last month lacks ends on that month's last day.
+- If two deaths are recorded for an owner, the earlier one counts.
+- Returned mail is about the owner, whichever item it names. It starts no clock if it came back
+  before the item was opened, or on a day when the owner refreshed the item.
+- An owner is unreachable if they have no address, or mail came back after the day of their latest.
+  Only a new address mends that.
+- A final letter counts if it went out once the window had opened, after the day of the owner's last
+  interest in the item, and not before their latest address. The first such letter starts the notice
+  period, even if it comes back, and even if it could have been waived.
+- `waived_below` is compared with each item's balance, and not with its owner's total.
+- A report is still the next one on the day that it's due. An item that missed its report keeps that
+  date, is marked overdue, and is listed as soon as its notice has run.
+- Money that's posted to an item after its handover is held again, under the same clock and letter.
+- An exempt item stays with the company, and doesn't go to its home jurisdiction.
+- Nothing is reported for a book with an unknown name, a cell that its event doesn't use, an
+  overdrawn item, a held item with neither a period nor an exemption, or a deadline outside the years
+  0 to 9999.

@@ -1,5 +1,5 @@
-// A slow model of a review, written from README.md. It searches all the events for each question,
-// and calls none of the library's rules.
+// A slow model of a review, by the rules in README.md. It searches all the events for each
+// question, and calls none of the library's rules.
 import time { Date, days_between }
 import ./money { Money }
 import ./policy { Dormancy, Jurisdiction, Kind, Policy }

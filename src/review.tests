@@ -47,3 +47,21 @@ test "the end of the calendar is reported" {
   expect statuses(book, "9999-10-31") == [:needs_letter]
   expect statuses(book, "9999-11-01") fails Unreviewable { item: "P1", reason: :outside_calendar }
 }
+
+test "the library example in README.md" {
+  (policy, sent_on, today) = (fixtures.example_policy(), date("2026-06-01"), date("2026-08-15"))
+  (opened_on, payable_on) = (date("2025-03-14"), date("2025-03-14"))
+  var book = Book.new(policy)
+  book.add_item(Item {
+    id: "P1",
+    owner: "ann",
+    property_type: "payroll",
+    amount: 812.40,
+    opened_on,
+    payable_on,
+  })
+
+  book.add_event(Event { date: sent_on, owner: "ann", action: :final_letter("P1") })
+  to_report = review(book, today).filter(entry => entry.status is :handover)
+  expect to_report.map(entry => entry.item.id) == ["P1"]
+}

@@ -8,7 +8,7 @@ pub type Status =
   | handover      // It belongs in the next report.
   | needs_letter  // Its final letter can go out now.
   | in_notice     // Its owner still has time to answer that letter.
-  | waiting       // It's dormant or has had its notice, but its report isn't the next one yet.
+  | waiting       // It's dormant or has had its notice, but it's too soon for the next step.
   | active
   | exempt  // Its jurisdiction never takes this type of property.
   | closed  // Nothing is held.
