@@ -88,9 +88,9 @@ Proved, for every call that returns:
   over adds up to what came in. The totals count each cent once, and a jurisdiction is due just what's
   listed for it.
 
-Only tested, by examples and against a slow model on random books: which other events count as
-interest and what they refresh, exact dormancy and report dates, which jurisdiction receives the
-money, who is unreachable, and that everything due is listed. Reading the files, printing and
-`explain` are tested by examples. Overflow and lookups are checked at run time.
+Only tested, by examples and against a slow model on random books: finding each owner's record, which
+other events count as interest and what they refresh, exact dormancy and report dates, which
+jurisdiction receives the money, who is unreachable, and that everything due is listed. Reading the
+files, printing and `explain` are tested by examples. Overflow and lookups are checked at run time.
 
 A book is held in memory. Listing 2 million items with 8 million events took 15 s and 5.4 GB.

@@ -36,6 +36,11 @@ pub type Action =
 
 // The id of the item that the action names.
 pub fn Action.item(self) -> Str? {
+  // The claims about money find an item's events by this, so none that moves any may be missed.
+  claim if self is :deposit(id, _) | :automatic_credit(id, _) { result == id }
+  claim if self is :withdrawal(id, _) | :automatic_payment(id, _) { result == id }
+  claim if self is :handover(id, _, _) { result == id }
+
   match self {
     :contact(item) | :estate_contact(item) | :mailing(item) | :returned_mail(item) => (try item)[..]
     :deposit(item, _) | :withdrawal(item, _) | :final_letter(item) | :handover(item, _, _) => item
