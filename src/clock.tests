@@ -38,6 +38,11 @@ test "a death can bring dormancy forward, and never puts it off" {
   expect dormant_on(Dormancy { months: 36 }, [early]) == "2023-01-15"
 }
 
+test "a period after death that's no shorter than the usual one doesn't put dormancy off" {
+  rule = Dormancy { months: 36, months_after_death: each(36, 48) }
+  expect dormant_on(rule, [on("2020-06-01", :death)]) == "2023-01-15"
+}
+
 test "an estate's interest restarts the shorter period" {
   events = [on("2020-06-01", :death), on("2021-03-01", :estate_contact(none))]
   expect dormant_on(by_silence, events) == "2023-03-01"

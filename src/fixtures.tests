@@ -10,6 +10,10 @@ pub const policy_json: Str = embed "../example/policy.json"
 
 pub fn date(text: Str) -> Date { Date.read(text) else panic("a test's date is valid") }
 
+pub fn shift(start: Date, days: Int) -> Date {
+  start.plus_days(days) else panic("a test's dates are recent")
+}
+
 pub fn example_policy() -> Policy { json.decode_strict<Policy>(policy_json) }
 pub fn north() -> Jurisdiction { example_policy().jurisdictions["North"] }
 pub fn south() -> Jurisdiction { example_policy().jurisdictions["South"] }
@@ -24,7 +28,11 @@ pub fn anns(id: Str, property_type: Str, amount: Amount = 100) -> Item {
 pub fn on(day: Str, action: Action) -> Event { Event { date: date(day), owner: "ann", action } }
 
 pub fn book_of(items: [Item], events: [Event] = []) -> Book {
-  var book = Book.new(example_policy())
+  book_under(example_policy(), items, events)
+}
+
+pub fn book_under(policy: Policy, items: [Item], events: [Event]) -> Book {
+  var book = Book.new(policy)
   for item in items { book.add_item(item) }
   for event in events { book.add_event(event) }
   book

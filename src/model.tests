@@ -1,24 +1,54 @@
 // A slow model of a review, by the rules in README.md. It searches all the events for each
 // question, and calls none of the library's rules.
 import time { Date, days_between }
+import ./balance { Balance, Handover }
+import ./calendar { AnnualDay }
+import ./clock { DormancyClock }
+import ./fixtures { shift }
 import ./money { Money }
-import ./policy { Dormancy, Jurisdiction, Kind, Policy }
+import ./notice { Notice }
+import ./policy { Dormancy, Jurisdiction, Kind, NoticeRule, Policy }
 import ./records { Action, Event, Item }
-import ./status { Status }
+import ./review { Entry }
+import ./status { Status, Timeline }
 
 // The events are those up to today, in order.
 pub data World { policy: Policy, items: List<Item>, events: List<Event>, today: Date }
-pub data Outcome { held: Money, jurisdiction: Text, status: Status, dormant_on: Date? = none }
 
-pub fn World.outcome(self, item: Item) -> Outcome {
-  held = @held(item)
-  jurisdiction = @jurisdiction(item)
-  law = @policy.jurisdictions[jurisdiction]
-  if held == 0 { return Outcome { held, jurisdiction, status: :closed } }
-  rule = law.dormancy.get(item.property_type)
-    else return Outcome { held, jurisdiction, status: :exempt }
-  dormant_on = @dormant_on(item, rule) else return Outcome { held, jurisdiction, status: :active }
-  Outcome { held, jurisdiction, status: @status(item, law, dormant_on), dormant_on }
+pub fn World.entry(self, item: Item) -> Entry {
+  entry = Entry {
+    item,
+    balance: @balance(item),
+    jurisdiction: @jurisdiction(item),
+    is_reachable: not @is_lost(item),
+    status: :active,
+  }
+
+  law = @policy.jurisdictions[entry.jurisdiction]
+  if @held(item) == 0 { return Entry { ..entry, status: :closed } }
+  rule = law.dormancy.get(item.property_type) else return Entry { ..entry, status: :exempt }
+  clock = @clock(item, rule) else return entry
+  report_due = walk_to(law.report_due, walk_to(law.cutoff, clock.dormant_on))
+  Entry {
+    ..entry,
+    status: @status(item, law, clock.dormant_on, report_due),
+    timeline: Timeline { clock, report_due, notice: @notice(item, law.notice, report_due) },
+  }
+}
+
+fn World.balance(self, item: Item) -> Balance {
+  var balance = Balance { held: @held(item) }
+  for event in @events {
+    if event.action is :withdrawal(id, amount) | :automatic_payment(id, amount) and id == item.id {
+      balance.returned += amount
+    }
+
+    if event.action is :handover(id, amount, jurisdiction) and id == item.id {
+      balance.handovers.push(Handover { jurisdiction, amount })
+    }
+  }
+
+  balance
 }
 
 fn World.held(self, item: Item) -> Money {
@@ -78,7 +108,7 @@ fn World.interest_dates(self, item: Item) -> List<Date> {
 }
 
 // Every trigger sets a deadline, and the earliest one wins.
-fn World.dormant_on(self, item: Item, rule: Dormancy) -> Date? {
+fn World.clock(self, item: Item, rule: Dormancy) -> DormancyClock? {
   interest = @interest_dates(item)
   var triggers = List<(Date, Int)>()
   if rule.trigger is :silence { triggers.push((item.payable_on, rule.months)) }
@@ -92,43 +122,62 @@ fn World.dormant_on(self, item: Item, rule: Dormancy) -> Date? {
     if rule.months_after_death is some(months) { triggers.push((day, months)) }
   }
 
-  triggers
-    .filter_map(
-      ((day, months)) => (try (interest + [day, item.payable_on]).max()).plus_months(months)
-    )
-    .min()
+  clocks = triggers.filter_map(((day, months)) => {
+    started_on = try (interest + [day, item.payable_on]).max()
+    DormancyClock { started_on, dormant_on: try started_on.plus_months(months) }
+  })
+
+  clocks.sorted_by(clock => clock.dormant_on).first()
 }
 
-fn World.status(self, item: Item, law: Jurisdiction, dormant_on: Date) -> Status {
-  due = walk_to("{law.report_due}", walk_to("{law.cutoff}", dormant_on))
-  is_dormant = dormant_on <= @today
-  is_reportable = is_dormant and due <= walk_to("{law.report_due}", @today)
+fn World.address_dates(self, item: Item) -> List<Date> {
+  @dates(item, action => action is :address_change(_) | :address_on_file(_))
+}
 
-  addresses = @dates(item, action => action is :address_change(_) | :address_on_file(_))
-  letters = @dates(item, action => action == :final_letter(item.id))
-    .filter(sent => days_between(sent, due) <= law.notice.window_days)
+fn World.is_lost(self, item: Item) -> Bool {
+  returns = @dates(item, action => action is :returned_mail(_))
+  @address_dates(item).all(moved => returns.any(returned => returned > moved))
+}
+
+// When the letters that count went out.
+fn World.letters(self, item: Item, rule: NoticeRule, due: Date) -> List<Date> {
+  @dates(item, action => action == :final_letter(item.id))
+    .filter(sent => days_between(sent, due) <= rule.window_days)
     .filter(sent => @interest_dates(item).all(shown => shown < sent))
-    .filter(sent => addresses.all(moved => moved <= sent))
+    .filter(sent => @address_dates(item).all(moved => moved <= sent))
+}
+
+fn World.notice(self, item: Item, rule: NoticeRule, due: Date) -> Notice {
+  if @letters(item, rule, due).min() is some(sent) { return :sent(sent, shift(sent, rule.days)) }
+  if @held(item) < rule.waived_below { return :waived(:small_balance) }
+  if @is_lost(item) and rule.waived_if_unreachable { return :waived(:unreachable_owner) }
+  :unsent(shift(due, -rule.window_days), shift(due, -rule.days))
+}
+
+fn World.status(self, item: Item, law: Jurisdiction, dormant_on: Date, due: Date) -> Status {
+  is_dormant = dormant_on <= @today
+  is_reportable = is_dormant and due <= walk_to(law.report_due, @today)
+
+  letters = @letters(item, law.notice, due)
   if letters.any(sent => days_between(sent, @today) >= law.notice.days) {
     return if is_reportable { :handover } else { :waiting }
   }
 
   if not letters.is_empty() { return :in_notice }
 
-  returns = @dates(item, action => action is :returned_mail(_))
-  is_lost = addresses.all(moved => returns.any(returned => returned > moved))
-  is_waived =
-    @held(item) < law.notice.waived_below or (is_lost and law.notice.waived_if_unreachable)
+  is_waived = @notice(item, law.notice, due) is :waived(_)
   if is_waived and is_reportable { return :handover }
   if not is_waived and days_between(@today, due) <= law.notice.window_days { return :needs_letter }
   if is_dormant { :waiting } else { :active }
 }
 
-fn walk_to(month_and_day: Str, start: Date) -> Date {
+fn walk_to(annual: AnnualDay, start: Date) -> Date {
   var day = start
-  while not "{day}".ends_with(month_and_day) {
-    day = day.plus_days(1) else panic("the dates are recent")
-  }
-
+  while not falls_on(annual, day) { day = shift(day, 1) }
   day
+}
+
+fn falls_on(annual: AnnualDay, day: Date) -> Bool {
+  day.month == annual.month
+    and (day.day == annual.day or (day.day < annual.day and shift(day, 1).day == 1))
 }

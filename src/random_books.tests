@@ -1,19 +1,62 @@
 // Tries whole reviews on random books.
 import random { Rng }
 import time { Date }
-import ./fixtures { book_of, date, example_policy }
-import ./model { Outcome, World }
+import ./calendar { AnnualDay }
+import ./fixtures { book_under, date, example_policy, shift }
+import ./model { World }
 import ./money { Money }
+import ./policy { Dormancy, Jurisdiction, Kind, NoticeRule, Policy, Trigger }
 import ./records { Action, Address, Event, Item }
 import ./review { Entry, review }
-import ./status { Status }
+import ./status { Status, Timeline }
 
 // The days are 30 apart, so that events often share one, or fall just as a notice period ends.
-fn day(step: Int) -> Date {
-  date("2020-01-31").plus_days(step * 30) else panic("steps are small")
-}
+fn day(step: Int) -> Date { shift(date("2020-01-31"), step * 30) }
 
 fn pick<T: Copy + Owned>(edit rng: Rng, choices: [T]) -> T { choices[rng.below(choices.size)] }
+
+fn random_annual_day(edit rng: Rng) -> AnnualDay {
+  text = pick<Text>(edit rng, ["01-01", "02-28", "02-29", "03-01", "06-30", "10-31", "12-31"])
+  AnnualDay.read(text) else panic("each choice is a day of the year")
+}
+
+// The period after a death may be shorter than the usual one, the same or longer.
+fn random_dormancy(edit rng: Rng) -> Dormancy {
+  periods = [1, 7, 12, 36]
+  var rule = Dormancy { months: pick(edit rng, periods), trigger: pick(edit rng, Trigger.all) }
+  if rng.below(4) > 0 { rule.months_after_death = pick(edit rng, periods) }
+  rule
+}
+
+fn random_jurisdiction(edit rng: Rng, property_types: [Text]) -> Jurisdiction {
+  days = pick(edit rng, [0, 1, 30, 60, 400])
+  exempt = property_types.filter(_ => rng.below(8) == 0)
+  taken = property_types.filter(name => not exempt.has(name))
+  Jurisdiction {
+    cutoff: random_annual_day(edit rng),
+    report_due: random_annual_day(edit rng),
+    notice: NoticeRule {
+      days,
+      window_days: days + pick(edit rng, [0, 1, 120, 500]),
+      waived_below: pick<Money>(edit rng, [0, 50]),
+      waived_if_unreachable: rng.below(2) == 0,
+    },
+    dormancy: Map.of(taken, name => (name, random_dormancy(edit rng))),
+    exempt,
+  }
+}
+
+// A policy with the example's names. One in four is the example itself.
+fn random_policy(edit rng: Rng) -> Policy {
+  example = example_policy()
+  if rng.below(4) == 0 { return example }
+  (names, property_types) = (example.jurisdictions.keys(), example.property_types.keys())
+  Policy {
+    home: pick(edit rng, names),
+    property_types: Map.of(property_types, name => (name, pick(edit rng, Kind.all))),
+    jurisdictions: Map.of(names, name => (name, random_jurisdiction(edit rng, property_types))),
+  }
+}
 
 fn random_items(edit rng: Rng) -> List<Item> {
   property_types = example_policy().property_types.keys()
@@ -54,6 +97,7 @@ fn other_action(edit rng: Rng, item: Item) -> Action {
     :address_on_file(address),
     :deposit(item.id, cent),
     :withdrawal(item.id, cent),
+    :handover(item.id, cent, "North"),
     :handover(item.id, cent, "South"),
     :returned_mail(named),
     :returned_mail(none),
@@ -77,30 +121,35 @@ fn random_events(
   })
 }
 
-fn outcome_of(entry: Entry) -> Outcome {
-  Outcome {
-    held: entry.balance.held,
-    jurisdiction: entry.jurisdiction,
-    status: entry.status,
-    dormant_on: entry.timeline?.clock.dormant_on,
-  }
+// The days on which an item's status may change, and the day before each.
+fn turning_points(timeline: Timeline) -> List<Date> {
+  var days: List<Date> = [timeline.clock.dormant_on, shift(timeline.report_due, 1)]
+  if timeline.notice is :unsent(turn, _) | :sent(_, turn) { days.push(turn) }
+  days + days.map(turn => shift(turn, -1))
+}
+
+fn review_both_ways(policy: Policy, items: [Item], events: [Event], today: Date) -> List<Entry> {
+  past = events.filter(event => event.date <= today).sorted_by(event => event.date)
+  world = World { policy, items, events: past, today }
+  entries = review(book_under(policy, items, events), today)
+  expect entries == items.filter(item => item.opened_on <= today).map(item => world.entry(item))
+  entries
 }
 
 // Compares a random book with the model over ten years, and returns the statuses that came up.
 fn compare_with_model(seed: u64) -> Set<Status> {
   var rng = random.new(seed), seen = Set<Status>()
+  policy = random_policy(edit rng)
   items = random_items(edit rng)
   events = random_events(edit rng, items, 20, other_action)
     + random_events(edit rng, items, 50, company_action)
-  book = book_of(items, events)
   for step in 0..120 by 4 {
-    today = day(step + rng.below(4)).plus_days(-rng.below(2)) else panic("steps are small")
-    past = events.filter(event => event.date <= today).sorted_by(event => event.date)
-    world = World { policy: book.policy, items, events: past, today }
-    entries = review(book, today)
-    expect entries.map(outcome_of)
-      == items.filter(item => item.opened_on <= today).map(item => world.outcome(item))
+    today = shift(day(step + rng.below(4)), -rng.below(2))
+    entries = review_both_ways(policy, items, events, today)
     seen.extend(entries.map(entry => entry.status))
+
+    turns = entries.filter_map(entry => entry.timeline).flat_map(turning_points)
+    if rng.choice(turns) is some(turn) { _ = review_both_ways(policy, items, events, turn) }
   }
 
   seen
@@ -116,10 +165,12 @@ test "the random books reach every status" {
 
 test "whatever the company mails or posts, each clock stays as it was" (seed: u64) {
   var rng = random.new(seed)
+  policy = random_policy(edit rng)
   items = random_items(edit rng)
   events = random_events(edit rng, items, 20, other_action)
   noise = random_events(edit rng, items, 50, company_action)
   today = day(rng.below(120))
-  expect review(book_of(items, events + noise), today).map(entry => entry.timeline?.clock)
-    == review(book_of(items, events), today).map(entry => entry.timeline?.clock)
+  noisy = review(book_under(policy, items, events + noise), today)
+  quiet = review(book_under(policy, items, events), today)
+  expect noisy.map(entry => entry.timeline?.clock) == quiet.map(entry => entry.timeline?.clock)
 }
