@@ -11,15 +11,7 @@ pub data Overdrawn { date: Date, held: Amount, taken: Amount }
 
 // Follows the item's money through its own events, which are in order.
 pub fn balance_of(item: Item, events: [Event]) -> Balance {
-  // Every cent that came in is held, returned or handed over.
-  claim if succeeds {
-    result.held + result.returned + result.handovers.sum(handover => handover.amount)
-      == item.amount + total_paid_in(events)
-  }
-
-  claim if succeeds {
-    result.returned == events.sum(event => paid_back(event.action))
-  }
+  claim if succeeds { result.accounts_for(item, events) }
 
   var balance = Balance { held: item.amount }
   for event in events { balance.post(event) }
@@ -47,7 +39,23 @@ fn Balance.release(edit self, amount: Amount, date: Date) {
   @held -= amount
 }
 
-pub spec fn total_paid_in(events: [Event]) -> Money { events.sum(event => paid_in(event.action)) }
+// Every cent that came in is held, returned or handed over, just as the item's events say.
+pub spec fn Balance.accounts_for(self, item: Item, events: [Event]) -> Bool {
+  @held + @returned + @handovers.sum(handover => handover.amount)
+      == item.amount + events.sum(event => paid_in(event.action))
+    and @returned == events.sum(event => paid_back(event.action))
+    and every name: Text {
+      @handed_to(name) == events.sum(event => paid_over(name, event.action))
+    }
+}
+
+pub spec fn Balance.handed_to(self, jurisdiction: Str) -> Money {
+  @handovers.sum(handover => if handover.jurisdiction == jurisdiction {
+    handover.amount
+  } else {
+    0
+  })
+}
 
 spec fn paid_in(action: Action) -> Money {
   if action is :deposit(_, amount) | :automatic_credit(_, amount) { amount } else { 0 }
@@ -55,4 +63,8 @@ spec fn paid_in(action: Action) -> Money {
 
 spec fn paid_back(action: Action) -> Money {
   if action is :withdrawal(_, amount) | :automatic_payment(_, amount) { amount } else { 0 }
+}
+
+spec fn paid_over(jurisdiction: Str, action: Action) -> Money {
+  if action is :handover(_, amount, receiver) and receiver == jurisdiction { amount } else { 0 }
 }

@@ -1,10 +1,9 @@
 // Where each of a book's items stands on a given day.
 import time { Date, days_between }
-import ./balance { Balance, Overdrawn, balance_of, total_paid_in }
+import ./balance { Balance, Overdrawn, balance_of }
 import ./book { Book }
 import ./calendar { OutsideCalendar }
 import ./clock { clock_of, follows_silence }
-import ./money { Money }
 import ./notice { NoticeFacts, notice_of }
 import ./owner { Owner }
 import ./records { Event, Item }
@@ -77,7 +76,7 @@ pub fn review(book: Book, today: Date) -> List<Entry> {
 
 fn review_item(book: Book, item: Item, owner: Owner, events: [Event], today: Date) -> Entry {
   proved require every event in events { book.events.has(event) and event.action.item() == item.id }
-  proved require total_paid_in(events) == paid_into(item, book, today)
+  proved require is_permutation(events, events_about(item, book, today))
   claim if succeeds {
     result.item == item and is_accounted_for(result, book, today)
   }
@@ -142,13 +141,9 @@ spec fn has_had_notice(entry: Entry, book: Book, today: Date) -> Bool {
 }
 
 spec fn is_accounted_for(entry: Entry, book: Book, today: Date) -> Bool {
-  entry.balance.held
-      + entry.balance.returned
-      + entry.balance.handovers.sum(handover => handover.amount)
-    == entry.item.amount + paid_into(entry.item, book, today)
+  entry.balance.accounts_for(entry.item, events_about(entry.item, book, today))
 }
 
-spec fn paid_into(item: Item, book: Book, today: Date) -> Money {
-  past = book.events.filter(event => event.date <= today)
-  total_paid_in(past.filter(event => event.action.item() == item.id))
+spec fn events_about(item: Item, book: Book, today: Date) -> [Event] {
+  book.events.filter(event => event.date <= today).filter(event => event.action.item() == item.id)
 }

@@ -1,4 +1,5 @@
 // Adds up a review, so that it can be reconciled with the company's ledger.
+import ./balance { Balance }
 import ./money { Money }
 import ./review { Entry }
 
@@ -23,6 +24,11 @@ pub fn totals_of(entries: [Entry]) -> Totals {
     (result.to_hand_over.get(name) else 0) == entries.sum(entry => due_to(name, entry))
   }
 
+  // What has been handed over is counted where it went, wherever its owner lives now.
+  claim every name: Text {
+    (result.handed_over.get(name) else 0) == entries.sum(entry => entry.balance.handed_to(name))
+  }
+
   var totals = Totals {}
   for entry in entries {
     totals.returned += entry.balance.returned
@@ -32,12 +38,22 @@ pub fn totals_of(entries: [Entry]) -> Totals {
       totals.kept += entry.balance.held
     }
 
-    for handover in entry.balance.handovers {
-      totals.handed_over.get_or_insert(handover.jurisdiction, 0) += handover.amount
-    }
+    add_handovers(edit totals.handed_over, entry.balance)
   }
 
   totals
+}
+
+fn add_handovers(edit handed_over: Map<Text, Money>, balance: Balance) {
+  claim handed_over.values().sum()
+    == (old handed_over).values().sum() + balance.handovers.sum(handover => handover.amount)
+  claim every name: Text {
+    (handed_over.get(name) else 0) == ((old handed_over).get(name) else 0) + balance.handed_to(name)
+  }
+
+  for handover in balance.handovers {
+    handed_over.get_or_insert(handover.jurisdiction, 0) += handover.amount
+  }
 }
 
 pub fn Totals.sum(self) -> Money {
