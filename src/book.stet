@@ -1,5 +1,6 @@
 // A company's policy, items and events, checked against each other as they're added.
 import time { Date }
+import ./chronology { in_order, put_in_order }
 import ./money { Amount }
 import ./policy { Kind, Policy }
 import ./records { Event, Item }
@@ -61,9 +62,10 @@ pub fn Book.add_event(edit self, event: Event) {
 // What had happened by the end of that day, in order.
 pub fn Book.events_through(self, today: Date) -> List<Event> {
   claim is_permutation(result, @events.filter(event => event.date <= today))
+  claim result == in_order(@events.filter(event => event.date <= today))
 
   var past = @events.filter(event => event.date <= today)
-  past.sort_by_int(event => event.date.day_number())
+  put_in_order(edit past)
   past
 }
 

@@ -33,3 +33,12 @@ test "money that couldn't be totaled is refused as it comes in" {
   expect book.add_item(anns("S4", "savings", 0.01)) fails :too_much_money
   expect book.add_event(on("2021-01-01", :deposit("S1", 0.01))) fails :too_much_money
 }
+
+test "events happen by date, and one day's in the order given" {
+  north = on("2021-02-01", :address_on_file(:within("North")))
+  south = on("2021-02-01", :address_on_file(:within("South")))
+  call = on("2021-01-31", :contact(none))
+  var book = two_owners()
+  for event in [south, on("2021-02-02", :death), north, call] { book.add_event(event) }
+  expect book.events_through(date("2021-02-01")) == [call, south, north]
+}
