@@ -2,6 +2,8 @@
 import time { Date }
 import ./book { Book }
 import ./calendar { later }
+import ./chronology { is_in_order }
+import ./history { is_unreachable, last_address, return_dates, rightful_jurisdiction }
 import ./interest { Interest, is_company_action, judge }
 import ./records { Address, Event }
 import ./policy { Kind }
@@ -18,6 +20,8 @@ pub data Residence { address: Address, since: Date }
 
 // Sums up one owner's events, which are in order.
 pub fn Owner.of(book: Book, events: [Event]) -> Owner {
+  claim result.has_addresses_of(events)
+
   var owner = Owner { interest: Interest.new() }
   for event in events { owner.record(book, event) }
   owner
@@ -58,4 +62,18 @@ pub fn Owner.jurisdiction(self, home: Str) -> Text {
 pub fn Owner.is_reachable(self) -> Bool {
   residence = @residence else return false
   not (@mail_returned_on.last() is some(returned_on) and returned_on > residence.since)
+}
+
+pub spec fn Owner.has_addresses_of(self, history: [Event]) -> Bool {
+  @mail_returned_on == return_dates(history) and match last_address(history) {
+    none => @residence is none
+    some(event) => event.action is :address_change(address) | :address_on_file(address)
+      and @residence == Residence { address, since: event.date }
+  }
+}
+
+pub proof fn address_is_read_rightly(owner: Owner, history: [Event], home: Text) {
+  require is_in_order(history), owner.has_addresses_of(history)
+  claim owner.jurisdiction(home) == rightful_jurisdiction(history, home)
+  claim owner.is_reachable() == not is_unreachable(history)
 }

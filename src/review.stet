@@ -4,8 +4,9 @@ import ./balance { Balance, Overdrawn, balance_of }
 import ./book { Book }
 import ./calendar { OutsideCalendar }
 import ./clock { clock_of, follows_silence }
+import ./history { history_of, is_unreachable, rightful_jurisdiction }
 import ./notice { NoticeFacts, notice_of }
-import ./owner { Owner }
+import ./owner { Owner, address_is_read_rightly }
 import ./records { Event, Item }
 import ./status { Status, Timeline }
 
@@ -52,10 +53,13 @@ pub fn review(book: Book, today: Date) -> List<Entry> {
     every entry in result { is_accounted_for(entry, book, today) }
   }
 
+  claim if succeeds {
+    every entry in result { follows_address(entry, book, today) }
+  }
+
   events = book.events_through(today)
   by_item = events.group_by(event => event.action.item())
-  var owners = Map<Text, Owner>()
-  for id, history in events.group_by(event => event.owner) { owners[id] = Owner.of(book, history) }
+  owners = owners_of(book, events)
   silent_owner = Owner.of(book, [])
 
   book.items.values().filter(item => item.opened_on <= today).map(item => {
@@ -74,15 +78,26 @@ pub fn review(book: Book, today: Date) -> List<Entry> {
   })
 }
 
+fn owners_of(book: Book, events: [Event]) -> Map<Text, Owner> {
+  claim every id: Text {
+    history = events.filter(event => event.owner == id)
+    if result.get(id) is some(owner) { owner.has_addresses_of(history) } else { history == [] }
+  }
+
+  var owners = Map<Text, Owner>()
+  for id, history in events.group_by(event => event.owner) { owners[id] = Owner.of(book, history) }
+  owners
+}
+
 fn review_item(book: Book, item: Item, owner: Owner, events: [Event], today: Date) -> Entry {
   proved require every event in events { book.events.has(event) and event.action.item() == item.id }
   proved require is_permutation(events, events_about(item, book, today))
+  proved require owner.has_addresses_of(history_of(item.owner, book, today))
   claim if succeeds {
     result.item == item and is_accounted_for(result, book, today)
   }
 
-  claim if succeeds { result.jurisdiction == owner.jurisdiction(book.policy.home) }
-  claim if succeeds { result.is_reachable == owner.is_reachable() }
+  claim if succeeds { follows_address(result, book, today) }
   claim if succeeds and result.status is :handover { has_had_notice(result, book, today) }
   claim if succeeds and result.status is :handover {
     book.policy.jurisdictions.get(result.jurisdiction) is some(law)
@@ -90,6 +105,7 @@ fn review_item(book: Book, item: Item, owner: Owner, events: [Event], today: Dat
       and follows_silence(today, item, book.kind_of(item.id), owner, rule)
   }
 
+  proof address_is_read_rightly(owner, history_of(item.owner, book, today), book.policy.home)
   entry = Entry {
     item,
     balance: balance_of(item, events),
@@ -127,6 +143,13 @@ fn review_item(book: Book, item: Item, owner: Owner, events: [Event], today: Dat
   }
 
   Entry { ..entry, status: timeline.status(today, law.next_report(today)), timeline }
+}
+
+// Money goes to the jurisdiction of its own owner's last known address.
+spec fn follows_address(entry: Entry, book: Book, today: Date) -> Bool {
+  history = history_of(entry.item.owner, book, today)
+  entry.jurisdiction == rightful_jurisdiction(history, book.policy.home)
+    and entry.is_reachable == not is_unreachable(history)
 }
 
 spec fn has_had_notice(entry: Entry, book: Book, today: Date) -> Bool {

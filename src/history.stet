@@ -1,0 +1,41 @@
+// What an owner's history says, in the words of README.md and NOTES.md. Only claims use this. It
+// calls none of the code that decides these things, so that one slip can't change both.
+import time { Date }
+import ./book { Book }
+import ./chronology { in_order, is_in_order }
+import ./records { Action, Event }
+
+// The owner's events up to the end of `today`, in order.
+pub spec fn history_of(owner: Str, book: Book, today: Date) -> [Event] {
+  claim is_in_order(result)
+
+  in_order(book.events.filter(event => event.date <= today)).filter(event => event.owner == owner)
+}
+
+pub spec fn gives_address(action: Action) -> Bool {
+  action is :address_change(_) | :address_on_file(_)
+}
+
+pub spec fn last_address(history: [Event]) -> Event? {
+  history.filter(event => gives_address(event.action)).last()
+}
+
+pub spec fn rightful_jurisdiction(history: [Event], home: Text) -> Text {
+  event = last_address(history) else return home
+  if event.action is :address_change(:within(name)) | :address_on_file(:within(name)) {
+    name
+  } else {
+    home
+  }
+}
+
+pub spec fn return_dates(history: [Event]) -> [Date] {
+  history.filter(event => event.action is :returned_mail(_)).map(event => event.date)
+}
+
+pub spec fn is_unreachable(history: [Event]) -> Bool {
+  address = last_address(history) else return true
+  any event in history {
+    event.action is :returned_mail(_) and event.date > address.date
+  }
+}
