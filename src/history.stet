@@ -39,3 +39,15 @@ pub spec fn is_unreachable(history: [Event]) -> Bool {
     event.action is :returned_mail(_) and event.date > address.date
   }
 }
+
+// The dates of the final letters about the item, apart from any before the owner's latest address.
+pub spec fn letters_since_address(item_id: Str, history: [Event]) -> [Date] {
+  moved_at = history.find_last_where(event => gives_address(event.action)) else 0
+  letter_dates(item_id, history[moved_at..])
+}
+
+pub spec fn letter_dates(item_id: Str, history: [Event]) -> [Date] {
+  history
+    .filter(event => event.action is :final_letter(id) and id == item_id)
+    .map(event => event.date)
+}

@@ -130,21 +130,23 @@ fn World.clock(self, item: Item, rule: Dormancy) -> DormancyClock? {
   clocks.sorted_by(clock => clock.dormant_on).first()
 }
 
-fn World.address_dates(self, item: Item) -> List<Date> {
-  @dates(item, action => action is :address_change(_) | :address_on_file(_))
-}
-
 fn World.is_lost(self, item: Item) -> Bool {
   returns = @dates(item, action => action is :returned_mail(_))
-  @address_dates(item).all(moved => returns.any(returned => returned > moved))
+  addresses = @dates(item, action => action is :address_change(_) | :address_on_file(_))
+  addresses.all(moved => returns.any(returned => returned > moved))
 }
 
 // When the letters that count went out.
 fn World.letters(self, item: Item, rule: NoticeRule, due: Date) -> List<Date> {
-  @dates(item, action => action == :final_letter(item.id))
+  var to_latest_address = List<Date>()
+  for event in @events.filter(each => each.owner == item.owner) {
+    if event.action == :final_letter(item.id) { to_latest_address.push(event.date) }
+    if event.action is :address_change(_) | :address_on_file(_) { to_latest_address.clear() }
+  }
+
+  to_latest_address
     .filter(sent => days_between(sent, due) <= rule.window_days)
     .filter(sent => @interest_dates(item).all(shown => shown < sent))
-    .filter(sent => @address_dates(item).all(moved => moved <= sent))
 }
 
 fn World.notice(self, item: Item, rule: NoticeRule, due: Date) -> Notice {

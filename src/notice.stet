@@ -1,8 +1,10 @@
 // Whether an item's owner is owed a final letter, and which letter counts.
 import time { Date, days_between }
 import ./calendar { days_after }
+import ./history { gives_address, letter_dates, letters_since_address }
 import ./money { Amount }
 import ./policy { NoticeRule }
+import ./records { Event }
 
 pub type Notice =
   | unsent(send_from: Date, send_by: Date)
@@ -15,9 +17,8 @@ pub type Waiver = small_balance | unreachable_owner
 pub data NoticeFacts {
   held: Amount,
   report_due: Date,
-  letters: List<Date>,  // when final letters about the item went out, in order
+  letters: List<Date>,  // when final letters about the item went to the latest address, in order
   last_interest: Date?,
-  address_since: Date?,
   is_reachable: Bool,
 }
 
@@ -29,7 +30,6 @@ pub fn notice_of(facts: NoticeFacts, rule: NoticeRule) -> Notice {
       and days_between(sent_on, ends_on) == rule.days
       and days_between(sent_on, facts.report_due) <= rule.window_days
       and (facts.last_interest is not some(shown_on) or shown_on < sent_on)
-      and (facts.address_since is not some(moved_on) or moved_on <= sent_on)
   }
 
   claim if succeeds and result is :waived(_) {
@@ -37,7 +37,7 @@ pub fn notice_of(facts: NoticeFacts, rule: NoticeRule) -> Notice {
   }
 
   send_from = days_after(facts.report_due, -rule.window_days)
-  if facts.letters.first_where(sent_on => sent_on >= send_from and is_current(sent_on, facts))
+  if facts.letters.first_where(sent_on => sent_on >= send_from and not was_answered(sent_on, facts))
       is some(sent_on) {
     :sent(sent_on, days_after(sent_on, rule.days))
   } else if facts.held < rule.waived_below {
@@ -49,9 +49,28 @@ pub fn notice_of(facts: NoticeFacts, rule: NoticeRule) -> Notice {
   }
 }
 
-// A letter is spent once the owner has shown interest, or turns out to live somewhere else.
-fn is_current(sent_on: Date, facts: NoticeFacts) -> Bool {
-  was_answered = facts.last_interest is some(shown_on) and shown_on >= sent_on
-  has_moved = facts.address_since is some(moved_on) and moved_on > sent_on
-  not was_answered and not has_moved
+fn was_answered(sent_on: Date, facts: NoticeFacts) -> Bool {
+  facts.last_interest is some(shown_on) and shown_on >= sent_on
+}
+
+// The dates of the final letters that went to an owner's latest address, by item. Their events are
+// in order. Dates alone couldn't say which address a letter went to on the day of a move.
+pub fn letters_to_latest_address(events: [Event]) -> Map<Text, List<Date>> {
+  claim every id: Text {
+    (result.get(id) else []) == letters_since_address(id, events)
+  }
+
+  var letters = Map<Text, List<Date>>()
+  moved_at = events.find_last_where(event => event.action.address() is not none) else 0
+  prove moved_at == (events.find_last_where(event => gives_address(event.action)) else 0)
+  recent = events[moved_at..]
+  for done, event in recent {
+    invariant every id: Text {
+      (letters.get(id) else []) == letter_dates(id, recent[..done])
+    }
+
+    if event.action is :final_letter(id) { letters.get_or_insert(id, []).push(event.date) }
+  }
+
+  letters
 }

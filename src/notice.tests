@@ -9,7 +9,6 @@ fn with_letters(letters: [Str]) -> NoticeFacts {
     report_due: date("2026-10-31"),
     letters: letters.map(letter => date(letter)),
     last_interest: none,
-    address_since: none,
     is_reachable: true,
   }
 }
@@ -26,14 +25,10 @@ test "a reminder doesn't restart the notice period" {
     == :sent(date("2026-06-01"), date("2026-07-31"))
 }
 
-test "an answer or a later address calls for a new letter" {
+test "an answer calls for a new letter" {
   facts = with_letters(["2026-06-01"])
   expect notice_of(NoticeFacts { ..facts, last_interest: date("2026-06-01") }, strict)
     is :unsent(_, _)
-  expect notice_of(NoticeFacts { ..facts, address_since: date("2026-06-02") }, strict)
-    is :unsent(_, _)
-  expect notice_of(NoticeFacts { ..facts, address_since: date("2026-06-01") }, strict)
-    is :sent(_, _)
 }
 
 test "a letter is only waived where the policy says so" {

@@ -141,8 +141,9 @@ fn compare_with_model(seed: u64) -> Set<Status> {
   var rng = random.new(seed), seen = Set<Status>()
   policy = random_policy(edit rng)
   items = random_items(edit rng)
-  events = random_events(edit rng, items, 20, other_action)
+  var events = random_events(edit rng, items, 20, other_action)
     + random_events(edit rng, items, 50, company_action)
+  rng.shuffle(edit events)
   for step in 0..120 by 4 {
     today = shift(day(step + rng.below(4)), -rng.below(2))
     entries = review_both_ways(policy, items, events, today)

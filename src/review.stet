@@ -4,8 +4,8 @@ import ./balance { Balance, Overdrawn, balance_of }
 import ./book { Book }
 import ./calendar { OutsideCalendar }
 import ./clock { clock_of, follows_silence }
-import ./history { history_of, is_unreachable, rightful_jurisdiction }
-import ./notice { NoticeFacts, notice_of }
+import ./history { history_of, is_unreachable, letters_since_address, rightful_jurisdiction }
+import ./notice { NoticeFacts, letters_to_latest_address, notice_of }
 import ./owner { Owner, address_is_read_rightly }
 import ./records { Event, Item }
 import ./status { Status, Timeline }
@@ -58,15 +58,15 @@ pub fn review(book: Book, today: Date) -> List<Entry> {
   }
 
   events = book.events_through(today)
-  by_item = events.group_by(event => event.action.item())
-  owners = owners_of(book, events)
-  silent_owner = Owner.of(book, [])
+  by_item = group_by_item(events)
+  files = files_by_owner(book, events)
+  empty_file = OwnerFile.of(book, [])
 
   book.items.values().filter(item => item.opened_on <= today).map(item => {
-    owner = owners.get(item.owner) else silent_owner
+    file = files.get(item.owner) else empty_file
     own_events = by_item.get(item.id) else []
     prove own_events == events.filter(event => event.action.item() == item.id)
-    review_item(book, item, owner, own_events, today) catch e {
+    review_item(book, item, file, own_events, today) catch e {
       reason: Reason = match e {
         Overdrawn(overdrawn) => :overdrawn(overdrawn)
         MissingPeriod(missing) => :missing_period(missing)
@@ -78,21 +78,46 @@ pub fn review(book: Book, today: Date) -> List<Entry> {
   })
 }
 
-fn owners_of(book: Book, events: [Event]) -> Map<Text, Owner> {
-  claim every id: Text {
-    history = events.filter(event => event.owner == id)
-    if result.get(id) is some(owner) { owner.has_addresses_of(history) } else { history == [] }
-  }
+// Letters are kept out of the Owner, so that no clock can see them.
+data OwnerFile { owner: Owner, letters: Map<Text, List<Date>> }
 
-  var owners = Map<Text, Owner>()
-  for id, history in events.group_by(event => event.owner) { owners[id] = Owner.of(book, history) }
-  owners
+fn OwnerFile.of(book: Book, history: [Event]) -> OwnerFile {
+  claim result.sums_up(history)
+
+  OwnerFile { owner: Owner.of(book, history), letters: letters_to_latest_address(history) }
 }
 
-fn review_item(book: Book, item: Item, owner: Owner, events: [Event], today: Date) -> Entry {
-  proved require every event in events { book.events.has(event) and event.action.item() == item.id }
+spec fn OwnerFile.sums_up(self, history: [Event]) -> Bool {
+  @owner.has_addresses_of(history) and every id: Text {
+    (@letters.get(id) else []) == letters_since_address(id, history)
+  }
+}
+
+fn files_by_owner(book: Book, events: [Event]) -> Map<Text, OwnerFile> {
+  claim every id: Text {
+    history = events.filter(event => event.owner == id)
+    if result.get(id) is some(file) { file.sums_up(history) } else { history == [] }
+  }
+
+  var files = Map<Text, OwnerFile>()
+  for id, history in events.group_by(event => event.owner) {
+    files[id] = OwnerFile.of(book, history)
+  }
+
+  files
+}
+
+fn group_by_item(events: [Event]) -> Map<Str?, List<Event>> {
+  claim every id: Text {
+    (result.get(id) else []) == events.filter(event => event.action.item() == id)
+  }
+
+  events.group_by(event => event.action.item())
+}
+
+fn review_item(book: Book, item: Item, file: OwnerFile, events: [Event], today: Date) -> Entry {
   proved require is_permutation(events, events_about(item, book, today))
-  proved require owner.has_addresses_of(history_of(item.owner, book, today))
+  proved require file.sums_up(history_of(item.owner, book, today))
   claim if succeeds {
     result.item == item and is_accounted_for(result, book, today)
   }
@@ -102,9 +127,10 @@ fn review_item(book: Book, item: Item, owner: Owner, events: [Event], today: Dat
   claim if succeeds and result.status is :handover {
     book.policy.jurisdictions.get(result.jurisdiction) is some(law)
       and law.dormancy.get(item.property_type) is some(rule)
-      and follows_silence(today, item, book.kind_of(item.id), owner, rule)
+      and follows_silence(today, item, book.kind_of(item.id), file.owner, rule)
   }
 
+  owner = file.owner
   proof address_is_read_rightly(owner, history_of(item.owner, book, today), book.policy.home)
   entry = Entry {
     item,
@@ -127,15 +153,15 @@ fn review_item(book: Book, item: Item, owner: Owner, events: [Event], today: Dat
   facts = NoticeFacts {
     held: entry.balance.held,
     report_due,
-    letters: events.filter(event => event.action is :final_letter(_)).map(event => event.date),
+    letters: file.letters.get(item.id) else [],
     last_interest: owner.interest.last_shown(item.id, kind),
-    address_since: owner.residence?.since,
     is_reachable: owner.is_reachable(),
   }
 
   timeline = Timeline { clock, report_due, notice: notice_of(facts, law.notice) }
 
   // The letter that started the notice period is one of the book's.
+  proof letters_are_in_the_book(item, book, today)
   prove if timeline.notice is :sent(sent_on, _) {
     any event in book.events {
       event.action is :final_letter(id) and id == item.id and event.date == sent_on
@@ -169,4 +195,14 @@ spec fn is_accounted_for(entry: Entry, book: Book, today: Date) -> Bool {
 
 spec fn events_about(item: Item, book: Book, today: Date) -> [Event] {
   book.events.filter(event => event.date <= today).filter(event => event.action.item() == item.id)
+}
+
+proof fn letters_are_in_the_book(item: Item, book: Book, today: Date) {
+  claim every sent_on in letters_since_address(item.id, history_of(item.owner, book, today)) {
+    any event in book.events {
+      event.action is :final_letter(id) and id == item.id and event.date == sent_on
+    }
+  }
+
+  prove every event in history_of(item.owner, book, today) { book.events.has(event) }
 }

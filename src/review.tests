@@ -27,6 +27,17 @@ test "a letter about one item is no notice for another, and a late answer still 
   expect statuses(book, "2021-10-30") == [:active, :needs_letter]
 }
 
+test "a letter that went out before a new address is no notice, even on the same day" {
+  paycheck = [anns("P1", "payroll")]
+  letter = on("2021-06-01", :final_letter("P1"))
+  move = on("2021-06-01", :address_change(:within("North")))
+  later_move = on("2021-06-02", :address_on_file(:within("North")))
+  expect statuses(book_of(paycheck, [move, letter]), "2021-10-01") == [:handover]
+  expect statuses(book_of(paycheck, [later_move, letter]), "2021-10-01") == [:needs_letter]
+  expect statuses(book_of(paycheck, [letter, move]), "2021-10-01") == [:needs_letter]
+  expect statuses(book_of(paycheck, [letter, move, letter]), "2021-10-01") == [:handover]
+}
+
 test "a move puts each item under the new jurisdiction's rules" {
   items = [anns("V1", "vendor_check"), anns("S1", "savings"), anns("C1", "store_credit")]
   book = book_of(items, [on("2023-07-01", :address_on_file(:within("South")))])
