@@ -45,7 +45,8 @@ fn first_unanswered_return(owner: Owner, item: Item, last_interest: Date?) -> Da
   owner.mail_returned_on.get(too_early)
 }
 
-// By `date`, the item has been payable and its owner silent for a whole dormancy period.
+// By `date`, the item has been payable and its owner silent for a whole dormancy period. The period
+// after a death will only do if the owner has also been dead for that long.
 pub spec fn follows_silence(
   date: Date,
   item: Item,
@@ -53,15 +54,12 @@ pub spec fn follows_silence(
   owner: Owner,
   rule: Dormancy,
 ) -> Bool {
-  months = if owner.died_on is none {
-    rule.months
-  } else {
-    min(rule.months, rule.months_after_death else rule.months)
-  }
-
-  are_months_apart(item.payable_on, date, months)
-    and (owner.interest.last_shown(item.id, kind) is not some(shown_on)
-      or are_months_apart(shown_on, date, months))
+  quiet_since = later(item.payable_on, owner.interest.last_shown(item.id, kind))
+  are_months_apart(quiet_since, date, rule.months)
+    or (owner.died_on is some(death)
+      and rule.months_after_death is some(months)
+      and are_months_apart(quiet_since, date, months)
+      and are_months_apart(death, date, months))
 }
 
 // At least this many months lie between the dates. A month's last day completes it.

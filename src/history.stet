@@ -3,6 +3,7 @@
 import time { Date }
 import ./book { Book }
 import ./chronology { in_order, is_in_order }
+import ./policy { Kind }
 import ./records { Action, Event }
 
 // The owner's events up to the end of `today`, in order.
@@ -50,4 +51,46 @@ pub spec fn letter_dates(item_id: Str, history: [Event]) -> [Date] {
   history
     .filter(event => event.action is :final_letter(id) and id == item_id)
     .map(event => event.date)
+}
+
+pub spec fn death_date(history: [Event]) -> Date? {
+  history.first_where(event => event.action is :death)?.date
+}
+
+pub spec fn last_interest_in(item_id: Str, book: Book, history: [Event]) -> Date? {
+  last_interest_given(death_date(history), item_id, book, history)
+}
+
+pub spec fn last_interest_given(
+  died_on: Date?,
+  item_id: Str,
+  book: Book,
+  history: [Event],
+) -> Date? {
+  history.filter(event => shows_interest(event, item_id, book, died_on)).last()?.date
+}
+
+pub spec fn shows_interest(event: Event, item_id: Str, book: Book, died_on: Date?) -> Bool {
+  is_alive = died_on is not some(death) or event.date <= death
+  match event.action {
+    :contact(some(named)) | :deposit(named, _) | :withdrawal(named, _) =>
+      is_alive and are_linked(named, item_id, book)
+    :contact(none) | :address_change(_) => is_alive and is_account(item_id, book)
+    :estate_contact(some(named)) => are_linked(named, item_id, book)
+    :estate_contact(none) => is_account(item_id, book)
+    else => false
+  }
+}
+
+spec fn are_linked(named: Str, item_id: Str, book: Book) -> Bool {
+  named == item_id or (is_account(item_id, book) and kind_in(book, named) == kind_in(book, item_id))
+}
+
+spec fn is_account(item_id: Str, book: Book) -> Bool {
+  kind_in(book, item_id) is some(:deposit | :credit)
+}
+
+pub spec fn kind_in(book: Book, item_id: Str) -> Kind? {
+  item = try book.items.get(item_id)
+  book.policy.property_types.get(item.property_type)
 }

@@ -2,6 +2,7 @@
 import time { Date }
 import ./book { Book }
 import ./calendar { later }
+import ./history { kind_in, shows_interest }
 import ./policy { Kind }
 import ./records { Action, Event }
 
@@ -21,6 +22,12 @@ pub fn Reach.covers(self, item_id: Str, kind: Kind) -> Bool {
 
 pub fn judge(book: Book, event: Event, died_on: Date?) -> Verdict {
   claim if is_company_action(event.action) { result is :company_action }
+  claim every id: Text {
+    if kind_in(book, id) is some(kind) {
+      (result is :interest(reach) and reach.covers(id, kind))
+        == shows_interest(event, id, book, died_on)
+    }
+  }
 
   match event.action {
     :contact(_) | :address_change(_) | :deposit(_, _) | :withdrawal(_, _) => {

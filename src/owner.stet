@@ -3,7 +3,10 @@ import time { Date }
 import ./book { Book }
 import ./calendar { later }
 import ./chronology { is_in_order }
-import ./history { is_unreachable, last_address, return_dates, rightful_jurisdiction }
+import ./history {
+  death_date, is_unreachable, kind_in, last_address, last_interest_given, last_interest_in,
+  shows_interest, return_dates, rightful_jurisdiction,
+}
 import ./interest { Interest, is_company_action, judge }
 import ./records { Address, Event }
 import ./policy { Kind }
@@ -21,9 +24,23 @@ pub data Residence { address: Address, since: Date }
 // Sums up one owner's events, which are in order.
 pub fn Owner.of(book: Book, events: [Event]) -> Owner {
   claim result.has_addresses_of(events)
+  claim if is_in_order(events) { result.has_interest_of(events, book) }
 
   var owner = Owner { interest: Interest.new() }
-  for event in events { owner.record(book, event) }
+  for done, event in events {
+    invariant owner.died_on == death_date(events[..done])
+    invariant if is_in_order(events) {
+      every id: Text {
+        if kind_in(book, id) is some(kind) {
+          owner.interest.last_shown(id, kind)
+            == last_interest_given(death_date(events), id, book, events[..done])
+        }
+      }
+    }
+
+    owner.record(book, event)
+  }
+
   owner
 }
 
@@ -69,6 +86,14 @@ pub spec fn Owner.has_addresses_of(self, history: [Event]) -> Bool {
     none => @residence is none
     some(event) => event.action is :address_change(address) | :address_on_file(address)
       and @residence == Residence { address, since: event.date }
+  }
+}
+
+pub spec fn Owner.has_interest_of(self, history: [Event], book: Book) -> Bool {
+  @died_on == death_date(history) and every id: Text {
+    if kind_in(book, id) is some(kind) {
+      @interest.last_shown(id, kind) == last_interest_in(id, book, history)
+    }
   }
 }
 

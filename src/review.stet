@@ -1,12 +1,19 @@
 // Where each of a book's items stands on a given day.
+part promises, proofs/review
+
 import time { Date, days_between }
 import ./balance { Balance, Overdrawn, balance_of }
 import ./book { Book }
 import ./calendar { OutsideCalendar }
-import ./clock { clock_of, follows_silence }
-import ./history { history_of, is_unreachable, letters_since_address, rightful_jurisdiction }
+import ./chronology { is_in_order }
+import ./clock { are_months_apart, clock_of, follows_silence }
+import ./history {
+  death_date, history_of, is_unreachable, kind_in, last_interest_in, letters_since_address,
+  rightful_jurisdiction, shows_interest,
+}
 import ./notice { NoticeFacts, letters_to_latest_address, notice_of }
 import ./owner { Owner, address_is_read_rightly }
+import ./policy { Dormancy, Kind }
 import ./records { Event, Item }
 import ./status { Status, Timeline }
 
@@ -45,7 +52,9 @@ pub fn review(book: Book, today: Date) -> List<Entry> {
 
   claim if succeeds {
     every entry in result {
-      if entry.status is :handover { has_had_notice(entry, book, today) }
+      if entry.status is :handover {
+        has_had_notice(entry, book, today) and has_lain_dormant(entry, book, today)
+      }
     }
   }
 
@@ -82,21 +91,23 @@ pub fn review(book: Book, today: Date) -> List<Entry> {
 data OwnerFile { owner: Owner, letters: Map<Text, List<Date>> }
 
 fn OwnerFile.of(book: Book, history: [Event]) -> OwnerFile {
-  claim result.sums_up(history)
+  proved require is_in_order(history)
+  claim result.sums_up(history, book)
 
   OwnerFile { owner: Owner.of(book, history), letters: letters_to_latest_address(history) }
 }
 
-spec fn OwnerFile.sums_up(self, history: [Event]) -> Bool {
-  @owner.has_addresses_of(history) and every id: Text {
+spec fn OwnerFile.sums_up(self, history: [Event], book: Book) -> Bool {
+  @owner.has_addresses_of(history) and @owner.has_interest_of(history, book) and every id: Text {
     (@letters.get(id) else []) == letters_since_address(id, history)
   }
 }
 
 fn files_by_owner(book: Book, events: [Event]) -> Map<Text, OwnerFile> {
+  proved require is_in_order(events)
   claim every id: Text {
     history = events.filter(event => event.owner == id)
-    if result.get(id) is some(file) { file.sums_up(history) } else { history == [] }
+    if result.get(id) is some(file) { file.sums_up(history, book) } else { history == [] }
   }
 
   var files = Map<Text, OwnerFile>()
@@ -117,18 +128,14 @@ fn group_by_item(events: [Event]) -> Map<Str?, List<Event>> {
 
 fn review_item(book: Book, item: Item, file: OwnerFile, events: [Event], today: Date) -> Entry {
   proved require is_permutation(events, events_about(item, book, today))
-  proved require file.sums_up(history_of(item.owner, book, today))
+  proved require file.sums_up(history_of(item.owner, book, today), book)
   claim if succeeds {
     result.item == item and is_accounted_for(result, book, today)
   }
 
   claim if succeeds { follows_address(result, book, today) }
   claim if succeeds and result.status is :handover { has_had_notice(result, book, today) }
-  claim if succeeds and result.status is :handover {
-    book.policy.jurisdictions.get(result.jurisdiction) is some(law)
-      and law.dormancy.get(item.property_type) is some(rule)
-      and follows_silence(today, item, book.kind_of(item.id), file.owner, rule)
-  }
+  claim if succeeds and result.status is :handover { has_lain_dormant(result, book, today) }
 
   owner = file.owner
   proof address_is_read_rightly(owner, history_of(item.owner, book, today), book.policy.home)
@@ -148,6 +155,8 @@ fn review_item(book: Book, item: Item, file: OwnerFile, events: [Event], today: 
   dormancy = law.dormancy.get(item.property_type)
     else fail MissingPeriod { jurisdiction: entry.jurisdiction, property_type: item.property_type }
   clock = clock_of(item, kind, owner, dormancy) else return entry
+  prove if clock.dormant_on <= today { follows_silence(today, item, kind, owner, dormancy) }
+  proof silence_is_real(item, kind, owner, dormancy, book, today)
 
   report_due = law.first_report_for(clock.dormant_on)
   facts = NoticeFacts {
@@ -169,40 +178,4 @@ fn review_item(book: Book, item: Item, file: OwnerFile, events: [Event], today: 
   }
 
   Entry { ..entry, status: timeline.status(today, law.next_report(today)), timeline }
-}
-
-// Money goes to the jurisdiction of its own owner's last known address.
-spec fn follows_address(entry: Entry, book: Book, today: Date) -> Bool {
-  history = history_of(entry.item.owner, book, today)
-  entry.jurisdiction == rightful_jurisdiction(history, book.policy.home)
-    and entry.is_reachable == not is_unreachable(history)
-}
-
-spec fn has_had_notice(entry: Entry, book: Book, today: Date) -> Bool {
-  law = book.policy.jurisdictions.get(entry.jurisdiction) else return false
-  entry.balance.held < law.notice.waived_below
-    or (law.notice.waived_if_unreachable and not entry.is_reachable)
-    or any event in book.events {
-      event.action is :final_letter(id)
-        and id == entry.item.id
-        and days_between(event.date, today) >= law.notice.days
-    }
-}
-
-spec fn is_accounted_for(entry: Entry, book: Book, today: Date) -> Bool {
-  entry.balance.accounts_for(entry.item, events_about(entry.item, book, today))
-}
-
-spec fn events_about(item: Item, book: Book, today: Date) -> [Event] {
-  book.events.filter(event => event.date <= today).filter(event => event.action.item() == item.id)
-}
-
-proof fn letters_are_in_the_book(item: Item, book: Book, today: Date) {
-  claim every sent_on in letters_since_address(item.id, history_of(item.owner, book, today)) {
-    any event in book.events {
-      event.action is :final_letter(id) and id == item.id and event.date == sent_on
-    }
-  }
-
-  prove every event in history_of(item.owner, book, today) { book.events.has(event) }
 }

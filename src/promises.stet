@@ -1,0 +1,56 @@
+// What `review` claims of each entry, in terms of the book alone.
+part of review
+
+// Money goes to the jurisdiction of its own owner's last known address.
+spec fn follows_address(entry: Entry, book: Book, today: Date) -> Bool {
+  history = history_of(entry.item.owner, book, today)
+  entry.jurisdiction == rightful_jurisdiction(history, book.policy.home)
+    and entry.is_reachable == not is_unreachable(history)
+}
+
+spec fn has_had_notice(entry: Entry, book: Book, today: Date) -> Bool {
+  law = book.policy.jurisdictions.get(entry.jurisdiction) else return false
+  entry.balance.held < law.notice.waived_below
+    or (law.notice.waived_if_unreachable and not entry.is_reachable)
+    or any event in book.events {
+      event.action is :final_letter(id)
+        and id == entry.item.id
+        and days_between(event.date, today) >= law.notice.days
+    }
+}
+
+spec fn is_accounted_for(entry: Entry, book: Book, today: Date) -> Bool {
+  entry.balance.accounts_for(entry.item, events_about(entry.item, book, today))
+}
+
+spec fn events_about(item: Item, book: Book, today: Date) -> [Event] {
+  book.events.filter(event => event.date <= today).filter(event => event.action.item() == item.id)
+}
+
+spec fn has_lain_dormant(entry: Entry, book: Book, today: Date) -> Bool {
+  opaque
+  law = book.policy.jurisdictions.get(entry.jurisdiction) else return false
+  rule = law.dormancy.get(entry.item.property_type) else return false
+  is_dormant_under(rule, entry.item, book, today)
+}
+
+// The owner has been silent for the usual period, or has been dead and silent for the other one.
+spec fn is_dormant_under(rule: Dormancy, item: Item, book: Book, today: Date) -> Bool {
+  opaque
+  has_been_silent_for(rule.months, item, book, today)
+    or (rule.months_after_death is some(months)
+      and death_date(history_of(item.owner, book, today)) is some(died_on)
+      and are_months_apart(died_on, today, months)
+      and has_been_silent_for(months, item, book, today))
+}
+
+spec fn has_been_silent_for(months: Int, item: Item, book: Book, today: Date) -> Bool {
+  died_on = death_date(history_of(item.owner, book, today))
+  are_months_apart(item.payable_on, today, months) and every event in book.events {
+    if event.owner == item.owner
+        and event.date <= today
+        and shows_interest(event, item.id, book, died_on) {
+      are_months_apart(event.date, today, months)
+    }
+  }
+}
