@@ -44,7 +44,21 @@ fn AnnualDay.in_year(self, year: Int) -> Date {
 
 pub fn AnnualDay.first_on_or_after(self, start: Date) -> Date {
   claim if succeeds { start <= result and result.year <= start.year + 1 }
+  claim if succeeds { @is_first_from(start, result) }
 
   this_year = @in_year(start.year)
   if this_year >= start { this_year } else { @in_year(start.year + 1) }
+}
+
+pub spec fn AnnualDay.is_first_from(self, start: Date, date: Date) -> Bool {
+  start <= date and @falls_on(date) and not @falls_between(start, date)
+}
+
+// From `start` up to the day before `end`.
+pub spec fn AnnualDay.falls_between(self, start: Date, end: Date) -> Bool {
+  any date: Date { @falls_on(date) and start <= date and date < end }
+}
+
+spec fn AnnualDay.falls_on(self, date: Date) -> Bool {
+  date.month == @month and date.day == min(@day, time.days_in_month(date.year, date.month))
 }

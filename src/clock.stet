@@ -15,6 +15,11 @@ pub fn clock_of(item: Item, kind: Kind, owner: Owner, rule: Dormancy) -> Dormanc
 
   claim if succeeds and rule.trigger is :silence { result is not none }
 
+  claim if succeeds and owner.mail_returned_on.is_sorted() {
+    shown_on = owner.interest.last_shown(item.id, kind)
+    result == earliest_clock(item, rule, shown_on, owner.died_on, owner.mail_returned_on)
+  }
+
   last_interest = owner.interest.last_shown(item.id, kind)
   quiet_since = later(item.payable_on, last_interest)
   triggered_on: Date? = match rule.trigger {
@@ -43,6 +48,43 @@ fn first_unanswered_return(owner: Owner, item: Item, last_interest: Date?) -> Da
   })
 
   owner.mail_returned_on.get(too_early)
+}
+
+// Whatever period a policy sets after a death, an item is dormant no later than without one.
+pub proof fn death_never_delays(item: Item, kind: Kind, owner: Owner, rule: Dormancy) {
+  claim if clock_of(item, kind, owner, Dormancy { ..rule, months_after_death: none }) returns some(
+    usual
+  ) and clock_of(item, kind, owner, rule) returns found {
+    found is some(clock) and clock.dormant_on <= usual.dormant_on
+  }
+}
+
+// Of the usual clock and the one that a death starts, the first to run out.
+pub spec fn earliest_clock(
+  item: Item,
+  rule: Dormancy,
+  shown_on: Date?,
+  died_on: Date?,
+  returns: [Date],
+) -> DormancyClock? {
+  opaque
+  quiet_since = max(item.payable_on, shown_on else item.payable_on)
+  unanswered = returns.first_where(
+    day => day >= item.opened_on and (shown_on is not some(shown) or shown < day)
+  )
+  trigger: Date? = if rule.trigger is :silence { quiet_since } else { unanswered }
+  usual = period_from(trigger, quiet_since, rule.months)
+  after_death = period_from(died_on, quiet_since, rule.months_after_death)
+  match (usual, after_death) {
+    (some(first), some(second)) if second.dormant_on < first.dormant_on => after_death
+    (some(_), _) => usual
+    (none, _) => after_death
+  }
+}
+
+spec fn period_from(trigger: Date?, quiet_since: Date, months: Months?) -> DormancyClock? {
+  started_on = max(try trigger, quiet_since)
+  DormancyClock { started_on, dormant_on: try started_on.plus_months(try months) }
 }
 
 // By `date`, the item has been payable and its owner silent for a whole dormancy period. The period

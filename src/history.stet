@@ -31,6 +31,8 @@ pub spec fn rightful_jurisdiction(history: [Event], home: Text) -> Text {
 }
 
 pub spec fn return_dates(history: [Event]) -> [Date] {
+  claim if is_in_order(history) { result.sorted((a, b) => a < b) }
+
   history.filter(event => event.action is :returned_mail(_)).map(event => event.date)
 }
 

@@ -8,6 +8,25 @@ spec fn follows_address(entry: Entry, book: Book, today: Date) -> Bool {
     and entry.is_reachable == not is_unreachable(history)
 }
 
+// An item that holds money has just the clock that its owner's history gives it, and belongs in the
+// first report whose cutoff it makes.
+spec fn has_right_dates(entry: Entry, book: Book, today: Date) -> Bool {
+  opaque
+  law = book.policy.jurisdictions.get(entry.jurisdiction) else return false
+  if entry.balance.held == 0 { return entry.timeline is none }
+  entry.timeline?.clock
+      == rightful_clock(entry.item, book, history_of(entry.item.owner, book, today))
+    and (entry.timeline is not some(timeline)
+      or law.is_first_report_for(timeline.clock.dormant_on, timeline.report_due))
+}
+
+pub spec fn rightful_clock(item: Item, book: Book, history: [Event]) -> DormancyClock? {
+  law = try book.policy.jurisdictions.get(rightful_jurisdiction(history, book.policy.home))
+  rule = try law.dormancy.get(item.property_type)
+  shown_on = last_interest_in(item.id, book, history)
+  earliest_clock(item, rule, shown_on, death_date(history), return_dates(history))
+}
+
 spec fn has_had_notice(entry: Entry, book: Book, today: Date) -> Bool {
   law = book.policy.jurisdictions.get(entry.jurisdiction) else return false
   entry.balance.held < law.notice.waived_below

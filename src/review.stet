@@ -6,10 +6,10 @@ import ./balance { Balance, Overdrawn, balance_of }
 import ./book { Book }
 import ./calendar { OutsideCalendar }
 import ./chronology { is_in_order }
-import ./clock { are_months_apart, clock_of, follows_silence }
+import ./clock { DormancyClock, are_months_apart, clock_of, earliest_clock, follows_silence }
 import ./history {
   death_date, history_of, is_unreachable, kind_in, last_interest_in, letters_since_address,
-  rightful_jurisdiction, shows_interest,
+  return_dates, rightful_jurisdiction, shows_interest,
 }
 import ./notice { NoticeFacts, letters_to_latest_address, notice_of }
 import ./owner { Owner, address_is_read_rightly }
@@ -64,6 +64,10 @@ pub fn review(book: Book, today: Date) -> List<Entry> {
 
   claim if succeeds {
     every entry in result { follows_address(entry, book, today) }
+  }
+
+  claim if succeeds {
+    every entry in result { has_right_dates(entry, book, today) }
   }
 
   events = book.events_through(today)
@@ -134,6 +138,7 @@ fn review_item(book: Book, item: Item, file: OwnerFile, events: [Event], today: 
   }
 
   claim if succeeds { follows_address(result, book, today) }
+  claim if succeeds { has_right_dates(result, book, today) }
   claim if succeeds and result.status is :handover { has_had_notice(result, book, today) }
   claim if succeeds and result.status is :handover { has_lain_dormant(result, book, today) }
 
