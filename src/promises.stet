@@ -73,3 +73,14 @@ spec fn has_been_silent_for(months: Int, item: Item, book: Book, today: Date) ->
     }
   }
 }
+
+pub spec fn without_company_actions(events: [Event]) -> [Event] {
+  events.filter(event => not is_company_action(event.action))
+}
+
+// If two entries are for the same item, and both hold money, they have one clock and report date.
+pub spec fn have_same_dates(entry: Entry, other: Entry) -> Bool {
+  if entry.item != other.item or entry.balance.held == 0 or other.balance.held == 0 { return true }
+  entry.timeline?.clock == other.timeline?.clock
+    and entry.timeline?.report_due == other.timeline?.report_due
+}

@@ -5,12 +5,13 @@ import time { Date, days_between }
 import ./balance { Balance, Overdrawn, balance_of }
 import ./book { Book }
 import ./calendar { OutsideCalendar }
-import ./chronology { is_in_order }
+import ./chronology { filter_keeps_order, in_order, is_in_order }
 import ./clock { DormancyClock, are_months_apart, clock_of, earliest_clock, follows_silence }
 import ./history {
-  death_date, history_of, is_unreachable, kind_in, last_interest_in, letters_since_address,
-  return_dates, rightful_jurisdiction, shows_interest,
+  death_date, history_of, is_unreachable, kind_in, gives_address, last_address, last_interest_given,
+  last_interest_in, letters_since_address, return_dates, rightful_jurisdiction, shows_interest,
 }
+import ./interest { is_company_action }
 import ./notice { NoticeFacts, letters_to_latest_address, notice_of }
 import ./owner { Owner, address_is_read_rightly }
 import ./policy { Dormancy, Kind }
@@ -89,6 +90,28 @@ pub fn review(book: Book, today: Date) -> List<Entry> {
       fail Unreviewable { item: item.id, reason }
     }
   })
+}
+
+// Two books that differ only in the company's mailings, final letters and automatic postings give
+// an item the same clock and report date. If a posting empties an item, it has no clock to compare.
+pub proof fn company_actions_move_no_clock(book: Book, other_book: Book, today: Date) {
+  require identical(book.policy, other_book.policy), identical(book.items, other_book.items)
+  require without_company_actions(book.events) == without_company_actions(other_book.events)
+  claim if review(book, today) returns entries and review(other_book, today) returns others {
+    every entry in entries {
+      every other in others { have_same_dates(entry, other) }
+    }
+  }
+
+  prove every entry: Entry {
+    every other: Entry {
+      if is_dated_by(entry, book, today) and is_dated_by(other, other_book, today) {
+        have_same_dates(entry, other)
+      }
+    }
+  } by {
+    dates_agree(entry, book, other, other_book, today)
+  }
 }
 
 // Letters are kept out of the Owner, so that no clock can see them.

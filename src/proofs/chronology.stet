@@ -44,3 +44,45 @@ proof fn sources_rise_within_a_day(events: [Event]) {
 
   if events.size > 0 { sources_rise_within_a_day(events[..events.size - 1]) }
 }
+
+// Leaving some events out doesn't change the order of the rest.
+pub proof fn filter_keeps_order(events: [Event], keep: fn(Event) -> Bool) {
+  claim in_order(events).filter(keep) == in_order(events.filter(keep))
+
+  if events.last() is some(last) {
+    rest = events[..events.size - 1]
+    filter_keeps_order(rest, keep)
+    filter_keeps_place(last, in_order(rest), keep)
+    prove events.filter(keep) == rest.filter(keep) + [last].filter(keep)
+    order_after_push(rest, last)
+    order_after_push(rest.filter(keep), last)
+  }
+}
+
+spec fn with_placed(event: Event, events: [Event]) -> [Event] {
+  place = place_for(event.date, events)
+  events[..place] + [event] + events[place..]
+}
+
+proof fn order_after_push(events: [Event], last: Event) {
+  claim in_order(events + [last]) == with_placed(last, in_order(events))
+}
+
+proof fn filter_keeps_place(event: Event, events: [Event], keep: fn(Event) -> Bool) {
+  require is_in_order(events)
+  claim with_placed(event, events).filter(keep)
+    == if keep(event) { with_placed(event, events.filter(keep)) } else { events.filter(keep) }
+
+  place = place_for(event.date, events)
+  (earlier, later) = (events[..place].filter(keep), events[place..].filter(keep))
+  prove events.filter(keep) == earlier + later
+  prove every other in events[..place] { other.date <= event.date }
+  place_is_between(event.date, earlier, later)
+  prove with_placed(event, earlier + later) == earlier + [event] + later
+}
+
+proof fn place_is_between(date: Date, earlier: [Event], later: [Event]) {
+  require every event in earlier { event.date <= date }
+  require every event in later { event.date > date }
+  claim place_for(date, earlier + later) == earlier.size
+}

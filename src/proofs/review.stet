@@ -38,3 +38,60 @@ proof fn silence_is_real(
 
   no_interest_is_missed(item, book, today)
 }
+
+spec fn is_dated_by(entry: Entry, book: Book, today: Date) -> Bool {
+  follows_address(entry, book, today) and has_right_dates(entry, book, today)
+}
+
+proof fn dates_agree(entry: Entry, book: Book, other: Entry, other_book: Book, today: Date) {
+  require identical(book.policy, other_book.policy), identical(book.items, other_book.items)
+  require without_company_actions(book.events) == without_company_actions(other_book.events)
+  claim if is_dated_by(entry, book, today) and is_dated_by(other, other_book, today) {
+    have_same_dates(entry, other)
+  }
+
+  item = entry.item
+  history_without_company_actions(item.owner, book, today)
+  history_without_company_actions(item.owner, other_book, today)
+  clock_ignores_company_actions(item, book, book, history_of(item.owner, book, today))
+  clock_ignores_company_actions(item, other_book, book, history_of(item.owner, other_book, today))
+}
+
+proof fn history_without_company_actions(owner: Text, book: Book, today: Date) {
+  claim without_company_actions(history_of(owner, book, today))
+    == in_order(without_company_actions(book.events).filter(event => event.date <= today))
+      .filter(event => event.owner == owner)
+
+  past = book.events.filter(event => event.date <= today)
+  filter_keeps_order(past, event => not is_company_action(event.action))
+  filters_commute(book.events, event => event.date <= today)
+  filters_commute(in_order(past), event => event.owner == owner)
+}
+
+proof fn clock_ignores_company_actions(item: Item, book: Book, other_book: Book, history: [Event]) {
+  require identical(book.policy, other_book.policy), identical(book.items, other_book.items)
+
+  spec rest = without_company_actions(history)
+  claim last_address(history) == last_address(rest)
+  claim rightful_clock(item, book, history) == rightful_clock(item, other_book, rest)
+
+  died_on = death_date(history)
+  prove died_on == death_date(rest)
+  nothing_is_lost(history, event => gives_address(event.action))
+  nothing_is_lost(history, event => event.action is :returned_mail(_))
+  nothing_is_lost(history, event => shows_interest(event, item.id, book, died_on))
+  filter_same(
+    rest,
+    event => shows_interest(event, item.id, book, died_on),
+    event => shows_interest(event, item.id, other_book, died_on),
+  )
+}
+
+proof fn filters_commute(events: [Event], keep: fn(Event) -> Bool) {
+  claim without_company_actions(events.filter(keep)) == without_company_actions(events).filter(keep)
+}
+
+proof fn nothing_is_lost(events: [Event], keep: fn(Event) -> Bool) {
+  require every event in events { not (keep(event) and is_company_action(event.action)) }
+  claim without_company_actions(events).filter(keep) == events.filter(keep)
+}
