@@ -1,6 +1,6 @@
 // What an owner's history says, in the words of README.md and NOTES.md. Only claims use this. It
 // calls none of the code that decides these things, so that one slip can't change both.
-import time { Date }
+import time { Date, days_between }
 import ./book { Book }
 import ./chronology { in_order, is_in_order }
 import ./policy { Kind }
@@ -41,6 +41,35 @@ pub spec fn is_unreachable(history: [Event]) -> Bool {
   any event in history {
     event.action is :returned_mail(_) and event.date > address.date
   }
+}
+
+// This event is a final letter about the item. The owner hasn't answered it, or moved since.
+pub spec fn is_open_letter(at: Int, item_id: Str, book: Book, history: [Event]) -> Bool {
+  letter = history.get(at) else return false
+  letter.action is :final_letter(id)
+    and id == item_id
+    and is_unanswered(letter.date, item_id, book, history)
+    and every later in at..history.size { not gives_address(history[later].action) }
+}
+
+pub spec fn is_unanswered(sent_on: Date, item_id: Str, book: Book, history: [Event]) -> Bool {
+  every event in history {
+    if shows_interest(event, item_id, book, death_date(history)) { event.date < sent_on }
+  }
+}
+
+pub spec fn letters_that_count(
+  item_id: Str,
+  book: Book,
+  history: [Event],
+  report_due: Date,
+  window_days: Int,
+) -> [Date] {
+  opaque
+  letters_since_address(item_id, history).filter(sent_on => {
+    days_between(sent_on, report_due) <= window_days
+      and is_unanswered(sent_on, item_id, book, history)
+  })
 }
 
 // The dates of the final letters about the item, apart from any before the owner's latest address.

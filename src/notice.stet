@@ -36,6 +36,11 @@ pub fn notice_of(facts: NoticeFacts, rule: NoticeRule) -> Notice {
     facts.held < rule.waived_below or (rule.waived_if_unreachable and not facts.is_reachable)
   }
 
+  claim if succeeds {
+    letters = facts.timely_letters(rule.window_days)
+    result.follows(rule, letters, facts.held, facts.is_reachable, facts.report_due)
+  }
+
   send_from = days_after(facts.report_due, -rule.window_days)
   if facts.letters.first_where(sent_on => sent_on >= send_from and not was_answered(sent_on, facts))
       is some(sent_on) {
@@ -73,4 +78,36 @@ pub fn letters_to_latest_address(events: [Event]) -> Map<Text, List<Date>> {
   }
 
   letters
+}
+
+pub spec fn NoticeFacts.timely_letters(self, window_days: Int) -> [Date] {
+  opaque
+  @letters.filter(sent_on => {
+    days_between(sent_on, @report_due) <= window_days
+      and (@last_interest is not some(shown_on) or shown_on < sent_on)
+  })
+}
+
+// The notice is just what the rule gives, if these are the letters that count.
+pub spec fn Notice.follows(
+  self,
+  rule: NoticeRule,
+  letters: [Date],
+  held: Amount,
+  is_reachable: Bool,
+  report_due: Date,
+) -> Bool {
+  is_small = held < rule.waived_below
+  is_lost = rule.waived_if_unreachable and not is_reachable
+  match self {
+    :sent(sent_on, ends_on) =>
+      letters.first() == sent_on and days_between(sent_on, ends_on) == rule.days
+    :waived(:small_balance) => letters.size == 0 and is_small
+    :waived(:unreachable_owner) => letters.size == 0 and is_lost
+    :unsent(send_from, send_by) => letters.size == 0
+      and not is_small
+      and not is_lost
+      and days_between(send_from, report_due) == rule.window_days
+      and days_between(send_by, report_due) == rule.days
+  }
 }

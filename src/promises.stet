@@ -3,6 +3,7 @@ part of review
 
 // Money goes to the jurisdiction of its own owner's last known address.
 spec fn follows_address(entry: Entry, book: Book, today: Date) -> Bool {
+  opaque
   history = history_of(entry.item.owner, book, today)
   entry.jurisdiction == rightful_jurisdiction(history, book.policy.home)
     and entry.is_reachable == not is_unreachable(history)
@@ -28,17 +29,53 @@ pub spec fn rightful_clock(item: Item, book: Book, history: [Event]) -> Dormancy
 }
 
 spec fn has_had_notice(entry: Entry, book: Book, today: Date) -> Bool {
+  opaque
   law = book.policy.jurisdictions.get(entry.jurisdiction) else return false
+  timeline = entry.timeline else return false
+  history = history_of(entry.item.owner, book, today)
   entry.balance.held < law.notice.waived_below
-    or (law.notice.waived_if_unreachable and not entry.is_reachable)
-    or any event in book.events {
-      event.action is :final_letter(id)
-        and id == entry.item.id
-        and days_between(event.date, today) >= law.notice.days
+    or (law.notice.waived_if_unreachable and is_unreachable(history))
+    or any at in 0..history.size {
+      is_open_letter(at, entry.item.id, book, history)
+        and days_between(history[at].date, timeline.report_due) <= law.notice.window_days
+        and days_between(history[at].date, today) >= law.notice.days
     }
 }
 
+// The status is exact, so all that's due is listed, and every owner who's owed a letter is named.
+spec fn has_right_status(entry: Entry, book: Book, today: Date) -> Bool {
+  opaque
+  law = book.policy.jurisdictions.get(entry.jurisdiction) else return false
+  if entry.balance.held == 0 { return entry.status is :closed }
+  if law.exempt.has(entry.item.property_type) { return entry.status is :exempt }
+  if not law.dormancy.has(entry.item.property_type) { return false }
+  timeline = entry.timeline else return entry.status is :active
+
+  is_dormant = timeline.clock.dormant_on <= today
+  is_due = is_dormant and law.has_come_up(timeline.report_due, today)
+  idle: Status = if is_dormant { :waiting } else { :active }
+  expected: Status = match timeline.notice {
+    :unsent(send_from, _) => if send_from <= today { :needs_letter } else { idle }
+    :sent(_, ends_on) if today < ends_on => :in_notice
+    :sent(_, _) => if is_due { :handover } else { :waiting }
+    :waived(_) => if is_due { :handover } else { idle }
+  }
+
+  entry.status == expected
+}
+
+spec fn has_right_notice(entry: Entry, book: Book, today: Date) -> Bool {
+  opaque
+  law = book.policy.jurisdictions.get(entry.jurisdiction) else return false
+  timeline = entry.timeline else return true
+  history = history_of(entry.item.owner, book, today)
+  due = timeline.report_due
+  letters = letters_that_count(entry.item.id, book, history, due, law.notice.window_days)
+  timeline.notice.follows(law.notice, letters, entry.balance.held, not is_unreachable(history), due)
+}
+
 spec fn is_accounted_for(entry: Entry, book: Book, today: Date) -> Bool {
+  opaque
   entry.balance.accounts_for(entry.item, events_about(entry.item, book, today))
 }
 

@@ -8,8 +8,9 @@ import ./calendar { OutsideCalendar }
 import ./chronology { filter_keeps_order, in_order, is_in_order }
 import ./clock { DormancyClock, are_months_apart, clock_of, earliest_clock, follows_silence }
 import ./history {
-  death_date, history_of, is_unreachable, kind_in, gives_address, last_address, last_interest_given,
-  last_interest_in, letters_since_address, return_dates, rightful_jurisdiction, shows_interest,
+  death_date, history_of, is_open_letter, is_unanswered, is_unreachable, kind_in, gives_address,
+  last_address, last_interest_given, last_interest_in, letters_since_address, letters_that_count,
+  return_dates, rightful_jurisdiction, shows_interest,
 }
 import ./interest { is_company_action }
 import ./notice { NoticeFacts, letters_to_latest_address, notice_of }
@@ -68,7 +69,11 @@ pub fn review(book: Book, today: Date) -> List<Entry> {
   }
 
   claim if succeeds {
-    every entry in result { has_right_dates(entry, book, today) }
+    every entry in result {
+      has_right_dates(entry, book, today)
+        and has_right_notice(entry, book, today)
+        and has_right_status(entry, book, today)
+    }
   }
 
   events = book.events_through(today)
@@ -80,6 +85,7 @@ pub fn review(book: Book, today: Date) -> List<Entry> {
     file = files.get(item.owner) else empty_file
     own_events = by_item.get(item.id) else []
     prove own_events == events.filter(event => event.action.item() == item.id)
+    prove file.sums_up(history_of(item.owner, book, today), book)
     review_item(book, item, file, own_events, today) catch e {
       reason: Reason = match e {
         Overdrawn(overdrawn) => :overdrawn(overdrawn)
@@ -125,6 +131,7 @@ fn OwnerFile.of(book: Book, history: [Event]) -> OwnerFile {
 }
 
 spec fn OwnerFile.sums_up(self, history: [Event], book: Book) -> Bool {
+  opaque
   @owner.has_addresses_of(history) and @owner.has_interest_of(history, book) and every id: Text {
     (@letters.get(id) else []) == letters_since_address(id, history)
   }
@@ -162,11 +169,14 @@ fn review_item(book: Book, item: Item, file: OwnerFile, events: [Event], today: 
 
   claim if succeeds { follows_address(result, book, today) }
   claim if succeeds { has_right_dates(result, book, today) }
+  claim if succeeds { has_right_notice(result, book, today) }
+  claim if succeeds { has_right_status(result, book, today) }
   claim if succeeds and result.status is :handover { has_had_notice(result, book, today) }
   claim if succeeds and result.status is :handover { has_lain_dormant(result, book, today) }
 
   owner = file.owner
-  proof address_is_read_rightly(owner, history_of(item.owner, book, today), book.policy.home)
+  spec history = history_of(item.owner, book, today)
+  proof address_is_read_rightly(owner, history, book.policy.home)
   entry = Entry {
     item,
     balance: balance_of(item, events),
@@ -175,6 +185,7 @@ fn review_item(book: Book, item: Item, file: OwnerFile, events: [Event], today: 
     status: :active,
   }
 
+  prove entry.balance.accounts_for(item, events_about(item, book, today))
   law = book.policy.jurisdictions[entry.jurisdiction]
   if entry.balance.held == 0 { return Entry { ..entry, status: :closed } }
   if law.exempt.has(item.property_type) { return Entry { ..entry, status: :exempt } }
@@ -182,6 +193,8 @@ fn review_item(book: Book, item: Item, file: OwnerFile, events: [Event], today: 
   kind = book.kind_of(item.id)
   dormancy = law.dormancy.get(item.property_type)
     else fail MissingPeriod { jurisdiction: entry.jurisdiction, property_type: item.property_type }
+  prove owner.interest.last_shown(item.id, kind) == last_interest_in(item.id, book, history)
+  prove owner.mail_returned_on.is_sorted()
   clock = clock_of(item, kind, owner, dormancy) else return entry
   prove if clock.dormant_on <= today { follows_silence(today, item, kind, owner, dormancy) }
   proof silence_is_real(item, kind, owner, dormancy, book, today)
@@ -197,13 +210,8 @@ fn review_item(book: Book, item: Item, file: OwnerFile, events: [Event], today: 
 
   timeline = Timeline { clock, report_due, notice: notice_of(facts, law.notice) }
 
-  // The letter that started the notice period is one of the book's.
-  proof letters_are_in_the_book(item, book, today)
-  prove if timeline.notice is :sent(sent_on, _) {
-    any event in book.events {
-      event.action is :final_letter(id) and id == item.id and event.date == sent_on
-    }
-  }
-
-  Entry { ..entry, status: timeline.status(today, law.next_report(today)), timeline }
+  timed = Entry { ..entry, status: timeline.status(today, law.next_report(today)), timeline }
+  proof timely_letters_count(facts, item.id, book, history, law.notice.window_days)
+  proof listing_follows_notice(timed, book, today)
+  timed
 }
