@@ -57,14 +57,14 @@ pub spec fn Balance.handed_to(self, jurisdiction: Str) -> Money {
   })
 }
 
-spec fn paid_in(action: Action) -> Money {
+pub spec fn paid_in(action: Action) -> Money {
   if action is :deposit(_, amount) | :automatic_credit(_, amount) { amount } else { 0 }
 }
 
-spec fn paid_back(action: Action) -> Money {
+pub spec fn paid_back(action: Action) -> Money {
   if action is :withdrawal(_, amount) | :automatic_payment(_, amount) { amount } else { 0 }
 }
 
-spec fn paid_over(jurisdiction: Str, action: Action) -> Money {
+pub spec fn paid_over(jurisdiction: Str, action: Action) -> Money {
   if action is :handover(_, amount, receiver) and receiver == jurisdiction { amount } else { 0 }
 }

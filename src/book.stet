@@ -13,6 +13,14 @@ pub type Book {
   // All the money that ever came in. As this fits in an Amount, so does any balance or total.
   received: Amount = 0,
 }
+  // No two items share an id, so no event's money is counted twice.
+  claim every id, item in @items { item.id == id }
+  // Nor is any left out of a review, or filed under another owner.
+  claim every event in @events {
+    if event.action.item() is some(id) {
+      @items.get(id) is some(item) and item.owner == event.owner and item.opened_on <= event.date
+    }
+  }
 
 pub table Refusal        | message: Str {
   duplicate_item         | "another item has that id"

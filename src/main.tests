@@ -59,6 +59,30 @@ test "totals adds up to all that came in" with scenarios {
   })
 }
 
+test "totals shows a handover under the jurisdiction that received it" with scenarios {
+  expected = """
+    money,jurisdiction,amount
+    kept,,8196.12
+    returned,,315.00
+    to_hand_over,North,800.00
+    handed_over,South,12.40
+    handed_over,North,6658.75
+    total,,15982.27
+    """
+
+  // Ann lives in North, and Dee in South.
+  handovers = """
+    2026-08-01,ann,handover,PAY-1,12.40,South
+    2026-08-01,dee,handover,SAV-4,6000.00,North
+    2026-08-01,dee,handover,PAY-2,18.75,North
+    """
+  with_example(() => {
+    write_file("book/events.csv", "{events_csv}{handovers}\n")
+    expect run_command("totals book --as-of 2026-08-15 --csv")
+      == CommandResult { stdout: "{expected}\n" }
+  })
+}
+
 test "explain gives a reason for each of the owner's events" with scenarios {
   expected = """
     date        event            item   refreshes

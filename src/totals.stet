@@ -1,7 +1,12 @@
 // Adds up a review, so that it can be reconciled with the company's ledger.
-import ./balance { Balance }
+part proofs/totals
+
+import time { Date }
+import ./balance { Balance, paid_back, paid_in, paid_over }
+import ./book { Book }
 import ./money { Money }
-import ./review { Entry }
+import ./records { Event, Item }
+import ./review { Entry, review }
 
 // The Maps are by jurisdiction.
 pub data Totals {
@@ -42,6 +47,24 @@ pub fn totals_of(entries: [Entry]) -> Totals {
   }
 
   totals
+}
+
+// The totals of a review reconcile with the book itself. A jurisdiction is shown as having received
+// just what the book says was handed over to it, and no cent is lost or made up on the way.
+pub proof fn totals_match_the_book(book: Book, today: Date, name: Text) {
+  spec past = book.events.filter(event => event.date <= today)
+  spec opened = book.items.values().filter(item => item.opened_on <= today)
+  claim if review(book, today) returns entries and totals_of(entries) returns totals {
+    (totals.handed_over.get(name) else 0) == past.sum(event => paid_over(name, event.action))
+      and totals.returned == past.sum(event => paid_back(event.action))
+      and totals.kept
+          + totals.to_hand_over.values().sum()
+          + totals.returned
+          + totals.handed_over.values().sum()
+        == opened.sum(item => item.amount) + past.sum(event => paid_in(event.action))
+  }
+
+  if review(book, today) returns entries { entries_match_the_book(entries, book, today, name) }
 }
 
 fn add_handovers(edit handed_over: Map<Text, Money>, balance: Balance) {
