@@ -1,6 +1,7 @@
 // Says, for an auditor, why each of an owner's events did or didn't refresh an item.
 import time { Date }
 import ./book { Book }
+import ./history { death_date, history_of, shows_interest }
 import ./interest { judge }
 import ./owner { Owner }
 import ./records { Event }
@@ -14,6 +15,19 @@ NoSuchItem is Shown {
 }
 
 pub fn explain(book: Book, item_id: Str, today: Date) -> List<Finding> {
+  claim fails == not book.items.has(item_id)
+
+  // Every event of the owner's is shown, and those marked as refreshing are the ones a review
+  // counts.
+  claim if succeeds and book.items.get(item_id) is some(item) {
+    history = history_of(item.owner, book, today)
+    result.map(finding => finding.event) == history and every finding in result {
+      (finding.effect is :refreshes)
+        == (finding.event.date >= item.opened_on
+          and shows_interest(finding.event, item_id, book, death_date(history)))
+    }
+  }
+
   item = book.items.get(item_id) else fail NoSuchItem { id: item_id }
   kind = book.kind_of(item_id)
   events = book.events_through(today).filter(event => event.owner == item.owner)

@@ -13,3 +13,10 @@ test "the same events refresh one item and not another" {
   expect explain(book, "P1", date("2025-01-01")).map(finding => finding.effect)
     == [:interest_elsewhere, :interest_elsewhere, :refreshes]
 }
+
+test "interest counts on the day that an item is opened, and only if it's the owner's" {
+  items = [anns("S1", "savings"), records.Item { ..anns("S2", "savings"), owner: "bo" }]
+  call = on("2020-01-15", :contact(none))
+  book = book_of(items, [Event { ..call, owner: "bo" }, call])
+  expect explain(book, "S1", date("2020-01-15")) == [Finding { event: call, effect: :refreshes }]
+}
