@@ -53,8 +53,6 @@ pub proof fn filter_keeps_order(events: [Event], keep: fn(Event) -> Bool) {
     rest = events[..events.size - 1]
     filter_keeps_order(rest, keep)
     filter_keeps_place(last, in_order(rest), keep)
-    prove events.filter(keep) == rest.filter(keep) + [last].filter(keep)
-    order_after_push(rest, last)
     order_after_push(rest.filter(keep), last)
   }
 }

@@ -107,11 +107,6 @@ proof fn clock_ignores_company_actions(item: Item, book: Book, other_book: Book,
   nothing_is_lost(history, event => gives_address(event.action))
   nothing_is_lost(history, event => event.action is :returned_mail(_))
   nothing_is_lost(history, event => shows_interest(event, item.id, book, died_on))
-  filter_same(
-    rest,
-    event => shows_interest(event, item.id, book, died_on),
-    event => shows_interest(event, item.id, other_book, died_on),
-  )
 }
 
 proof fn filters_commute(events: [Event], keep: fn(Event) -> Bool) {

@@ -67,7 +67,6 @@ proof fn sum_by_item(items: [Item], events: [Event], amount: fn(Event) -> Money)
     rest = events[..events.size - 1]
     sum_by_item(items, rest, amount)
     one_more_event(items, rest, last, amount)
-    prove events == rest + [last]
   }
 }
 
