@@ -54,6 +54,15 @@ pub fn Action.address(self) -> Address? {
   if self is :address_change(address) | :address_on_file(address) { address } else { none }
 }
 
+pub fn Action.moves_money(self) -> Bool {
+  match self {
+    :deposit(_, _) | :withdrawal(_, _) | :handover(_, _, _) => true
+    :automatic_credit(_, _) | :automatic_payment(_, _) => true
+    :contact(_) | :estate_contact(_) | :address_change(_) | :address_on_file(_) => false
+    :mailing(_) | :final_letter(_) | :returned_mail(_) | :death => false
+  }
+}
+
 // What the action adds to its item.
 pub fn Action.inflow(self) -> Amount {
   if self is :deposit(_, amount) | :automatic_credit(_, amount) { amount } else { 0 }

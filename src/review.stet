@@ -2,7 +2,7 @@
 part promises, proofs/review
 
 import time { Date, days_between }
-import ./balance { Balance, Overdrawn, balance_of }
+import ./balance { Balance, Overdrawn, balance_of, paid_back, paid_in, paid_over }
 import ./book { Book }
 import ./calendar { OutsideCalendar }
 import ./chronology { filter_keeps_order, in_order, is_in_order }
@@ -13,6 +13,7 @@ import ./history {
   return_dates, rightful_jurisdiction, shows_interest,
 }
 import ./interest { is_company_action }
+import ./money { Money }
 import ./notice { NoticeFacts, letters_to_latest_address, notice_of }
 import ./owner { Owner, address_is_read_rightly }
 import ./policy { Dormancy, Kind }
@@ -77,16 +78,15 @@ pub fn review(book: Book, today: Date) -> List<Entry> {
   }
 
   events = book.events_through(today)
-  by_item = group_by_item(events)
   files = files_by_owner(book, events)
+  by_item = postings_by_item(events)
   empty_file = OwnerFile.of(book, [])
 
-  book.items.values().filter(item => item.opened_on <= today).map(item => {
+  book.items.values().into_filtered(item => item.opened_on <= today).map(item => {
     file = files.get(item.owner) else empty_file
-    own_events = by_item.get(item.id) else []
-    prove own_events == events.filter(event => event.action.item() == item.id)
+    postings = by_item.get(item.id) else []
     prove file.sums_up(history_of(item.owner, book, today), book)
-    review_item(book, item, file, own_events, today) catch e {
+    review_item(book, item, file, postings, today) catch e {
       reason: Reason = match e {
         Overdrawn(overdrawn) => :overdrawn(overdrawn)
         MissingPeriod(missing) => :missing_period(missing)
@@ -152,16 +152,26 @@ fn files_by_owner(book: Book, events: [Event]) -> Map<Text, OwnerFile> {
   files
 }
 
-fn group_by_item(events: [Event]) -> Map<Str?, List<Event>> {
-  claim every id: Text {
-    (result.get(id) else []) == events.filter(event => event.action.item() == id)
+fn postings_by_item(events: [Event]) -> Map<Text, List<Event>> {
+  claim every id: Text { (result.get(id) else []) == postings_to(id, events) }
+
+  var postings = Map<Text, List<Event>>()
+  for event in events {
+    if event.action.moves_money() and event.action.item() is some(id) {
+      postings.get_or_insert(id, []).push(event)
+    }
   }
 
-  events.group_by(event => event.action.item())
+  postings
 }
 
-fn review_item(book: Book, item: Item, file: OwnerFile, events: [Event], today: Date) -> Entry {
-  proved require is_permutation(events, events_about(item, book, today))
+spec fn postings_to(item_id: Str, events: [Event]) -> [Event] {
+  events.filter(event => event.action.moves_money() and event.action.item() == item_id)
+}
+
+fn review_item(book: Book, item: Item, file: OwnerFile, postings: [Event], today: Date) -> Entry {
+  proved require postings
+    == postings_to(item.id, in_order(book.events.filter(event => event.date <= today)))
   proved require file.sums_up(history_of(item.owner, book, today), book)
   claim if succeeds {
     result.item == item and is_accounted_for(result, book, today)
@@ -179,13 +189,13 @@ fn review_item(book: Book, item: Item, file: OwnerFile, events: [Event], today: 
   proof address_is_read_rightly(owner, history, book.policy.home)
   entry = Entry {
     item,
-    balance: balance_of(item, events),
+    balance: balance_of(item, postings),
     jurisdiction: owner.jurisdiction(book.policy.home),
     is_reachable: owner.is_reachable(),
     status: :active,
   }
 
-  prove entry.balance.accounts_for(item, events_about(item, book, today))
+  proof postings_are_enough(entry.balance, item, book, today)
   law = book.policy.jurisdictions[entry.jurisdiction]
   if entry.balance.held == 0 { return Entry { ..entry, status: :closed } }
   if law.exempt.has(item.property_type) { return Entry { ..entry, status: :exempt } }

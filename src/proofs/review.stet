@@ -1,6 +1,32 @@
 // Lemmas that lead from an owner's history back to the book's events.
 part of review
 
+proof fn postings_are_enough(balance: Balance, item: Item, book: Book, today: Date) {
+  spec past = book.events.filter(event => event.date <= today)
+
+  require balance.accounts_for(item, postings_to(item.id, in_order(past)))
+
+  claim balance.accounts_for(item, events_about(item, book, today))
+
+  postings_have_the_sum(item.id, past, event => paid_in(event.action))
+  postings_have_the_sum(item.id, past, event => paid_back(event.action))
+  prove every name: Text {
+    balance.handed_to(name)
+      == events_about(item, book, today).sum(event => paid_over(name, event.action))
+  } by {
+    postings_have_the_sum(item.id, past, event => paid_over(name, event.action))
+  }
+}
+
+proof fn postings_have_the_sum(item_id: Text, events: [Event], amount: fn(Event) -> Money) {
+  require every event in events { event.action.moves_money() or amount(event) == 0 }
+  claim postings_to(item_id, in_order(events)).sum(amount)
+    == events.filter(event => event.action.item() == item_id).sum(amount)
+
+  prove postings_to(item_id, in_order(events)).sum(amount)
+    == postings_to(item_id, events).sum(amount)
+}
+
 proof fn listing_follows_notice(entry: Entry, book: Book, today: Date) {
   require has_right_notice(entry, book, today), has_right_status(entry, book, today)
   claim if entry.status is :handover { has_had_notice(entry, book, today) }
