@@ -103,7 +103,7 @@ pub spec fn Notice.follows(
     :sent(sent_on, ends_on) =>
       letters.first() == sent_on and days_between(sent_on, ends_on) == rule.days
     :waived(:small_balance) => letters.size == 0 and is_small
-    :waived(:unreachable_owner) => letters.size == 0 and is_lost
+    :waived(:unreachable_owner) => letters.size == 0 and is_lost and not is_small
     :unsent(send_from, send_by) => letters.size == 0
       and not is_small
       and not is_lost
