@@ -53,17 +53,12 @@ pub proof fn filter_keeps_order(events: [Event], keep: fn(Event) -> Bool) {
     rest = events[..events.size - 1]
     filter_keeps_order(rest, keep)
     filter_keeps_place(last, in_order(rest), keep)
-    order_after_push(rest.filter(keep), last)
   }
 }
 
 spec fn with_placed(event: Event, events: [Event]) -> [Event] {
   place = place_for(event.date, events)
   events[..place] + [event] + events[place..]
-}
-
-proof fn order_after_push(events: [Event], last: Event) {
-  claim in_order(events + [last]) == with_placed(last, in_order(events))
 }
 
 proof fn filter_keeps_place(event: Event, events: [Event], keep: fn(Event) -> Bool) {
