@@ -33,9 +33,11 @@ SPEC.md is a brief, so these were decided here, mostly after common practice in 
   before the item was opened, or on a day when the owner refreshed the item.
 - An owner is unreachable if they have no address, or mail came back after the day of their latest.
   Only a new address mends that.
+- Every address event counts as a new address, even if it's in the same jurisdiction as the last.
 - A final letter counts if it went out once the window had opened, after the day of the owner's last
-  interest in the item, and not before their latest address, even earlier on the same day. The first
-  such letter starts the notice period, even if it comes back, and even if it could have been waived.
+  interest in the item, and not before their latest address, even earlier on the same day. The
+  first such letter starts the notice period, even if it comes back, and even if it could have been
+  waived.
 - `waived_below` is compared with each item's balance, and not with its owner's total.
 - A report is still the next one on the day that it's due. An item that missed its report keeps that
   date, is marked overdue, and is listed as soon as its notice has run.

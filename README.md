@@ -76,21 +76,37 @@ to `review` or `explain`. `totals_of` adds up a review. src/command/ is only for
     to_report = review(book, today).filter(entry => entry.status is :handover)
 
 ## What's proved, and what's tested
-Proved, for every call that returns:
-- Recording a company mailing, a final letter or an automatic posting changes nothing in the
-  owner's record, which is all that a clock knows of events.
-- An item is listed for handover only if the book has a final letter for it that's at least the
-  notice period old, or the policy waives the letter for its balance or for an owner who was found
-  to be unreachable.
-- An item is listed only if a whole dormancy period has passed since it became payable, and since
-  the last interest in the owner's record. If the owner has died, that may be the shorter period.
-- A review has one entry for each item opened so far. What it shows as held, returned and handed
-  over adds up to what came in. The totals count each cent once, and a jurisdiction is due just what's
-  listed for it.
+Proved of every review that succeeds, for any policy, book and day, in terms of the book's own events:
+- **Company actions.** Adding or removing mailings, final letters and automatic postings changes no
+  item's dormancy clock or report date, as long as the item holds money both with and without them.
+- **Notice.** An item is listed for handover only if a final letter about it is at least the notice
+  period old, and went out once the window had opened, after the owner's last interest in the item,
+  and with no address recorded since. The only exceptions are the policy's waivers, for a small
+  balance or for an owner whose events show that they're unreachable.
+- **Dormancy.** An item is listed only if a whole dormancy period has passed since it became payable,
+  and since each event that refreshes it by the rules above. The period after a death will only do if
+  it has also passed since that death, and having such a period never puts dormancy off.
+- **Jurisdiction.** An item is under the jurisdiction of its owner's last known address, or the
+  company's home if that's foreign or unknown. Of two addresses on one day, the one given last counts.
+- **Money.** There's one entry for each item opened so far. In each entry, and in the totals, what's
+  held, returned and handed over adds up to what came in. The amounts returned, and handed over to each
+  jurisdiction, are just what the events say. A jurisdiction is due just what's listed for it.
+- **Nothing is missed.** Each entry's clock, report date, notice dates and status are exactly what the
+  rules give, so everything that's due is listed, and so is every letter that can go out.
 
-Only tested, by examples and against a slow model on random books: finding each owner's record, which
-other events count as interest and what they refresh, exact dormancy and report dates, which
-jurisdiction receives the money, who is unreachable, and that everything due is listed. Reading the
-files, printing and `explain` are tested by examples. Overflow and lookups are checked at run time.
+It's also proved that `explain` gives all of the owner's events so far, in order, and marks as
+refreshing just those that a review takes for interest in the item, from the day that it was opened.
 
-A book is held in memory. Listing 2 million items with 8 million events took 15 s and 5.4 GB.
+The claims are on `review`, `totals_of` and `explain`, or beside them. Their terms are mostly defined
+in src/promises.stet and src/history.stet, and their lemmas are in src/proofs/.
+
+Where the proofs stop:
+- They begin with a `Book`, and end with entries, totals and findings. Reading the files and printing,
+  including the sum in the `total` row, are only tested, by examples and with damaged files. The reason
+  that `explain` gives when an event doesn't refresh an item is only tested too.
+- They don't say when a book or a review is refused. That a sound book gets its review is only tested,
+  on random books and policies, where every field of every entry is compared with a slow model's. The
+  refusals are tested by examples.
+- Overflow and lookups are checked at run time.
+
+A book is held in memory. Listing 2 million items with 8 million events took 10 s and 4.5 GB.
