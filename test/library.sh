@@ -1,0 +1,54 @@
+#!/bin/sh
+# Adds the library to another program, as its users would, and calls it from there.
+set -eu
+
+library=$(cd "$(dirname "$0")/.." && pwd)
+caller=$(mktemp -d)
+trap 'rm -rf "$caller"' EXIT
+cd "$caller"
+
+stet new . tool empty
+stet add "$library" acme/unclaimed
+cp "$library/example/policy.json" src/
+rm -f src/main.tests
+
+cat > src/main.stet <<'END'
+import acme/unclaimed { Book, Event, Item, Policy, explain, review, totals_of }
+import json
+import time { Date }
+
+const policy_json: Str = embed "policy.json"
+
+fn date(text: Str) -> Date { Date.read(text) else panic("each date here is valid") }
+
+fn main() {
+  (opened_on, sent_on, today) = (date("2025-03-14"), date("2026-06-01"), date("2026-08-15"))
+  var book = Book.new(json.decode_strict<Policy>(policy_json))
+  book.add_item(Item {
+    id: "P1",
+    owner: "ann",
+    property_type: "payroll",
+    amount: 812.40,
+    opened_on,
+    payable_on: opened_on,
+  })
+
+  book.add_event(Event { date: sent_on, owner: "ann", action: :final_letter("P1") })
+
+  entries = review(book, today)
+  for entry in entries { Console.print("{entry.item.id}: {entry.status}") }
+  for name, amount in totals_of(entries).to_hand_over { Console.print("{name}: {amount}") }
+  for finding in explain(book, "P1", today) { Console.print("letter: {finding.effect}") }
+  _ = explain(book, "P2", today) catch e { Console.print("{e}") }
+}
+END
+
+cat > expected <<'END'
+P1: handover
+North: 812.40
+letter: company_action
+there's no item P2
+END
+
+stet run src/main.stet > output
+diff expected output
