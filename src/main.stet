@@ -3,12 +3,9 @@ import cli
 import io
 import system
 import time { Date }
-import ./book { Book }
+import unclaimed { Book, explain, review, totals_of }
 import ./command/input
 import ./command/sheets { Sheet }
-import ./explain { explain }
-import ./review { review }
-import ./totals { totals_of }
 
 // Decides when owners must be contacted, and which jurisdiction receives their unclaimed money.
 data Options {

@@ -2,10 +2,7 @@
 import csv
 import json
 import time { Date }
-import ../book { Book, Refusal }
-import ../money { Amount }
-import ../policy { Policy }
-import ../records { Action, Address, Event, Item }
+import unclaimed { Action, Address, Amount, Book, Event, Item, Policy, Refusal }
 
 pub table File | file_name: Str {
   policy       | "policy.json"

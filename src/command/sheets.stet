@@ -1,10 +1,8 @@
 // Lays out what the library decided as rows and columns.
 import csv
 import time { Date }
+import unclaimed { Effect, Entry, Finding, Totals }
 import unicode
-import ../explain { Effect, Finding }
-import ../review { Entry }
-import ../totals { Totals }
 
 pub data Sheet { headings: List<Text>, rows: List<List<Text>> }
 
