@@ -67,8 +67,11 @@ Money goes to the jurisdiction of the owner's last known address, even if mail t
 If the address is foreign or unknown, it goes to the company's home.
 
 ## The library
-The modules directly in src/, apart from main, read no files and no clock. Fill a `Book`, and pass it
-to `review` or `explain`. `totals_of` adds up a review. src/command/ is only for the command.
+In your own program, run `stet add DIR acme/unclaimed`, where DIR is this folder and `acme` is a scope
+of your choice. The library reads no files and no clock, and unclaimed.stet lists all that it offers.
+Fill a `Book`, and pass it to `review` or `explain`. `totals_of` adds up a review.
+
+    import acme/unclaimed { Book, Event, Item, review }
 
     var book = Book.new(policy)
     book.add_item(Item { id: "P1", owner: "ann", property_type: "payroll", amount: 812.40, opened_on, payable_on })
@@ -97,8 +100,9 @@ Proved of every review that succeeds, for any policy, book and day, in terms of 
 It's also proved that `explain` gives all of the owner's events so far, in order, and marks as
 refreshing just those that a review takes for interest in the item, from the day that it was opened.
 
-The claims are on `review`, `totals_of` and `explain`, or beside them. Their terms are mostly defined
-in src/promises.stet and src/history.stet, and their lemmas are in src/proofs/.
+The claims are in src/, on or beside the `review`, `totals_of` and `explain` that unclaimed.stet passes
+each call to. Their terms are mostly defined in src/promises.stet and src/history.stet, and their
+lemmas are in src/proofs/.
 
 Where the proofs stop:
 - They begin with a `Book`, and end with entries, totals and findings. Reading the files and printing,

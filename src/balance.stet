@@ -40,7 +40,7 @@ fn Balance.release(edit self, amount: Amount, date: Date) {
 }
 
 // Every cent that came in is held, returned or handed over, just as the item's events say.
-pub spec fn Balance.accounts_for(self, item: Item, events: [Event]) -> Bool {
+internal spec fn Balance.accounts_for(self, item: Item, events: [Event]) -> Bool {
   @held + @returned + @handovers.sum(handover => handover.amount)
       == item.amount + events.sum(event => paid_in(event.action))
     and @returned == events.sum(event => paid_back(event.action))
@@ -49,7 +49,7 @@ pub spec fn Balance.accounts_for(self, item: Item, events: [Event]) -> Bool {
     }
 }
 
-pub spec fn Balance.handed_to(self, jurisdiction: Str) -> Money {
+internal spec fn Balance.handed_to(self, jurisdiction: Str) -> Money {
   @handovers.sum(handover => if handover.jurisdiction == jurisdiction {
     handover.amount
   } else {

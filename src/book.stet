@@ -36,7 +36,7 @@ pub table Refusal        | message: Str {
 
 pub fn Book.new(take policy: Policy) -> Book { Book { policy } }
 
-pub fn Book.add_item(edit self, item: Item) {
+pub fn Book.add_item(edit self, item: Item) fails Refusal {
   claim if fails { identical(self, old self) } else { @items.get(item.id) == item }
   claim every id, earlier in old @items { @items.get(id) == earlier }
 
@@ -50,7 +50,7 @@ pub fn Book.add_item(edit self, item: Item) {
 
 // Events may be added in any order of dates, once their owner's items have been. Those of one day
 // are taken to have happened in the order that they're added.
-pub fn Book.add_event(edit self, event: Event) {
+pub fn Book.add_event(edit self, event: Event) fails Refusal {
   claim if fails { identical(self, old self) } else { @events == old @events + [event] }
 
   // A misspelled name would lose a contact or an address, and so misdirect someone's money.
@@ -68,7 +68,7 @@ pub fn Book.add_event(edit self, event: Event) {
 }
 
 // What had happened by the end of that day, in order.
-pub fn Book.events_through(self, today: Date) -> List<Event> {
+internal fn Book.events_through(self, today: Date) -> List<Event> {
   claim is_permutation(result, @events.filter(event => event.date <= today))
   claim result == in_order(@events.filter(event => event.date <= today))
 
@@ -77,7 +77,7 @@ pub fn Book.events_through(self, today: Date) -> List<Event> {
   past
 }
 
-pub fn Book.kind_of(self, item_id: Str) -> Kind {
+internal fn Book.kind_of(self, item_id: Str) -> Kind {
   @policy.property_types[@items[item_id].property_type]
 }
 

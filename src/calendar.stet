@@ -42,7 +42,7 @@ fn AnnualDay.in_year(self, year: Int) -> Date {
   first_of_month.with_day(@day)
 }
 
-pub fn AnnualDay.first_on_or_after(self, start: Date) -> Date {
+internal fn AnnualDay.first_on_or_after(self, start: Date) -> Date {
   claim if succeeds { start <= result and result.year <= start.year + 1 }
   claim if succeeds { @is_first_from(start, result) }
 
@@ -50,12 +50,12 @@ pub fn AnnualDay.first_on_or_after(self, start: Date) -> Date {
   if this_year >= start { this_year } else { @in_year(start.year + 1) }
 }
 
-pub spec fn AnnualDay.is_first_from(self, start: Date, date: Date) -> Bool {
+internal spec fn AnnualDay.is_first_from(self, start: Date, date: Date) -> Bool {
   start <= date and @falls_on(date) and not @falls_between(start, date)
 }
 
 // From `start` up to the day before `end`.
-pub spec fn AnnualDay.falls_between(self, start: Date, end: Date) -> Bool {
+internal spec fn AnnualDay.falls_between(self, start: Date, end: Date) -> Bool {
   any date: Date { @falls_on(date) and start <= date and date < end }
 }
 

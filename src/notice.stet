@@ -89,7 +89,7 @@ pub spec fn NoticeFacts.timely_letters(self, window_days: Int) -> [Date] {
 }
 
 // The notice is just what the rule gives, if these are the letters that count.
-pub spec fn Notice.follows(
+internal spec fn Notice.follows(
   self,
   rule: NoticeRule,
   letters: [Date],

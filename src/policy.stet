@@ -43,7 +43,7 @@ pub data Policy {
 pub Policy is Json
 
 // The due date of the first report that takes an item which becomes dormant on this day.
-pub fn Jurisdiction.first_report_for(self, dormant_on: Date) -> Date {
+internal fn Jurisdiction.first_report_for(self, dormant_on: Date) -> Date {
   claim if succeeds { result >= dormant_on }
   claim if succeeds { @is_first_report_for(dormant_on, result) }
 
@@ -51,7 +51,7 @@ pub fn Jurisdiction.first_report_for(self, dormant_on: Date) -> Date {
 }
 
 // The due date of the next report. A report that's due today is still the next one.
-pub fn Jurisdiction.next_report(self, today: Date) -> Date {
+internal fn Jurisdiction.next_report(self, today: Date) -> Date {
   claim if succeeds {
     every due: Date { (due <= result) == @has_come_up(due, today) }
   }
@@ -59,7 +59,7 @@ pub fn Jurisdiction.next_report(self, today: Date) -> Date {
   @report_due.first_on_or_after(today)
 }
 
-pub spec fn Jurisdiction.is_first_report_for(self, dormant_on: Date, due: Date) -> Bool {
+internal spec fn Jurisdiction.is_first_report_for(self, dormant_on: Date, due: Date) -> Bool {
   opaque
   any cutoff: Date {
     @cutoff.is_first_from(dormant_on, cutoff) and @report_due.is_first_from(cutoff, due)
@@ -67,7 +67,7 @@ pub spec fn Jurisdiction.is_first_report_for(self, dormant_on: Date, due: Date) 
 }
 
 // No other report is still to be made before the one that's due on this day.
-pub spec fn Jurisdiction.has_come_up(self, due: Date, today: Date) -> Bool {
+internal spec fn Jurisdiction.has_come_up(self, due: Date, today: Date) -> Bool {
   opaque
   not @report_due.falls_between(today, due)
 }

@@ -50,11 +50,11 @@ pub fn Action.item(self) -> Str? {
 }
 
 // The owner's new address, if the action gives one.
-pub fn Action.address(self) -> Address? {
+internal fn Action.address(self) -> Address? {
   if self is :address_change(address) | :address_on_file(address) { address } else { none }
 }
 
-pub fn Action.moves_money(self) -> Bool {
+internal fn Action.moves_money(self) -> Bool {
   match self {
     :deposit(_, _) | :withdrawal(_, _) | :handover(_, _, _) => true
     :automatic_credit(_, _) | :automatic_payment(_, _) => true
@@ -64,6 +64,6 @@ pub fn Action.moves_money(self) -> Bool {
 }
 
 // What the action adds to its item.
-pub fn Action.inflow(self) -> Amount {
+internal fn Action.inflow(self) -> Amount {
   if self is :deposit(_, amount) | :automatic_credit(_, amount) { amount } else { 0 }
 }

@@ -16,7 +16,7 @@ pub type Status =
 // An item's way to a report.
 pub data Timeline { clock: DormancyClock, report_due: Date, notice: Notice }
 
-pub fn Timeline.status(self, today: Date, next_report: Date) -> Status {
+internal fn Timeline.status(self, today: Date, next_report: Date) -> Status {
   // An item is listed just when it's dormant, its report has come up, and its notice is done.
   claim (result is :handover)
     == (@clock.dormant_on <= today
