@@ -14,6 +14,29 @@ SPEC.md is a brief, so these were decided here, mostly after common practice in 
   still counts for the next.
 - **Should a recorded handover be refused if it was never listed?** Here it's taken as a fact, since
   it may have been made under older rules. It only can't be for more than was held.
+- **Does money that's posted to an empty item need its own period and letter?** Not here, since a
+  posting never restarts a clock. So 9,000 that's credited today, to an item that was handed over in
+  2018, is listed today on the letter of 2018. It could be refused, or held as a new item.
+- **Should a sign of life outweigh a recorded death?** Not here. If the death is a mistake, an owner who
+  answers the final letter and makes deposits is still listed, and only `explain` says why. The
+  item could be flagged or held back. An address change after a death does still redirect the money.
+- **Should interest in one kind of item refresh the other kinds?** Not here. An owner who cashed a
+  paycheck or called about it last week can have their savings listed, though a call that named no
+  item would have refreshed them.
+- **Which address did returned mail go to?** The book doesn't say, so it's taken to be the latest. Old
+  mail that comes back two days after a move makes the owner unreachable, and where the policy waives
+  such an owner's letter, their item is listed with none. The event could give the day of mailing.
+- **Is an address that's imported again a move?** Here it is, since the book only has its jurisdiction.
+  So a monthly import voids each letter before its notice has run, and hides returned mail from the
+  waiver. It could be ignored when the jurisdiction is the same, at the cost of missing some moves.
+- **What starts a returned-mail clock if there's nowhere to write?** Only a death does, where the policy
+  has a period for one. With no address, or mail that last came back before the item was opened, the
+  item stays active for good. Silence could run that clock.
+- **Should a repeated row be refused?** Not here, since two equal postings on a day can be real, and
+  events have no ids. A file that's imported twice counts its money twice.
+- **Should `--csv` guard ids from a spreadsheet?** Here it only marks cells that could run as formulas.
+  A spreadsheet may drop the zeros of 007, or round a long account number, unless the column is
+  imported as text. Marking those too would show a ' before them.
 
 ## Rules that must always hold
 1. The company's own mailings and automatic postings never restart a clock.
@@ -33,7 +56,6 @@ SPEC.md is a brief, so these were decided here, mostly after common practice in 
   before the item was opened, or on a day when the owner refreshed the item.
 - An owner is unreachable if they have no address, or mail came back after the day of their latest.
   Only a new address mends that.
-- Every address event counts as a new address, even if it's in the same jurisdiction as the last.
 - A final letter counts if it went out once the window had opened, after the day of the owner's last
   interest in the item, and not before their latest address, even earlier on the same day. The
   first such letter starts the notice period, even if it comes back, and even if it could have been
@@ -41,8 +63,11 @@ SPEC.md is a brief, so these were decided here, mostly after common practice in 
 - `waived_below` is compared with each item's balance, and not with its owner's total.
 - A report is still the next one on the day that it's due. An item that missed its report keeps that
   date, is marked overdue, and is listed as soon as its notice has run.
-- Money that's posted to an item after its handover is held again, under the same clock and letter.
 - An exempt item stays with the company, and doesn't go to its home jurisdiction.
-- Nothing is reported for a book with an unknown name, a cell that its event doesn't use, an
-  overdrawn item, a held item with neither a period nor an exemption, or a deadline outside the years
-  0 to 9999.
+- Names have to match exactly, so Ann and ann are two owners. Columns that README.md doesn't name are
+  ignored, and so is a period or an exemption for a property type that the policy doesn't list.
+- Nothing is reported for a book with an unknown name, or a cell that its event doesn't use.
+- `list` and `totals` also refuse a book that, on the as-of day, has an item that was ever overdrawn, a
+  held item with neither a period nor an exemption, or a deadline outside the years 0 to 9999, as a
+  `payable` of 9999-12-31 gives. `explain` still answers.
+- The folder may be a link, but a file in it can't be a link that leads outside it.
