@@ -108,6 +108,9 @@ Where the proofs stop:
 - They begin with a `Book`, and end with entries, totals and findings. Reading the files and printing,
   including the sum in the `total` row, are only tested, by examples and with damaged files. The reason
   that `explain` gives when an event doesn't refresh an item is only tested too.
+- Notice and dormancy are proved of an item, and not of each cent in it. Money that was posted
+  yesterday can be listed today, on a letter that's years old. Nor do they protect an owner who is
+  wrongly recorded as dead or unreachable. NOTES.md has these among its open questions.
 - They don't say when a book or a review is refused. That a sound book gets its review is only tested,
   on random books and policies, where every field of every entry is compared with a slow model's. The
   refusals are tested by examples.
