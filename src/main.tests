@@ -5,13 +5,55 @@ import ./fixtures { date, policy_json }
 const items_csv: Str = embed "../example/items.csv"
 const events_csv: Str = embed "../example/events.csv"
 
-fn with_example(scene: fn()) {
+// The company's home waives letters, and waits for returned mail on savings.
+const southern_policy: Str = `
+  {
+    "home": "South",
+    "property_types": { "payroll": "check", "savings": "deposit" },
+    "jurisdictions": {
+      "North": {
+        "cutoff": "06-30",
+        "report_due": "10-31",
+        "notice": { "days": 60, "window_days": 180 },
+        "dormancy": {
+          "payroll": { "months": 12 },
+          "savings": { "months": 36, "months_after_death": 24 }
+        }
+      },
+      "South": {
+        "cutoff": "12-31",
+        "report_due": "03-01",
+        "notice": {
+          "days": 30, "window_days": 120, "waived_below": 50, "waived_if_unreachable": true
+        },
+        "dormancy": {
+          "payroll": { "months": 12 },
+          "savings": { "months": 36, "trigger": "returned_mail" }
+        }
+      }
+    }
+  }
+  `
+
+fn with_book(policy: Str, items: Str, events: Str, scene: fn()) {
   files = [
-    ("book/policy.json", policy_json.bytes),
-    ("book/items.csv", items_csv.bytes),
-    ("book/events.csv", events_csv.bytes),
+    ("book/policy.json", policy.bytes),
+    ("book/items.csv", items.bytes),
+    ("book/events.csv", events.bytes),
   ]
   scenarios.run(main, autostart: false, files: files, scene)
+}
+
+fn with_example(scene: fn()) { with_book(policy_json, items_csv, events_csv, scene) }
+
+// A book of these rows, under the southern policy.
+fn with_rows(items: Str, events: Str, scene: fn()) {
+  with_book(
+    southern_policy,
+    "item,owner,type,amount,opened,payable\n{items}\n",
+    "date,owner,event,item,amount,jurisdiction\n{events}\n",
+    scene,
+  )
 }
 
 test "list shows what's to be done, most urgent first" with scenarios {
@@ -130,4 +172,70 @@ test "a damaged file is read or refused, with no panic" (
   book = input.read_book(texts[0], texts[1], texts[2]) catch _ { return }
   entries = review(book, date("2026-08-15")) catch _ { return }
   expect sheets.list_sheet(entries, date("2026-08-15")).rows.size == entries.size
+}
+
+test "money that's credited after a handover needs a new letter" with scenarios {
+  items = """
+    S1,ann,savings,100.00,2015-03-01,
+    """
+  events = """
+    2015-03-01,ann,address_on_file,,,North
+    2018-06-01,ann,final_letter,S1,,
+    2018-10-30,ann,handover,S1,100.00,North
+    2026-08-14,ann,automatic_credit,S1,9000.00,
+    """
+  listed = """
+    status,item,owner,held,jurisdiction,dormant,report,note
+    needs_letter,S1,ann,9000.00,North,2018-03-01,2018-10-31,write now (overdue)
+    """
+  totals = """
+    money,jurisdiction,amount
+    kept,,9000.00
+    returned,,0.00
+    handed_over,North,100.00
+    total,,9100.00
+    """
+  with_rows(items, events, () => {
+    expect run_command("list book --as-of 2026-08-15 --csv")
+      == CommandResult { stdout: "{listed}\n" }
+    expect run_command("totals book --as-of 2026-08-15 --csv")
+      == CommandResult { stdout: "{totals}\n" }
+  })
+}
+
+test "a handover of any part uses up the earlier letters about its own item" with scenarios {
+  items = """
+    S1,ann,savings,100.00,2015-03-01,
+    S2,ann,savings,200.00,2015-03-01,
+    S3,ann,savings,300.00,2015-03-01,
+    S4,ann,savings,400.00,2015-03-01,
+    P5,bo,payroll,500.00,2024-06-01,
+    """
+  events = """
+    2015-03-01,ann,address_on_file,,,North
+    2018-06-01,ann,final_letter,S1,,
+    2018-06-01,ann,final_letter,S2,,
+    2018-10-30,ann,handover,S1,100.00,North
+    2026-08-14,ann,automatic_credit,S1,9000.00,
+    2026-08-20,ann,final_letter,S1,,
+    2026-08-21,ann,final_letter,S3,,
+    2026-08-21,ann,handover,S3,250.00,North
+    2026-08-21,ann,handover,S4,250.00,North
+    2026-08-21,ann,final_letter,S4,,
+    2024-06-01,bo,address_on_file,,,South
+    2025-12-01,bo,final_letter,P5,,
+    2026-02-27,bo,handover,P5,499.00,South
+    """
+  listed = """
+    status,item,owner,held,jurisdiction,dormant,report,note
+    handover,S1,ann,9000.00,North,2018-03-01,2018-10-31,notice ended 2026-10-19 (overdue)
+    handover,S2,ann,200.00,North,2018-03-01,2018-10-31,notice ended 2018-07-31 (overdue)
+    handover,P5,bo,1.00,South,2025-06-01,2026-03-01,no letter: small balance (overdue)
+    needs_letter,S3,ann,50.00,North,2018-03-01,2018-10-31,write now (overdue)
+    in_notice,S4,ann,150.00,North,2018-03-01,2018-10-31,notice ends 2026-10-20 (overdue)
+    """
+  with_rows(items, events, () => {
+    expect run_command("list book --as-of 2026-10-19 --csv")
+      == CommandResult { stdout: "{listed}\n" }
+  })
 }
