@@ -17,6 +17,10 @@ pub spec fn gives_address(action: Action) -> Bool {
   action is :address_change(_) | :address_on_file(_)
 }
 
+pub spec fn hands_over(action: Action, item_id: Str) -> Bool {
+  action is :handover(id, _, _) and id == item_id
+}
+
 pub spec fn last_address(history: [Event]) -> Event? {
   history.filter(event => gives_address(event.action)).last()
 }
@@ -43,13 +47,16 @@ pub spec fn is_unreachable(history: [Event]) -> Bool {
   }
 }
 
-// This event is a final letter about the item. The owner hasn't answered it, or moved since.
+// This event is a final letter about the item. The owner hasn't answered it, or moved since, and
+// none of the item has been handed over since.
 pub spec fn is_open_letter(at: Int, item_id: Str, book: Book, history: [Event]) -> Bool {
   letter = history.get(at) else return false
   letter.action is :final_letter(id)
     and id == item_id
     and is_unanswered(letter.date, item_id, book, history)
-    and every later in at..history.size { not gives_address(history[later].action) }
+    and every later in at..history.size {
+      not gives_address(history[later].action) and not hands_over(history[later].action, item_id)
+    }
 }
 
 pub spec fn is_unanswered(sent_on: Date, item_id: Str, book: Book, history: [Event]) -> Bool {

@@ -138,13 +138,14 @@ fn World.is_lost(self, item: Item) -> Bool {
 
 // When the letters that count went out.
 fn World.letters(self, item: Item, rule: NoticeRule, due: Date) -> List<Date> {
-  var to_latest_address = List<Date>()
+  var standing = List<Date>()
   for event in @events.filter(each => each.owner == item.owner) {
-    if event.action == :final_letter(item.id) { to_latest_address.push(event.date) }
-    if event.action is :address_change(_) | :address_on_file(_) { to_latest_address.clear() }
+    if event.action == :final_letter(item.id) { standing.push(event.date) }
+    if event.action is :address_change(_) | :address_on_file(_) { standing.clear() }
+    if event.action is :handover(id, _, _) and id == item.id { standing.clear() }
   }
 
-  to_latest_address
+  standing
     .filter(sent => days_between(sent, due) <= rule.window_days)
     .filter(sent => @interest_dates(item).all(shown => shown < sent))
 }
