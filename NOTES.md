@@ -14,9 +14,6 @@ SPEC.md is a brief, so these were decided here, mostly after common practice in 
   still counts for the next.
 - **Should a recorded handover be refused if it was never listed?** Here it's taken as a fact, since
   it may have been made under older rules. It only can't be for more than was held.
-- **Does money that's posted to an empty item need its own period and letter?** Not here, since a
-  posting never restarts a clock. So 9,000 that's credited today, to an item that was handed over in
-  2018, is listed today on the letter of 2018. It could be refused, or held as a new item.
 - **Should a sign of life outweigh a recorded death?** Not here. If the death is a mistake, an owner who
   answers the final letter and makes deposits is still listed, and only `explain` says why. The
   item could be flagged or held back. An address change after a death does still redirect the money.
@@ -46,6 +43,7 @@ SPEC.md is a brief, so these were decided here, mostly after common practice in 
    period.
 5. Money goes to the jurisdiction of its owner's last known address. It goes to the company's home
    only if that address is there, is foreign or was never known.
+6. No money is listed for handover on a letter that went out before that item's last handover.
 
 ## Other rules
 - One day's events happen in the order given. Items and events after the as-of day are left out.
@@ -57,9 +55,9 @@ SPEC.md is a brief, so these were decided here, mostly after common practice in 
 - An owner is unreachable if they have no address, or mail came back after the day of their latest.
   Only a new address mends that.
 - A final letter counts if it went out once the window had opened, after the day of the owner's last
-  interest in the item, and not before their latest address, even earlier on the same day. The
-  first such letter starts the notice period, even if it comes back, and even if it could have been
-  waived.
+  interest in the item, and not before their latest address or the item's last handover, even earlier
+  on the same day. The first such letter starts the notice period, even if it comes back, and even if
+  it could have been waived.
 - `waived_below` is compared with each item's balance, and not with its owner's total.
 - A report is still the next one on the day that it's due. An item that missed its report keeps that
   date, is marked overdue, and is listed as soon as its notice has run.

@@ -63,6 +63,10 @@ is `opened` if it's left blank.
 Interest in a deposit refreshes all of the owner's deposits, and interest in a credit all of their
 credits. Interest that names no item refreshes both. A check is refreshed only if it's named.
 
+A handover uses up the final letters about its item that came before it, even earlier on the same
+day, and even if it's for only part of the balance. What the item holds afterwards needs a new letter
+and a whole notice period, unless a waiver applies. Its clock and report date stay as they are.
+
 Money goes to the jurisdiction of the owner's last known address, even if mail to it has come back.
 If the address is foreign or unknown, it goes to the company's home.
 
@@ -84,8 +88,8 @@ Proved of every review that succeeds, for any policy, book and day, in terms of 
   item's dormancy clock or report date, as long as the item holds money both with and without them.
 - **Notice.** An item is listed for handover only if a final letter about it is at least the notice
   period old, and went out once the window had opened, after the owner's last interest in the item,
-  and with no address recorded since. The only exceptions are the policy's waivers, for a small
-  balance or for an owner whose events show that they're unreachable.
+  and with no address recorded and none of the item handed over since. The only exceptions are the
+  policy's waivers, for a small balance or for an owner whose events show that they're unreachable.
 - **Dormancy.** An item is listed only if a whole dormancy period has passed since it became payable,
   and since each event that refreshes it by the rules above. The period after a death will only do if
   it has also passed since that death, and having such a period never puts dormancy off.
@@ -109,8 +113,8 @@ Where the proofs stop:
   including the sum in the `total` row, are only tested, by examples and with damaged files. The reason
   that `explain` gives when an event doesn't refresh an item is only tested too.
 - Notice and dormancy are proved of an item, and not of each cent in it. Money that was posted
-  yesterday can be listed today, on a letter that's years old. Nor do they protect an owner who is
-  wrongly recorded as dead or unreachable. NOTES.md has these among its open questions.
+  yesterday can be listed today, on a letter that's years old, if no handover has used that letter up.
+  Nor do they protect an owner who is wrongly recorded as dead or unreachable.
 - They don't say when a book or a review is refused. That a sound book gets its review is only tested,
   on random books and policies, where every field of every entry is compared with a slow model's. The
   refusals are tested by examples.

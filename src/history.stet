@@ -73,20 +73,22 @@ pub spec fn letters_that_count(
   window_days: Int,
 ) -> [Date] {
   opaque
-  letters_since_address(item_id, history).filter(sent_on => {
+  standing_letters(item_id, history).filter(sent_on => {
     days_between(sent_on, report_due) <= window_days
       and is_unanswered(sent_on, item_id, book, history)
   })
 }
 
-// The dates of the final letters about the item, apart from any before the owner's latest address.
-pub spec fn letters_since_address(item_id: Str, history: [Event]) -> [Date] {
+// The dates of the final letters about the item, apart from any before the owner's latest address
+// or the item's last handover.
+pub spec fn standing_letters(item_id: Str, history: [Event]) -> [Date] {
   moved_at = history.find_last_where(event => gives_address(event.action)) else 0
-  letter_dates(item_id, history[moved_at..])
+  letters_since_handover(item_id, history[moved_at..])
 }
 
-pub spec fn letter_dates(item_id: Str, history: [Event]) -> [Date] {
-  history
+pub spec fn letters_since_handover(item_id: Str, history: [Event]) -> [Date] {
+  handed_over_at = history.find_last_where(event => hands_over(event.action, item_id)) else 0
+  history[handed_over_at..]
     .filter(event => event.action is :final_letter(id) and id == item_id)
     .map(event => event.date)
 }

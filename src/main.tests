@@ -112,9 +112,9 @@ test "totals shows a handover under the jurisdiction that received it" with scen
     total,,15982.27
     """
 
-  // Ann lives in North, and Dee in South.
+  // Ann lives in North, and Dee in South. Ann's letter goes out after her handover.
   handovers = """
-    2026-08-01,ann,handover,PAY-1,12.40,South
+    2026-05-01,ann,handover,PAY-1,12.40,South
     2026-08-01,dee,handover,SAV-4,6000.00,North
     2026-08-01,dee,handover,PAY-2,18.75,North
     """

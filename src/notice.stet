@@ -1,7 +1,7 @@
 // Whether an item's owner is owed a final letter, and which letter counts.
 import time { Date, days_between }
 import ./calendar { days_after }
-import ./history { gives_address, letter_dates, letters_since_address }
+import ./history { gives_address, letters_since_handover, standing_letters }
 import ./money { Amount }
 import ./policy { NoticeRule }
 import ./records { Event }
@@ -17,7 +17,7 @@ pub type Waiver = small_balance | unreachable_owner
 pub data NoticeFacts {
   held: Amount,
   report_due: Date,
-  letters: List<Date>,  // when final letters about the item went to the latest address, in order
+  letters: List<Date>,  // its final letters since the latest address and handover, in order
   last_interest: Date?,
   is_reachable: Bool,
 }
@@ -58,12 +58,11 @@ fn was_answered(sent_on: Date, facts: NoticeFacts) -> Bool {
   facts.last_interest is some(shown_on) and shown_on >= sent_on
 }
 
-// The dates of the final letters that went to an owner's latest address, by item. Their events are
-// in order. Dates alone couldn't say which address a letter went to on the day of a move.
-pub fn letters_to_latest_address(events: [Event]) -> Map<Text, List<Date>> {
-  claim every id: Text {
-    (result.get(id) else []) == letters_since_address(id, events)
-  }
+// The dates of the final letters that went to an owner's latest address, and that no handover has
+// used up. Their events are in order. Dates alone couldn't say whether a letter came before or
+// after a move or a handover on the same day.
+pub fn letters_by_item(events: [Event]) -> Map<Text, List<Date>> {
+  claim every id: Text { (result.get(id) else []) == standing_letters(id, events) }
 
   var letters = Map<Text, List<Date>>()
   moved_at = events.find_last_where(event => event.action.address() is not none) else 0
@@ -71,10 +70,11 @@ pub fn letters_to_latest_address(events: [Event]) -> Map<Text, List<Date>> {
   recent = events[moved_at..]
   for done, event in recent {
     invariant every id: Text {
-      (letters.get(id) else []) == letter_dates(id, recent[..done])
+      (letters.get(id) else []) == letters_since_handover(id, recent[..done])
     }
 
     if event.action is :final_letter(id) { letters.get_or_insert(id, []).push(event.date) }
+    if event.action is :handover(id, _, _) { letters.swap_remove(id) }
   }
 
   letters

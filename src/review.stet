@@ -9,12 +9,12 @@ import ./chronology { filter_keeps_order, in_order, is_in_order }
 import ./clock { DormancyClock, are_months_apart, clock_of, earliest_clock, follows_silence }
 import ./history {
   death_date, history_of, is_open_letter, is_unanswered, is_unreachable, kind_in, gives_address,
-  last_address, last_interest_given, last_interest_in, letters_since_address, letters_that_count,
+  last_address, last_interest_given, last_interest_in, standing_letters, letters_that_count,
   return_dates, rightful_jurisdiction, shows_interest,
 }
 import ./interest { is_company_action }
 import ./money { Money }
-import ./notice { NoticeFacts, letters_to_latest_address, notice_of }
+import ./notice { NoticeFacts, letters_by_item, notice_of }
 import ./owner { Owner, address_is_read_rightly }
 import ./policy { Dormancy, Kind }
 import ./records { Event, Item }
@@ -127,14 +127,14 @@ fn OwnerFile.of(book: Book, history: [Event]) -> OwnerFile {
   proved require is_in_order(history)
   claim result.sums_up(history, book)
 
-  OwnerFile { owner: Owner.of(book, history), letters: letters_to_latest_address(history) }
+  OwnerFile { owner: Owner.of(book, history), letters: letters_by_item(history) }
 }
 
 spec fn OwnerFile.sums_up(self, history: [Event], book: Book) -> Bool {
   opaque
-  @owner.has_addresses_of(history) and @owner.has_interest_of(history, book) and every id: Text {
-    (@letters.get(id) else []) == letters_since_address(id, history)
-  }
+  @owner.has_addresses_of(history)
+    and @owner.has_interest_of(history, book)
+    and every id: Text { (@letters.get(id) else []) == standing_letters(id, history) }
 }
 
 fn files_by_owner(book: Book, events: [Event]) -> Map<Text, OwnerFile> {

@@ -38,7 +38,7 @@ proof fn listing_follows_notice(entry: Entry, book: Book, today: Date) {
 }
 
 proof fn letter_is_in_history(sent_on: Date, item_id: Text, book: Book, history: [Event]) {
-  require letters_since_address(item_id, history).has(sent_on)
+  require standing_letters(item_id, history).has(sent_on)
   require is_unanswered(sent_on, item_id, book, history)
   claim any at in 0..history.size {
     is_open_letter(at, item_id, book, history) and history[at].date == sent_on
@@ -53,7 +53,7 @@ proof fn timely_letters_count(
   window_days: Int,
 ) {
   require is_in_order(history)
-  require facts.letters == letters_since_address(item_id, history)
+  require facts.letters == standing_letters(item_id, history)
   require facts.last_interest == last_interest_in(item_id, book, history)
   claim facts.timely_letters(window_days)
     == letters_that_count(item_id, book, history, facts.report_due, window_days)
