@@ -239,3 +239,54 @@ test "a handover of any part uses up the earlier letters about its own item" wit
       == CommandResult { stdout: "{listed}\n" }
   })
 }
+
+test "mail that comes back within 30 days of an address waives no letter" with scenarios {
+  items = """
+    P1,ann,payroll,800.00,2024-06-01,
+    P2,bo,payroll,800.00,2024-06-01,
+    P3,cy,payroll,800.00,2024-06-01,
+    P4,dee,payroll,800.00,2024-06-01,
+    """
+  events = """
+    2020-03-01,ann,address_on_file,,,North
+    2025-09-01,ann,address_change,,,South
+    2025-09-03,ann,returned_mail,,,
+    2025-09-01,bo,address_on_file,,,South
+    2025-10-01,bo,returned_mail,,,
+    2025-09-01,cy,address_on_file,,,South
+    2025-10-02,cy,returned_mail,,,
+    2025-09-01,dee,address_change,,,South
+    2025-09-03,dee,returned_mail,,,
+    2025-11-20,dee,returned_mail,,,
+    """
+  listed = """
+    status,item,owner,held,jurisdiction,dormant,report,note
+    handover,P3,cy,800.00,South,2025-06-01,2026-03-01,no letter: no working address
+    handover,P4,dee,800.00,South,2025-06-01,2026-03-01,no letter: no working address
+    needs_letter,P1,ann,800.00,South,2025-06-01,2026-03-01,write by 2026-01-30
+    needs_letter,P2,bo,800.00,South,2025-06-01,2026-03-01,write by 2026-01-30
+    """
+  with_rows(items, events, () => {
+    expect run_command("list book --as-of 2025-12-01 --csv")
+      == CommandResult { stdout: "{listed}\n" }
+  })
+}
+
+test "mail that comes back just after a move still starts a clock" with scenarios {
+  items = """
+    S1,ann,savings,700.00,2020-03-01,
+    """
+  events = """
+    2020-03-01,ann,address_on_file,,,North
+    2022-09-01,ann,address_change,,,South
+    2022-09-03,ann,returned_mail,,,
+    """
+  listed = """
+    status,item,owner,held,jurisdiction,dormant,report,note
+    needs_letter,S1,ann,700.00,South,2025-09-03,2026-03-01,write by 2026-01-30
+    """
+  with_rows(items, events, () => {
+    expect run_command("list book --as-of 2025-12-01 --csv")
+      == CommandResult { stdout: "{listed}\n" }
+  })
+}
