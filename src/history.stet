@@ -43,7 +43,7 @@ pub spec fn return_dates(history: [Event]) -> [Date] {
 pub spec fn is_unreachable(history: [Event]) -> Bool {
   address = last_address(history) else return true
   any event in history {
-    event.action is :returned_mail(_) and event.date > address.date
+    event.action is :returned_mail(_) and days_between(address.date, event.date) > 30
   }
 }
 

@@ -133,7 +133,7 @@ fn World.clock(self, item: Item, rule: Dormancy) -> DormancyClock? {
 fn World.is_lost(self, item: Item) -> Bool {
   returns = @dates(item, action => action is :returned_mail(_))
   addresses = @dates(item, action => action is :address_change(_) | :address_on_file(_))
-  addresses.all(moved => returns.any(returned => returned > moved))
+  addresses.all(moved => returns.any(returned => returned >= shift(moved, 31)))
 }
 
 // When the letters that count went out.

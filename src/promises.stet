@@ -9,6 +9,21 @@ spec fn follows_address(entry: Entry, book: Book, today: Date) -> Bool {
     and entry.is_reachable == not is_unreachable(history)
 }
 
+// Nobody goes without a letter as unreachable unless each address that they ever had was followed
+// by returned mail, more than 30 days later.
+spec fn spares_new_addresses(entry: Entry, book: Book, today: Date) -> Bool {
+  opaque
+  if entry.timeline?.notice is not some(:waived(:unreachable_owner)) { return true }
+  history = history_of(entry.item.owner, book, today)
+  every address in history {
+    if gives_address(address.action) {
+      any mail in history {
+        mail.action is :returned_mail(_) and days_between(address.date, mail.date) > 30
+      }
+    }
+  }
+}
+
 // An item that holds money has just the clock that its owner's history gives it, and belongs in the
 // first report whose cutoff it makes.
 spec fn has_right_dates(entry: Entry, book: Book, today: Date) -> Bool {

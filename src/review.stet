@@ -70,6 +70,10 @@ pub fn review(book: Book, today: Date) -> List<Entry> {
   }
 
   claim if succeeds {
+    every entry in result { spares_new_addresses(entry, book, today) }
+  }
+
+  claim if succeeds {
     every entry in result {
       has_right_dates(entry, book, today)
         and has_right_notice(entry, book, today)
@@ -178,6 +182,7 @@ fn review_item(book: Book, item: Item, file: OwnerFile, postings: [Event], today
   }
 
   claim if succeeds { follows_address(result, book, today) }
+  claim if succeeds { spares_new_addresses(result, book, today) }
   claim if succeeds { has_right_dates(result, book, today) }
   claim if succeeds { has_right_notice(result, book, today) }
   claim if succeeds { has_right_status(result, book, today) }
@@ -223,5 +228,6 @@ fn review_item(book: Book, item: Item, file: OwnerFile, postings: [Event], today
   timed = Entry { ..entry, status: timeline.status(today, law.next_report(today)), timeline }
   proof timely_letters_count(facts, item.id, book, history, law.notice.window_days)
   proof listing_follows_notice(timed, book, today)
+  proof waiver_spares_new_addresses(timed, book, today)
   timed
 }

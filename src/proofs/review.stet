@@ -37,6 +37,18 @@ proof fn listing_follows_notice(entry: Entry, book: Book, today: Date) {
   }
 }
 
+proof fn waiver_spares_new_addresses(entry: Entry, book: Book, today: Date) {
+  require has_right_notice(entry, book, today)
+  claim spares_new_addresses(entry, book, today)
+
+  history = history_of(entry.item.owner, book, today)
+  prove every event in history {
+    if gives_address(event.action) {
+      last_address(history) is some(latest) and event.date <= latest.date
+    }
+  }
+}
+
 proof fn letter_is_in_history(sent_on: Date, item_id: Text, book: Book, history: [Event]) {
   require standing_letters(item_id, history).has(sent_on)
   require is_unanswered(sent_on, item_id, book, history)
