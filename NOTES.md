@@ -20,9 +20,6 @@ SPEC.md is a brief, so these were decided here, mostly after common practice in 
 - **Should interest in one kind of item refresh the other kinds?** Not here. An owner who cashed a
   paycheck or called about it last week can have their savings listed, though a call that named no
   item would have refreshed them.
-- **Which address did returned mail go to?** The book doesn't say, so it's taken to be the latest. Old
-  mail that comes back two days after a move makes the owner unreachable, and where the policy waives
-  such an owner's letter, their item is listed with none. The event could give the day of mailing.
 - **Is an address that's imported again a move?** Here it is, since the book only has its jurisdiction.
   So a monthly import voids each letter before its notice has run, and hides returned mail from the
   waiver. It could be ignored when the jurisdiction is the same, at the cost of missing some moves.
@@ -44,6 +41,7 @@ SPEC.md is a brief, so these were decided here, mostly after common practice in 
 5. Money goes to the jurisdiction of its owner's last known address. It goes to the company's home
    only if that address is there, is foreign or was never known.
 6. No money is listed for handover on a letter that went out before that item's last handover.
+7. No letter is waived because of mail that came back within 30 days after the owner's latest address.
 
 ## Other rules
 - One day's events happen in the order given. Items and events after the as-of day are left out.
@@ -52,8 +50,7 @@ SPEC.md is a brief, so these were decided here, mostly after common practice in 
 - If two deaths are recorded for an owner, the earlier one counts.
 - Returned mail is about the owner, whichever item it names. It starts no clock if it came back
   before the item was opened, or on a day when the owner refreshed the item.
-- An owner is unreachable if they have no address, or mail came back after the day of their latest.
-  Only a new address mends that.
+- Only a new address makes an unreachable owner reachable again.
 - A final letter counts if it went out once the window had opened, after the day of the owner's last
   interest in the item, and not before their latest address or the item's last handover, even earlier
   on the same day. The first such letter starts the notice period, even if it comes back, and even if

@@ -63,6 +63,10 @@ is `opened` if it's left blank.
 Interest in a deposit refreshes all of the owner's deposits, and interest in a credit all of their
 credits. Interest that names no item refreshes both. A check is refreshed only if it's named.
 
+An owner is unreachable if they have no address, or if mail came back more than 30 days after their
+latest address was recorded. Day 30 doesn't count, and day 31 does. An earlier return still starts a
+returned-mail clock.
+
 A handover uses up the final letters about its item that came before it, even earlier on the same
 day, and even if it's for only part of the balance. What the item holds afterwards needs a new letter
 and a whole notice period, unless a waiver applies. Its clock and report date stay as they are.
@@ -90,6 +94,7 @@ Proved of every review that succeeds, for any policy, book and day, in terms of 
   period old, and went out once the window had opened, after the owner's last interest in the item,
   and with no address recorded and none of the item handed over since. The only exceptions are the
   policy's waivers, for a small balance or for an owner whose events show that they're unreachable.
+  Mail that came back within 30 days after the latest address never waives a letter.
 - **Dormancy.** An item is listed only if a whole dormancy period has passed since it became payable,
   and since each event that refreshes it by the rules above. The period after a death will only do if
   it has also passed since that death, and having such a period never puts dormancy off.

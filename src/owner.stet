@@ -1,5 +1,5 @@
 // What an owner's events say about them. Clocks are worked out from this, and never from events.
-import time { Date }
+import time { Date, days_between }
 import ./book { Book }
 import ./calendar { later }
 import ./chronology { is_in_order }
@@ -75,10 +75,14 @@ pub fn Owner.jurisdiction(self, home: Str) -> Text {
   if @residence?.address is some(:within(name)) { name } else { home }
 }
 
-// Mail that comes back on the day that an address is recorded was sent to the one before.
+// The book can't say where mail was sent. If it comes back within this many days of an address
+// being recorded, it's taken to have gone to the one before.
+const old_mail_days = 30
+
 pub fn Owner.is_reachable(self) -> Bool {
   residence = @residence else return false
-  not (@mail_returned_on.last() is some(returned_on) and returned_on > residence.since)
+  returned_on = @mail_returned_on.last() else return true
+  days_between(residence.since, returned_on) <= old_mail_days
 }
 
 pub spec fn Owner.has_addresses_of(self, history: [Event]) -> Bool {
