@@ -290,3 +290,32 @@ test "mail that comes back just after a move still starts a clock" with scenario
       == CommandResult { stdout: "{listed}\n" }
   })
 }
+
+test "silence runs a returned-mail clock while there's no address" with scenarios {
+  items = """
+    S1,ann,savings,5000.00,2000-03-01,
+    S2,bo,savings,600.00,2020-03-01,
+    S3,cy,savings,700.00,2020-03-01,
+    S4,dee,savings,800.00,2020-03-01,
+    S5,eli,savings,900.00,2020-03-01,
+    """
+  events = """
+    2022-05-10,bo,contact,,,
+    2024-01-05,bo,returned_mail,,,
+    2020-03-01,cy,address_on_file,,,foreign
+    2026-01-15,dee,address_on_file,,,South
+    2024-04-01,eli,deposit,S5,10.00,
+    """
+  listed = """
+    status,item,owner,held,jurisdiction,dormant,report,note
+    handover,S1,ann,5000.00,South,2003-03-01,2004-03-01,no letter: no working address (overdue)
+    handover,S2,bo,600.00,South,2025-05-10,2026-03-01,no letter: no working address
+    active,S3,cy,700.00,South,,,no clock until mail comes back
+    active,S4,dee,800.00,South,,,no clock until mail comes back
+    active,S5,eli,910.00,South,2027-04-01,2028-03-01,no letter: no working address
+    """
+  with_rows(items, events, () => {
+    expect run_command("list book --as-of 2026-01-15 --csv")
+      == CommandResult { stdout: "{listed}\n" }
+  })
+}
