@@ -13,11 +13,13 @@ pub fn clock_of(item: Item, kind: Kind, owner: Owner, rule: Dormancy) -> Dormanc
     follows_silence(clock.dormant_on, item, kind, owner, rule)
   }
 
-  claim if succeeds and rule.trigger is :silence { result is not none }
+  claim if succeeds and (rule.trigger is :silence or owner.residence is none) { result is not none }
 
   claim if succeeds and owner.mail_returned_on.is_sorted() {
     shown_on = owner.interest.last_shown(item.id, kind)
-    result == earliest_clock(item, rule, shown_on, owner.died_on, owner.mail_returned_on)
+    has_address = owner.residence is not none
+    result
+      == earliest_clock(item, rule, shown_on, owner.died_on, has_address, owner.mail_returned_on)
   }
 
   last_interest = owner.interest.last_shown(item.id, kind)
@@ -65,6 +67,7 @@ pub spec fn earliest_clock(
   rule: Dormancy,
   shown_on: Date?,
   died_on: Date?,
+  has_address: Bool,
   returns: [Date],
 ) -> DormancyClock? {
   opaque
@@ -72,7 +75,12 @@ pub spec fn earliest_clock(
   unanswered = returns.first_where(
     day => day >= item.opened_on and (shown_on is not some(shown) or shown < day)
   )
-  trigger: Date? = if rule.trigger is :silence { quiet_since } else { unanswered }
+  trigger: Date? = if rule.trigger is :silence or not has_address {
+    quiet_since
+  } else {
+    unanswered
+  }
+
   usual = period_from(trigger, quiet_since, rule.months)
   after_death = period_from(died_on, quiet_since, rule.months_after_death)
   match (usual, after_death) {

@@ -83,6 +83,10 @@ fn World.dates(self, item: Item, matches: fn(Action) -> Bool) -> List<Date> {
     .map(event => event.date)
 }
 
+fn World.address_dates(self, item: Item) -> List<Date> {
+  @dates(item, action => action is :address_change(_) | :address_on_file(_))
+}
+
 fn World.kind(self, id: Str) -> Kind {
   item = @items.first_where(each => each.id == id) else panic("events name real items")
   @policy.property_types[item.property_type]
@@ -111,7 +115,10 @@ fn World.interest_dates(self, item: Item) -> List<Date> {
 fn World.clock(self, item: Item, rule: Dormancy) -> DormancyClock? {
   interest = @interest_dates(item)
   var triggers = List<(Date, Int)>()
-  if rule.trigger is :silence { triggers.push((item.payable_on, rule.months)) }
+  if rule.trigger is :silence or @address_dates(item).is_empty() {
+    triggers.push((item.payable_on, rule.months))
+  }
+
   for day in @dates(item, action => action is :returned_mail(_)) {
     if day >= item.opened_on and interest.all(shown => shown < day) {
       triggers.push((day, rule.months))
@@ -132,8 +139,7 @@ fn World.clock(self, item: Item, rule: Dormancy) -> DormancyClock? {
 
 fn World.is_lost(self, item: Item) -> Bool {
   returns = @dates(item, action => action is :returned_mail(_))
-  addresses = @dates(item, action => action is :address_change(_) | :address_on_file(_))
-  addresses.all(moved => returns.any(returned => returned >= shift(moved, 31)))
+  @address_dates(item).all(moved => returns.any(returned => returned >= shift(moved, 31)))
 }
 
 // When the letters that count went out.

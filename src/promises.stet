@@ -40,7 +40,17 @@ pub spec fn rightful_clock(item: Item, book: Book, history: [Event]) -> Dormancy
   law = try book.policy.jurisdictions.get(rightful_jurisdiction(history, book.policy.home))
   rule = try law.dormancy.get(item.property_type)
   shown_on = last_interest_in(item.id, book, history)
-  earliest_clock(item, rule, shown_on, death_date(history), return_dates(history))
+  has_address = last_address(history) is not none
+  earliest_clock(item, rule, shown_on, death_date(history), has_address, return_dates(history))
+}
+
+// Money that a jurisdiction could take is on its way to a report, unless there's an address for
+// mail to come back from.
+spec fn is_not_stranded(entry: Entry, book: Book, today: Date) -> Bool {
+  opaque
+  entry.status is :closed | :exempt
+    or entry.timeline is not none
+    or any event in history_of(entry.item.owner, book, today) { gives_address(event.action) }
 }
 
 spec fn has_had_notice(entry: Entry, book: Book, today: Date) -> Bool {

@@ -74,6 +74,10 @@ pub fn review(book: Book, today: Date) -> List<Entry> {
   }
 
   claim if succeeds {
+    every entry in result { is_not_stranded(entry, book, today) }
+  }
+
+  claim if succeeds {
     every entry in result {
       has_right_dates(entry, book, today)
         and has_right_notice(entry, book, today)
@@ -183,6 +187,7 @@ fn review_item(book: Book, item: Item, file: OwnerFile, postings: [Event], today
 
   claim if succeeds { follows_address(result, book, today) }
   claim if succeeds { spares_new_addresses(result, book, today) }
+  claim if succeeds { is_not_stranded(result, book, today) }
   claim if succeeds { has_right_dates(result, book, today) }
   claim if succeeds { has_right_notice(result, book, today) }
   claim if succeeds { has_right_status(result, book, today) }
