@@ -23,9 +23,6 @@ SPEC.md is a brief, so these were decided here, mostly after common practice in 
 - **Is an address that's imported again a move?** Here it is, since the book only has its jurisdiction.
   So a monthly import voids each letter before its notice has run, and hides returned mail from the
   waiver. It could be ignored when the jurisdiction is the same, at the cost of missing some moves.
-- **What starts a returned-mail clock if there's nowhere to write?** Only a death does, where the policy
-  has a period for one. With no address, or mail that last came back before the item was opened, the
-  item stays active for good. Silence could run that clock.
 - **Should a repeated row be refused?** Not here, since two equal postings on a day can be real, and
   events have no ids. A file that's imported twice counts its money twice.
 - **Should `--csv` guard ids from a spreadsheet?** Here it only marks cells that could run as formulas.
@@ -42,6 +39,7 @@ SPEC.md is a brief, so these were decided here, mostly after common practice in 
    only if that address is there, is foreign or was never known.
 6. No money is listed for handover on a letter that went out before that item's last handover.
 7. No letter is waived because of mail that came back within 30 days after the owner's latest address.
+8. No clock waits for returned mail from an owner who has no address.
 
 ## Other rules
 - One day's events happen in the order given. Items and events after the as-of day are left out.
@@ -50,6 +48,8 @@ SPEC.md is a brief, so these were decided here, mostly after common practice in 
 - If two deaths are recorded for an owner, the earlier one counts.
 - Returned mail is about the owner, whichever item it names. It starts no clock if it came back
   before the item was opened, or on a day when the owner refreshed the item.
+- An owner's first address stops a returned-mail clock that was running on silence, even if the item
+  was already listed. Mail that came back before that address can still start it.
 - Only a new address makes an unreachable owner reachable again.
 - A final letter counts if it went out once the window had opened, after the day of the owner's last
   interest in the item, and not before their latest address or the item's last handover, even earlier

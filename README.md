@@ -38,7 +38,8 @@ The jurisdictions in example/ are made up. No real law is built in.
 - `notice`. A final letter may go out `window_days` before the report is due, and `days` have to
   pass after it. `waived_below` and `waived_if_unreachable` are optional.
 - `dormancy`, in `months` for each property type. With `"trigger": "returned_mail"`, the clock waits
-  for the first mail that comes back after the owner's last interest. With `months_after_death`, a
+  for the first mail that comes back after the owner's last interest. But while the owner has no
+  address on record, not even a foreign one, it runs on silence alone. With `months_after_death`, a
   death starts a second clock, and whichever runs out first decides.
 - `exempt`, an optional list of the types that it never takes.
 
@@ -104,7 +105,8 @@ Proved of every review that succeeds, for any policy, book and day, in terms of 
   held, returned and handed over adds up to what came in. The amounts returned, and handed over to each
   jurisdiction, are just what the events say. A jurisdiction is due just what's listed for it.
 - **Nothing is missed.** Each entry's clock, report date, notice dates and status are exactly what the
-  rules give, so everything that's due is listed, and so is every letter that can go out.
+  rules give, so everything that's due is listed, and so is every letter that can go out. No clock
+  waits for returned mail from an owner who has no address.
 
 It's also proved that `explain` gives all of the owner's events so far, in order, and marks as
 refreshing just those that a review takes for interest in the item, from the day that it was opened.

@@ -26,6 +26,7 @@ pub fn clock_of(item: Item, kind: Kind, owner: Owner, rule: Dormancy) -> Dormanc
   quiet_since = later(item.payable_on, last_interest)
   triggered_on: Date? = match rule.trigger {
     :silence => quiet_since
+    :returned_mail if owner.residence is none => quiet_since  // There's nowhere to send any.
     :returned_mail => first_unanswered_return(owner, item, last_interest)
   }
 

@@ -1,13 +1,20 @@
 import ./calendar { OutsideCalendar }
 import ./fixtures { anns, book_of, date, on }
-import ./records { Event }
+import ./records { Address, Event }
 
 const by_silence = Dormancy { months: 36, months_after_death: 24 }
 const by_returned_mail = Dormancy { ..by_silence, trigger: :returned_mail }
 
-fn dormant_on(rule: Dormancy, events: [Event], payable_on: Str = "2020-01-15") -> Text {
+fn dormant_on(
+  rule: Dormancy,
+  events: [Event],
+  payable_on: Str = "2020-01-15",
+  address: Address? = :foreign,
+) -> Text {
   item = Item { ..anns("S1", "savings"), payable_on: date(payable_on) }
-  clock = clock_of(item, :deposit, Owner.of(book_of([item]), events), rule) else return "never"
+  var history: List<Event> = events
+  if address is some(known) { history.insert(0, on("2019-01-01", :address_on_file(known))) }
+  clock = clock_of(item, :deposit, Owner.of(book_of([item]), history), rule) else return "never"
   "{clock.dormant_on}"
 }
 
@@ -29,6 +36,16 @@ test "a returned-mail clock runs from the first return since the last interest" 
   expect dormant_on(by_returned_mail, [call, first]) == "never"
   expect dormant_on(by_returned_mail, [first, call, second]) == "2025-01-01"
   expect dormant_on(by_returned_mail, [first], payable_on: "2025-06-01") == "2028-06-01"
+}
+
+test "with no address, a returned-mail clock runs on silence until one is recorded" {
+  bounce = on("2021-01-01", :returned_mail(none))
+  found = on("2022-01-01", :address_on_file(:within("North")))
+  expect dormant_on(by_returned_mail, [], address: none) == "2023-01-15"
+  expect dormant_on(by_returned_mail, [bounce], address: none) == "2023-01-15"
+  expect dormant_on(by_returned_mail, [on("2022-06-01", :death)], address: none) == "2023-01-15"
+  expect dormant_on(by_returned_mail, [found], address: none) == "never"
+  expect dormant_on(by_returned_mail, [bounce, found], address: none) == "2024-01-01"
 }
 
 test "a death can bring dormancy forward, and never puts it off" {

@@ -10,7 +10,7 @@ pub type Kind = check | deposit | credit
 pub type Months = Int where it >= 1
 pub type Days = Int where it >= 0
 
-// Whether silence alone runs a clock, or mail to the owner has to come back first.
+// Whether silence alone runs a clock, or mail to an owner with an address has to come back first.
 pub type Trigger = silence | returned_mail
 
 pub data Dormancy {
