@@ -61,7 +61,7 @@ test "list shows what's to be done, most urgent first" with scenarios {
     status,item,owner,held,jurisdiction,dormant,report,note
     handover,PAY-1,ann,812.40,North,2026-03-14,2026-10-31,notice ended 2026-07-31
     needs_letter,VEN-1,corex,4100.00,North,2026-05-02,2026-10-31,write by 2026-09-01
-    in_notice,SAV-3,bo,900.00,North,2026-03-09,2026-10-31,notice ends 2026-09-18
+    in_notice,SAV-3,bo,900.00,North,2026-03-09,2026-10-31,notice ends 2026-09-18 (activity after death)
     active,SAV-1,ann,2650.00,North,2028-11-20,2029-10-31,write from 2029-05-04
     active,SAV-2,ann,301.12,North,2028-11-20,2029-10-31,write from 2029-05-04
     active,SAV-4,dee,6200.00,South,2026-09-18,2027-03-01,no letter: no working address
@@ -316,6 +316,44 @@ test "silence runs a returned-mail clock while there's no address" with scenario
     """
   with_rows(items, events, () => {
     expect run_command("list book --as-of 2026-01-15 --csv")
+      == CommandResult { stdout: "{listed}\n" }
+  })
+}
+
+test "list warns of activity after a death, on each item that it would have refreshed"
+    with scenarios {
+  items = """
+    S1,ann,savings,5000.00,2020-03-01,
+    S2,ann,savings,300.00,2020-03-01,
+    P3,ann,payroll,80.00,2025-03-01,
+    S4,bo,savings,400.00,2020-03-01,
+    S5,cy,savings,500.00,2020-03-01,
+    """
+  events = """
+    2020-03-01,ann,address_on_file,,,North
+    2024-02-01,ann,death,,,
+    2026-06-01,ann,final_letter,S1,,
+    2026-06-10,ann,contact,S1,,
+    2026-07-01,ann,deposit,S1,200.00,
+    2020-03-01,bo,address_on_file,,,North
+    2024-02-01,bo,death,,,
+    2024-02-01,bo,contact,,,
+    2024-03-01,bo,estate_contact,,,
+    2024-04-01,bo,automatic_credit,S4,1.00,
+    2020-03-01,cy,address_on_file,,,South
+    2024-02-01,cy,death,,,
+    2024-02-02,cy,withdrawal,S5,20.00,
+    """
+  listed = """
+    status,item,owner,held,jurisdiction,dormant,report,note
+    handover,S1,ann,5200.00,North,2023-03-01,2023-10-31,notice ended 2026-07-31 (overdue) (activity after death)
+    needs_letter,S2,ann,300.00,North,2023-03-01,2023-10-31,write now (overdue) (activity after death)
+    needs_letter,P3,ann,80.00,North,2026-03-01,2026-10-31,write by 2026-09-01
+    needs_letter,S4,bo,401.00,North,2026-03-01,2026-10-31,write by 2026-09-01
+    active,S5,cy,480.00,South,,,no clock until mail comes back (activity after death)
+    """
+  with_rows(items, events, () => {
+    expect run_command("list book --as-of 2026-08-15 --csv")
       == CommandResult { stdout: "{listed}\n" }
   })
 }
