@@ -1,7 +1,10 @@
 // Tries whole reviews on random books.
 import random { Rng }
 import time { Date }
+import ./book { Book }
 import ./calendar { AnnualDay }
+import ./command/sheets { list_sheet }
+import ./explain { explain }
 import ./fixtures { book_under, date, example_policy, shift }
 import ./model { World }
 import ./money { Money }
@@ -174,4 +177,31 @@ test "whatever the company mails or posts, each clock stays as it was" (seed: u6
   noisy = review(book_under(policy, items, events + noise), today)
   quiet = review(book_under(policy, items, events), today)
   expect noisy.map(entry => entry.timeline?.clock) == quiet.map(entry => entry.timeline?.clock)
+}
+
+fn times_refreshed(book: Book, item: Item, today: Date) -> Int {
+  explain(book, item.id, today).count(finding => finding.effect is :refreshes)
+}
+
+test "a note warns of activity just when a death kept an event from refreshing its item" (
+  seed: u64,
+) {
+  var rng = random.new(seed)
+  policy = random_policy(edit rng)
+  items = random_items(edit rng)
+  events = random_events(edit rng, items, 30, other_action)
+    + random_events(edit rng, items, 10, company_action)
+  book = book_under(policy, items, events)
+  had_they_lived = book_under(policy, items, events.filter(event => event.action is not :death))
+  today = day(rng.below(120))
+  for entry in review(book, today) {
+    [[.., note]] = list_sheet([entry], today).rows else panic("an entry has one row")
+    if entry.status is :exempt | :closed {
+      expect note == ""
+    } else {
+      expect note.ends_with(" (activity after death)")
+        == (times_refreshed(book, entry.item, today)
+          < times_refreshed(had_they_lived, entry.item, today))
+    }
+  }
 }
