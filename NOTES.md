@@ -14,9 +14,6 @@ SPEC.md is a brief, so these were decided here, mostly after common practice in 
   still counts for the next.
 - **Should a recorded handover be refused if it was never listed?** Here it's taken as a fact, since
   it may have been made under older rules. It only can't be for more than was held.
-- **Should a sign of life outweigh a recorded death?** Not here. If the death is a mistake, an owner who
-  answers the final letter and makes deposits is still listed, and only `explain` says why. The
-  item could be flagged or held back. An address change after a death does still redirect the money.
 - **Should interest in one kind of item refresh the other kinds?** Not here. An owner who cashed a
   paycheck or called about it last week can have their savings listed, though a call that named no
   item would have refreshed them.
@@ -46,6 +43,9 @@ SPEC.md is a brief, so these were decided here, mostly after common practice in 
 - Opening an item isn't interest in the owner's others. Record a contact or a deposit for that.
 - A period that starts on a day which its last month lacks ends on that month's last day.
 - If two deaths are recorded for an owner, the earlier one counts.
+- An address change after a death still redirects the money.
+- Activity after a death puts no warning on an item that was opened on a later day. A warning stays
+  even if the estate gets in touch afterwards.
 - Returned mail is about the owner, whichever item it names. It starts no clock if it came back
   before the item was opened, or on a day when the owner refreshed the item.
 - An owner's first address stops a returned-mail clock that was running on silence, even if the item

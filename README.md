@@ -11,7 +11,7 @@ in the next report, and to whom.
     status        item   owner     held  jurisdiction  dormant     report      note
     handover      PAY-1  ann     812.40  North         2026-03-14  2026-10-31  notice ended 2026-07-31
     needs_letter  VEN-1  corex  4100.00  North         2026-05-02  2026-10-31  write by 2026-09-01
-    in_notice     SAV-3  bo      900.00  North         2026-03-09  2026-10-31  notice ends 2026-09-18
+    in_notice     SAV-3  bo      900.00  North         2026-03-09  2026-10-31  notice ends 2026-09-18 (activity after death)
     ...
     $ tmp/main totals example --as-of 2026-08-15          # where all the money is
     $ tmp/main explain example SAV-3 --as-of 2026-08-15   # which events refreshed an item
@@ -64,6 +64,10 @@ is `opened` if it's left blank.
 Interest in a deposit refreshes all of the owner's deposits, and interest in a credit all of their
 credits. Interest that names no item refreshes both. A check is refreshed only if it's named.
 
+If an event would have refreshed an item, had it not come after the owner's death, that item's note
+ends with `(activity after death)`, unless it's exempt or closed. No status or date changes. A death
+that was recorded by mistake is mended by removing its row.
+
 An owner is unreachable if they have no address, or if mail came back more than 30 days after their
 latest address was recorded. Day 30 doesn't count, and day 31 does. An earlier return still starts a
 returned-mail clock.
@@ -78,7 +82,8 @@ If the address is foreign or unknown, it goes to the company's home.
 ## The library
 In your own program, run `stet add DIR acme/unclaimed`, where DIR is this folder and `acme` is a scope
 of your choice. The library reads no files and no clock, and unclaimed.stet lists all that it offers.
-Fill a `Book`, and pass it to `review` or `explain`. `totals_of` adds up a review.
+Fill a `Book`, and pass it to `review` or `explain`. `totals_of` adds up a review. An entry's
+`has_activity_after_death` is true just when `list` would give it that note.
 
     import acme/unclaimed { Book, Event, Item, review }
 
@@ -107,6 +112,8 @@ Proved of every review that succeeds, for any policy, book and day, in terms of 
 - **Nothing is missed.** Each entry's clock, report date, notice dates and status are exactly what the
   rules give, so everything that's due is listed, and so is every letter that can go out. No clock
   waits for returned mail from an owner who has no address.
+- **Activity after death.** An entry is marked just when it's neither exempt nor closed, and an event
+  since its item was opened would have refreshed it but for the owner's death.
 
 It's also proved that `explain` gives all of the owner's events so far, in order, and marks as
 refreshing just those that a review takes for interest in the item, from the day that it was opened.

@@ -39,7 +39,7 @@ pub fn explain(book: Book, item_id: Str, today: Date) -> List<Finding> {
       :interest(_) => :interest_elsewhere
       :company_action => :company_action
       :news_from_others => :news_from_others
-      :after_death => :after_death
+      :after_death(_) => :after_death
     }
 
     Finding { event, effect }

@@ -4,7 +4,7 @@ import time { Date, days_between }
 import ./book { Book }
 import ./chronology { in_order, is_in_order }
 import ./policy { Kind }
-import ./records { Action, Event }
+import ./records { Action, Event, Item }
 
 // The owner's events up to the end of `today`, in order.
 pub spec fn history_of(owner: Str, book: Book, today: Date) -> [Event] {
@@ -119,6 +119,33 @@ pub spec fn shows_interest(event: Event, item_id: Str, book: Book, died_on: Date
     :estate_contact(some(named)) => are_linked(named, item_id, book)
     :estate_contact(none) => is_account(item_id, book)
     else => false
+  }
+}
+
+// The event would have shown interest in the item, had it not come after the owner's death.
+pub spec fn is_activity_after_death(
+  event: Event,
+  item_id: Str,
+  book: Book,
+  died_on: Date?,
+) -> Bool {
+  shows_interest(event, item_id, book, none) and not shows_interest(event, item_id, book, died_on)
+}
+
+pub spec fn last_activity_after(
+  died_on: Date?,
+  item_id: Str,
+  book: Book,
+  history: [Event],
+) -> Date? {
+  history.filter(event => is_activity_after_death(event, item_id, book, died_on)).last()?.date
+}
+
+pub spec fn casts_doubt_on_death(item: Item, book: Book, history: [Event]) -> Bool {
+  opaque
+  any event in history {
+    event.date >= item.opened_on
+      and is_activity_after_death(event, item.id, book, death_date(history))
   }
 }
 

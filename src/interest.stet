@@ -2,7 +2,7 @@
 import time { Date }
 import ./book { Book }
 import ./calendar { later }
-import ./history { kind_in, shows_interest }
+import ./history { is_activity_after_death, kind_in, shows_interest }
 import ./policy { Kind }
 import ./records { Action, Event }
 
@@ -10,7 +10,7 @@ pub type Verdict =
   | interest(Reach)
   | company_action
   | news_from_others
-  | after_death  // It was done in the owner's name, but can't have been the owner.
+  | after_death(Reach)  // It was done in the owner's name, but can't have been the owner.
 
 // The items that a sign of interest refreshes: the one it names, and all of the owner's deposits,
 // credits or both. A check has to be named, since an owner who's in touch may not know of it.
@@ -29,9 +29,19 @@ pub fn judge(book: Book, event: Event, died_on: Date?) -> Verdict {
     }
   }
 
+  claim every id: Text {
+    if kind_in(book, id) is some(kind) {
+      (result is :after_death(reach) and reach.covers(id, kind))
+        == is_activity_after_death(event, id, book, died_on)
+    }
+  }
+
   match event.action {
     :contact(_) | :address_change(_) | :deposit(_, _) | :withdrawal(_, _) => {
-      if died_on is some(death) and death < event.date { return :after_death }
+      if died_on is some(death) and death < event.date {
+        return :after_death(reach_of(book, event.action))
+      }
+
       :interest(reach_of(book, event.action))
     }
     :estate_contact(_) => :interest(reach_of(book, event.action))

@@ -16,7 +16,7 @@ import ./status { Status, Timeline }
 pub data World { policy: Policy, items: List<Item>, events: List<Event>, today: Date }
 
 pub fn World.entry(self, item: Item) -> Entry {
-  entry = Entry {
+  var entry = Entry {
     item,
     balance: @balance(item),
     jurisdiction: @jurisdiction(item),
@@ -27,6 +27,9 @@ pub fn World.entry(self, item: Item) -> Entry {
   law = @policy.jurisdictions[entry.jurisdiction]
   if @held(item) == 0 { return Entry { ..entry, status: :closed } }
   rule = law.dormancy.get(item.property_type) else return Entry { ..entry, status: :exempt }
+  entry.has_activity_after_death =
+    @owner_dates(item).any(day => { day >= item.opened_on and @is_dead(item, day) })
+
   clock = @clock(item, rule) else return entry
   report_due = walk_to(law.report_due, walk_to(law.cutoff, clock.dormant_on))
   Entry {
@@ -98,17 +101,23 @@ fn World.concerns(self, named: Text?, item: Item) -> Bool {
   id == item.id or (kind != :check and kind == @kind(id))
 }
 
-fn World.interest_dates(self, item: Item) -> List<Date> {
-  deaths = @dates(item, action => action is :death)
-  by_owner = @dates(item, action => match action {
+fn World.is_dead(self, item: Item, day: Date) -> Bool {
+  @dates(item, action => action is :death).any(death => death < day)
+}
+
+// When something that concerns the item was done in its owner's name.
+fn World.owner_dates(self, item: Item) -> List<Date> {
+  @dates(item, action => match action {
     :contact(named) => @concerns(named, item)
     :address_change(_) => @concerns(none, item)
     :deposit(id, _) | :withdrawal(id, _) => @concerns(id, item)
     else => false
   })
+}
 
+fn World.interest_dates(self, item: Item) -> List<Date> {
   by_estate = @dates(item, action => action is :estate_contact(named) and @concerns(named, item))
-  by_owner.filter(day => deaths.all(death => day <= death)) + by_estate
+  @owner_dates(item).filter(day => not @is_dead(item, day)) + by_estate
 }
 
 // Every trigger sets a deadline, and the earliest one wins.

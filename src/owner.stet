@@ -4,16 +4,17 @@ import ./book { Book }
 import ./calendar { later }
 import ./chronology { is_in_order }
 import ./history {
-  death_date, is_unreachable, kind_in, last_address, last_interest_given, last_interest_in,
-  shows_interest, return_dates, rightful_jurisdiction,
+  casts_doubt_on_death, death_date, is_unreachable, kind_in, last_activity_after, last_address,
+  last_interest_given, last_interest_in, shows_interest, return_dates, rightful_jurisdiction,
 }
 import ./interest { Interest, is_company_action, judge }
-import ./records { Address, Event }
+import ./records { Address, Event, Item }
 import ./policy { Kind }
 
 pub type Owner {
   pub readonly interest: Interest,
   pub readonly died_on: Date? = none,
+  after_death: Interest,  // what would have been interest had they lived, which moves no clock
   pub readonly residence: Residence? = none,
   pub readonly mail_returned_on: List<Date> = [],
 }
@@ -25,8 +26,9 @@ pub data Residence { address: Address, since: Date }
 pub fn Owner.of(book: Book, events: [Event]) -> Owner {
   claim result.has_addresses_of(events)
   claim if is_in_order(events) { result.has_interest_of(events, book) }
+  claim if is_in_order(events) { result.has_activity_of(events, book) }
 
-  var owner = Owner { interest: Interest.new() }
+  var owner = Owner { interest: Interest.new(), after_death: Interest.new() }
   for done, event in events {
     invariant owner.died_on == death_date(events[..done])
     invariant if is_in_order(events) {
@@ -34,6 +36,15 @@ pub fn Owner.of(book: Book, events: [Event]) -> Owner {
         if kind_in(book, id) is some(kind) {
           owner.interest.last_shown(id, kind)
             == last_interest_given(death_date(events), id, book, events[..done])
+        }
+      }
+    }
+
+    invariant if is_in_order(events) {
+      every id: Text {
+        if kind_in(book, id) is some(kind) {
+          owner.after_death.last_shown(id, kind)
+            == last_activity_after(death_date(events), id, book, events[..done])
         }
       }
     }
@@ -60,7 +71,12 @@ fn Owner.record(edit self, book: Book, event: Event) {
     }
   }
 
-  if judge(book, event, @died_on) is :interest(reach) { @interest.refresh(reach, event.date) }
+  match judge(book, event, @died_on) {
+    :interest(reach) => @interest.refresh(reach, event.date)
+    :after_death(reach) => @after_death.refresh(reach, event.date)
+    :company_action | :news_from_others => {}
+  }
+
   if event.action.address() is some(address) {
     @residence = Residence { address, since: event.date }
   }
@@ -85,6 +101,11 @@ pub fn Owner.is_reachable(self) -> Bool {
   days_between(residence.since, returned_on) <= old_mail_days
 }
 
+// An event from before the item was opened wouldn't have refreshed it, even had the owner lived.
+pub fn Owner.has_activity_after_death(self, item: Item, kind: Kind) -> Bool {
+  @after_death.last_shown(item.id, kind) is some(active_on) and active_on >= item.opened_on
+}
+
 pub spec fn Owner.has_addresses_of(self, history: [Event]) -> Bool {
   @mail_returned_on == return_dates(history) and match last_address(history) {
     none => @residence is none
@@ -101,8 +122,28 @@ pub spec fn Owner.has_interest_of(self, history: [Event], book: Book) -> Bool {
   }
 }
 
+pub spec fn Owner.has_activity_of(self, history: [Event], book: Book) -> Bool {
+  every id: Text {
+    if kind_in(book, id) is some(kind) {
+      @after_death.last_shown(id, kind)
+        == last_activity_after(death_date(history), id, book, history)
+    }
+  }
+}
+
 pub proof fn address_is_read_rightly(owner: Owner, history: [Event], home: Text) {
   require is_in_order(history), owner.has_addresses_of(history)
   claim owner.jurisdiction(home) == rightful_jurisdiction(history, home)
   claim owner.is_reachable() == not is_unreachable(history)
+}
+
+pub proof fn activity_is_read_rightly(
+  owner: Owner,
+  history: [Event],
+  item: Item,
+  kind: Kind,
+  book: Book,
+) {
+  require is_in_order(history), owner.has_activity_of(history, book), kind_in(book, item.id) == kind
+  claim owner.has_activity_after_death(item, kind) == casts_doubt_on_death(item, book, history)
 }

@@ -99,6 +99,13 @@ spec fn has_right_notice(entry: Entry, book: Book, today: Date) -> Bool {
   timeline.notice.follows(law.notice, letters, entry.balance.held, not is_unreachable(history), due)
 }
 
+spec fn has_right_warning(entry: Entry, book: Book, today: Date) -> Bool {
+  opaque
+  entry.has_activity_after_death
+    == (entry.status is not :closed | :exempt
+      and casts_doubt_on_death(entry.item, book, history_of(entry.item.owner, book, today)))
+}
+
 spec fn is_accounted_for(entry: Entry, book: Book, today: Date) -> Bool {
   opaque
   entry.balance.accounts_for(entry.item, events_about(entry.item, book, today))

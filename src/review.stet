@@ -8,14 +8,14 @@ import ./calendar { OutsideCalendar }
 import ./chronology { filter_keeps_order, in_order, is_in_order }
 import ./clock { DormancyClock, are_months_apart, clock_of, earliest_clock, follows_silence }
 import ./history {
-  death_date, history_of, is_open_letter, is_unanswered, is_unreachable, kind_in, gives_address,
-  last_address, last_interest_given, last_interest_in, standing_letters, letters_that_count,
-  return_dates, rightful_jurisdiction, shows_interest,
+  casts_doubt_on_death, death_date, history_of, is_open_letter, is_unanswered, is_unreachable,
+  kind_in, gives_address, last_address, last_interest_given, last_interest_in, standing_letters,
+  letters_that_count, return_dates, rightful_jurisdiction, shows_interest,
 }
 import ./interest { is_company_action }
 import ./money { Money }
 import ./notice { NoticeFacts, letters_by_item, notice_of }
-import ./owner { Owner, address_is_read_rightly }
+import ./owner { Owner, activity_is_read_rightly, address_is_read_rightly }
 import ./policy { Dormancy, Kind }
 import ./records { Event, Item }
 import ./status { Status, Timeline }
@@ -27,6 +27,9 @@ pub data Entry {
   is_reachable: Bool,  // whether the owner has a working address
   status: Status,
   timeline: Timeline? = none,  // none if no clock is running
+  // An event would have refreshed the item, had it not come after its owner's recorded death. So
+  // that death may be a mistake. This is false for an exempt or closed item.
+  has_activity_after_death: Bool = false,
 }
 
 pub data Unreviewable { item: Text, reason: Reason }
@@ -75,6 +78,10 @@ pub fn review(book: Book, today: Date) -> List<Entry> {
 
   claim if succeeds {
     every entry in result { is_not_stranded(entry, book, today) }
+  }
+
+  claim if succeeds {
+    every entry in result { has_right_warning(entry, book, today) }
   }
 
   claim if succeeds {
@@ -142,6 +149,7 @@ spec fn OwnerFile.sums_up(self, history: [Event], book: Book) -> Bool {
   opaque
   @owner.has_addresses_of(history)
     and @owner.has_interest_of(history, book)
+    and @owner.has_activity_of(history, book)
     and every id: Text { (@letters.get(id) else []) == standing_letters(id, history) }
 }
 
@@ -188,6 +196,7 @@ fn review_item(book: Book, item: Item, file: OwnerFile, postings: [Event], today
   claim if succeeds { follows_address(result, book, today) }
   claim if succeeds { spares_new_addresses(result, book, today) }
   claim if succeeds { is_not_stranded(result, book, today) }
+  claim if succeeds { has_right_warning(result, book, today) }
   claim if succeeds { has_right_dates(result, book, today) }
   claim if succeeds { has_right_notice(result, book, today) }
   claim if succeeds { has_right_status(result, book, today) }
@@ -197,7 +206,7 @@ fn review_item(book: Book, item: Item, file: OwnerFile, postings: [Event], today
   owner = file.owner
   spec history = history_of(item.owner, book, today)
   proof address_is_read_rightly(owner, history, book.policy.home)
-  entry = Entry {
+  var entry = Entry {
     item,
     balance: balance_of(item, postings),
     jurisdiction: owner.jurisdiction(book.policy.home),
@@ -211,6 +220,9 @@ fn review_item(book: Book, item: Item, file: OwnerFile, postings: [Event], today
   if law.exempt.has(item.property_type) { return Entry { ..entry, status: :exempt } }
 
   kind = book.kind_of(item.id)
+  entry.has_activity_after_death = owner.has_activity_after_death(item, kind)
+  proof activity_is_read_rightly(owner, history, item, kind, book)
+
   dormancy = law.dormancy.get(item.property_type)
     else fail MissingPeriod { jurisdiction: entry.jurisdiction, property_type: item.property_type }
   prove owner.interest.last_shown(item.id, kind) == last_interest_in(item.id, book, history)

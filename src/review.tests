@@ -45,6 +45,20 @@ test "a move puts each item under the new jurisdiction's rules" {
   expect statuses(book, "2023-07-01") == [:active, :active, :exempt]
 }
 
+test "activity after a death is flagged on items that were open, unless they're exempt or closed" {
+  (call_day, next_day) = (date("2022-01-01"), date("2022-01-02"))
+  items = [
+    Item { ..anns("S1", "savings"), opened_on: call_day, payable_on: next_day },
+    Item { ..anns("S2", "savings"), opened_on: next_day, payable_on: next_day },
+    anns("S3", "savings", 0),
+    anns("C1", "store_credit"),
+  ]
+  events = [on("2021-01-01", :death), on("2022-01-01", :address_change(:within("South")))]
+  entries = review(book_of(items, events), next_day)
+  expect entries.map(entry => entry.status) == [:active, :active, :closed, :exempt]
+  expect entries.map(entry => entry.has_activity_after_death) == [true, false, false, false]
+}
+
 test "a missing period is reported, and never guessed" {
   var policy = fixtures.example_policy()
   _ = policy.jurisdictions["North"].dormancy.swap_remove("payroll")

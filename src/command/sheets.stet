@@ -51,6 +51,11 @@ fn date_cell(date: Date?) -> Text {
 }
 
 fn note_on(entry: Entry, today: Date) -> Text {
+  note = timeline_note(entry, today)
+  if entry.has_activity_after_death { "{note} (activity after death)" } else { note }
+}
+
+fn timeline_note(entry: Entry, today: Date) -> Text {
   timeline = entry.timeline
     else return if entry.status is :active { "no clock until mail comes back" } else { "" }
   var note: Text = match timeline.notice {
