@@ -1,30 +1,7 @@
 # Notes
 
 ## Open questions
-SPEC.md is a brief, so these were decided here, mostly after common practice in the United States.
-
-- **Should any contact refresh an uncashed check?** Here only interest that names the check does,
-  or a supplier who calls every week would never hear of it. So an answer to a final letter about a
-  check has to be recorded with that check's id.
-- **May a company deduct fees?** Not here. A fee would be a cent that's neither held, returned nor
-  assigned, so there's no event for one.
-- **Does every item need a final letter?** Here it does, even with no address to send it to, unless
-  the policy says that its jurisdiction waives the letter.
-- **Does a final letter go stale?** Not here. One that counted for a report that the company missed
-  still counts for the next.
-- **Should a recorded handover be refused if it was never listed?** Here it's taken as a fact, since
-  it may have been made under older rules. It only can't be for more than was held.
-- **Should interest in one kind of item refresh the other kinds?** Not here. An owner who cashed a
-  paycheck or called about it last week can have their savings listed, though a call that named no
-  item would have refreshed them.
-- **Is an address that's imported again a move?** Here it is, since the book only has its jurisdiction.
-  So a monthly import voids each letter before its notice has run, and hides returned mail from the
-  waiver. It could be ignored when the jurisdiction is the same, at the cost of missing some moves.
-- **Should a repeated row be refused?** Not here, since two equal postings on a day can be real, and
-  events have no ids. A file that's imported twice counts its money twice.
-- **Should `--csv` guard ids from a spreadsheet?** Here it only marks cells that could run as formulas.
-  A spreadsheet may drop the zeros of 007, or round a long account number, unless the column is
-  imported as text. Marking those too would show a ' before them.
+None.
 
 ## Rules that must always hold
 1. The company's own mailings and automatic postings never restart a clock.
@@ -40,27 +17,42 @@ SPEC.md is a brief, so these were decided here, mostly after common practice in 
 
 ## Other rules
 - One day's events happen in the order given. Items and events after the as-of day are left out.
+- Interest doesn't cross from one kind of item to another. Cashing a paycheck, or calling about it,
+  doesn't refresh its owner's savings, though a call that names no item does.
+- Contact that doesn't name an uncashed check doesn't refresh it, however often it comes.
 - Opening an item isn't interest in the owner's others. Record a contact or a deposit for that.
 - A period that starts on a day which its last month lacks ends on that month's last day.
 - If two deaths are recorded for an owner, the earlier one counts.
 - An address change after a death still redirects the money.
 - Activity after a death puts no warning on an item that was opened on a later day. A warning stays
   even if the estate gets in touch afterwards.
-- Returned mail is about the owner, whichever item it names. It starts no clock if it came back
-  before the item was opened, or on a day when the owner refreshed the item.
+- Returned mail is about the owner, whichever item it names. It starts no clock if it came back on a
+  day when the owner refreshed the item.
 - An owner's first address stops a returned-mail clock that was running on silence, even if the item
   was already listed. Mail that came back before that address can still start it.
 - Only a new address makes an unreachable owner reachable again.
+- Every item needs a final letter, even with no address to send it to, unless the policy says that its
+  jurisdiction waives the letter.
 - A final letter counts if it went out once the window had opened, after the day of the owner's last
   interest in the item, and not before their latest address or the item's last handover, even earlier
   on the same day. The first such letter starts the notice period, even if it comes back, and even if
   it could have been waived.
+- A letter doesn't go stale with age alone. One that counted for a report that the company missed still
+  counts for the next.
+- An address that's recorded again is a move, even within one jurisdiction. It voids earlier letters,
+  and starts the 30 days for returned mail again.
 - `waived_below` is compared with each item's balance, and not with its owner's total.
 - A report is still the next one on the day that it's due. An item that missed its report keeps that
   date, is marked overdue, and is listed as soon as its notice has run.
+- A recorded handover is taken as a fact, even if it was never listed. It only can't be for more than
+  was held.
+- Money that's posted to an empty item gets no dormancy period of its own.
+- A company can't deduct fees, so there's no event for one.
 - An exempt item stays with the company, and doesn't go to its home jurisdiction.
 - Names have to match exactly, so Ann and ann are two owners. Columns that README.md doesn't name are
   ignored, and so is a period or an exemption for a property type that the policy doesn't list.
+- A repeated event isn't refused, since two equal postings on a day can be real.
+- `--csv` only marks cells that could run as formulas, and leaves an id such as 007 as it is.
 - Nothing is reported for a book with an unknown name, or a cell that its event doesn't use.
 - `list` and `totals` also refuse a book that, on the as-of day, has an item that was ever overdrawn, a
   held item with neither a period nor an exemption, or a deadline outside the years 0 to 9999, as a

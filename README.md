@@ -39,8 +39,8 @@ The jurisdictions in example/ are made up. No real law is built in.
   pass after it. `waived_below` and `waived_if_unreachable` are optional.
 - `dormancy`, in `months` for each property type. With `"trigger": "returned_mail"`, the clock waits
   for the first mail that comes back after the owner's last interest. But while the owner has no
-  address on record, not even a foreign one, it runs on silence alone. With `months_after_death`, a
-  death starts a second clock, and whichever runs out first decides.
+  address on record, it runs on silence alone. A foreign address is an address. With
+  `months_after_death`, a death starts a second clock, and whichever runs out first decides.
 - `exempt`, an optional list of the types that it never takes.
 
 **items.csv** has `item,owner,type,amount,opened,payable`. No clock starts before `payable`, which
@@ -78,6 +78,13 @@ and a whole notice period, unless a waiver applies. Its clock and report date st
 
 Money goes to the jurisdiction of the owner's last known address, even if mail to it has come back.
 If the address is foreign or unknown, it goes to the company's home.
+
+Mind these limits:
+- Each address row counts as a new address, so don't import an unchanged one again.
+- A repeated row in events.csv counts twice.
+- An answer to a letter about a check has to name that check.
+- Mail that came back before an item was opened starts no clock for it.
+- A spreadsheet should import ids as text, or it may drop the zeros of 007, or round a long number.
 
 ## The library
 In your own program, run `stet add DIR acme/unclaimed`, where DIR is this folder and `acme` is a scope
@@ -128,10 +135,10 @@ Where the proofs stop:
   that `explain` gives when an event doesn't refresh an item is only tested too.
 - Notice and dormancy are proved of an item, and not of each cent in it. Money that was posted
   yesterday can be listed today, on a letter that's years old, if no handover has used that letter up.
-  Nor do they protect an owner who is wrongly recorded as dead or unreachable.
+  Nor do the proofs protect an owner who is wrongly recorded as dead or unreachable.
 - They don't say when a book or a review is refused. That a sound book gets its review is only tested,
   on random books and policies, where every field of every entry is compared with a slow model's. The
   refusals are tested by examples.
 - Overflow and lookups are checked at run time.
 
-A book is held in memory. Listing 2 million items with 8 million events took 10 s and 4.5 GB.
+A book is held in memory. Listing 2 million items with 8 million events took 12 s and 4.6 GB.
