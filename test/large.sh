@@ -26,3 +26,17 @@ test "$(grep -c '^handover' list)" = "$count"
 
 "$PROGRAM" explain . S0 --as-of 2026-08-15 > findings
 test "$(grep -c 'yes$' findings)" = $((count / 2))
+
+# Then each owner dies, and each item has a deposit and a partial handover.
+awk -v count="$count" 'BEGIN {
+  for (i = 0; i < count; i++) {
+    owner = i % 2 ? "owner" i : "big"
+    print "2026-02-01," owner ",death,,,"
+    print "2026-02-02," owner ",deposit,S" i ",1.00,"
+    print "2026-02-03," owner ",handover,S" i ",1.00,South"
+  }
+}' >> events.csv
+
+"$PROGRAM" list . --as-of 2026-08-15 > list
+test "$(grep -c '(activity after death)$' list)" = "$count"
+test "$(grep -c 'notice ended' list)" = 0
