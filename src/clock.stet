@@ -46,6 +46,10 @@ fn run_from(trigger: Date?, quiet_since: Date, months: Months?) -> DormancyClock
 
 // The first return, so that more mailings which come back don't restart the clock.
 fn first_unanswered_return(owner: Owner, item: Item, last_interest: Date?) -> Date? {
+  claim if owner.mail_returned_on.is_sorted() {
+    result == first_return_since(item, last_interest, owner.mail_returned_on)
+  }
+
   too_early = owner.mail_returned_on.partition_point(returned_on => {
     returned_on < item.opened_on or (last_interest is some(shown_on) and returned_on <= shown_on)
   })
@@ -69,13 +73,11 @@ pub spec fn earliest_clock(
   shown_on: Date?,
   died_on: Date?,
   has_address: Bool,
-  returns: [Date],
+  returned_on: [Date],
 ) -> DormancyClock? {
   opaque
   quiet_since = max(item.payable_on, shown_on else item.payable_on)
-  unanswered = returns.first_where(
-    day => day >= item.opened_on and (shown_on is not some(shown) or shown < day)
-  )
+  unanswered = first_return_since(item, shown_on, returned_on)
   trigger: Date? = if rule.trigger is :silence or not has_address {
     quiet_since
   } else {
@@ -89,6 +91,12 @@ pub spec fn earliest_clock(
     (some(_), _) => usual
     (none, _) => after_death
   }
+}
+
+spec fn first_return_since(item: Item, shown_on: Date?, returned_on: [Date]) -> Date? {
+  returned_on.first_where(
+    day => day >= item.opened_on and (shown_on is not some(shown) or shown < day)
+  )
 }
 
 spec fn period_from(trigger: Date?, quiet_since: Date, months: Months?) -> DormancyClock? {
