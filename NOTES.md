@@ -5,15 +5,20 @@ None.
 
 ## Rules that must always hold
 1. The company's own mailings and automatic postings never restart a clock.
-2. Nothing is listed for handover until its required notice period has run.
+2. Nothing is listed for handover until its required notice period has run. On a joint item, each
+   survivor's own notice has to have run, or be waived.
 3. Every cent is held, returned to its owner or assigned to exactly one jurisdiction.
-4. Nothing is listed for handover until its owner has shown no interest in it for a whole dormancy
-   period.
+4. Nothing is listed for handover until all of its owners have shown no interest in it for a whole
+   dormancy period.
 5. Money goes to the jurisdiction of its owner's last known address. It goes to the company's home
-   only if that address is there, is foreign or was never known.
-6. No money is listed for handover on a letter that went out before that item's last handover.
+   only if that address is there, is foreign or was never known. A joint item is never split. It
+   follows the first owner with an address, taking the survivors in the order named, then the others.
+6. No money is listed for handover on a letter that went out before that item's last handover, under
+   any owner's name.
 7. No letter is waived because of mail that came back within 30 days after the owner's latest address.
 8. No clock waits for returned mail from an owner who has no address.
+9. An item is `needs_letter` just when `letters` has a row for it.
+10. The rules for joint items change no answer for a book that has none.
 
 ## Other rules
 - One day's events happen in the order given. Items and events after the as-of day are left out.
@@ -27,16 +32,22 @@ None.
 - Activity after a death puts no warning on an item that was opened on a later day. A warning stays
   even if the estate gets in touch afterwards.
 - Returned mail is about the owner, whichever item it names. It starts no clock if it came back on a
-  day when the owner refreshed the item.
+  day when any owner refreshed the item.
 - An owner's first address stops a returned-mail clock that was running on silence, even if the item
   was already listed. Mail that came back before that address can still start it.
 - Only a new address makes an unreachable owner reachable again.
 - Every item needs a final letter, even with no address to send it to, unless the policy says that its
   jurisdiction waives the letter.
-- A final letter counts if it went out once the window had opened, after the day of the owner's last
-  interest in the item, and not before their latest address or the item's last handover, even earlier
-  on the same day. The first such letter starts the notice period, even if it comes back, and even if
-  it could have been waived.
+- A final letter counts if it went out once the window had opened, after the day of any owner's last
+  interest in the item, and not before its addressee's latest address or the item's last handover, even
+  earlier on the same day. The first such letter starts that owner's notice period, even if it comes
+  back, and even if it could have been waived. So it holds up a joint item with a small balance too.
+- An `address_change` is also interest in its owner's deposits and credits, so on those it voids every
+  owner's letters. On a check it voids only that owner's, as an `address_on_file` does on any item.
+- A letter to an owner who isn't a survivor is accepted, and counts for nobody.
+- Survivors are those of the as-of day. So a death can move a joint item to another jurisdiction, end
+  its wait for that owner's mail or letter, and have it listed at once.
+- The estate of an owner who has died still refreshes a joint item, even while another owner lives.
 - A letter doesn't go stale with age alone. One that counted for a report that the company missed still
   counts for the next.
 - An address that's recorded again is a move, even within one jurisdiction. It voids earlier letters,
@@ -51,10 +62,11 @@ None.
 - An exempt item stays with the company, and doesn't go to its home jurisdiction.
 - Names have to match exactly, so Ann and ann are two owners. Columns that README.md doesn't name are
   ignored, and so is a period or an exemption for a property type that the policy doesn't list.
+- Only the `joint` cell is split at `;`. An `owner` cell of `ann;bo` is one owner with that name.
 - A repeated event isn't refused, since two equal postings on a day can be real.
 - `--csv` only marks cells that could run as formulas, and leaves an id such as 007 as it is.
 - Nothing is reported for a book with an unknown name, or a cell that its event doesn't use.
-- `list` and `totals` also refuse a book that, on the as-of day, has an item that was ever overdrawn, a
-  held item with neither a period nor an exemption, or a deadline outside the years 0 to 9999, as a
-  `payable` of 9999-12-31 gives. `explain` still answers.
+- `list`, `letters` and `totals` also refuse a book that, on the as-of day, has an item that was ever
+  overdrawn, a held item with neither a period nor an exemption, or a deadline outside the years 0 to
+  9999, as a `payable` of 9999-12-31 gives. `explain` still answers.
 - The folder may be a link, but a file in it can't be a link that leads outside it.
