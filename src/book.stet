@@ -15,10 +15,12 @@ pub type Book {
 }
   // No two items share an id, so no event's money is counted twice.
   claim every id, item in @items { item.id == id }
-  // Nor is any left out of a review, or filed under another owner.
+  // Nor is any left out of a review, or filed under someone who doesn't own its item.
   claim every event in @events {
     if event.action.item() is some(id) {
-      @items.get(id) is some(item) and item.owner == event.owner and item.opened_on <= event.date
+      @items.get(id) is some(item)
+        and (item.owner == event.owner or item.joint.has(event.owner))
+        and item.opened_on <= event.date
     }
   }
 
@@ -26,6 +28,8 @@ pub table Refusal        | message: Str {
   duplicate_item         | "another item has that id"
   unknown_property_type  | "the policy doesn't list that property type"
   payable_before_opening | "the item is payable before it was opened"
+  empty_name             | "one of the item's owners has an empty name"
+  repeated_name          | "one of the item's owners is named twice"
   unknown_owner          | "no item has that owner"
   unknown_item           | "no item has that id"
   wrong_owner            | "the item belongs to another owner"
@@ -43,8 +47,10 @@ pub fn Book.add_item(edit self, item: Item) fails Refusal {
   if @items.has(item.id) { fail Refusal.duplicate_item }
   if not @policy.property_types.has(item.property_type) { fail Refusal.unknown_property_type }
   if item.payable_on < item.opened_on { fail Refusal.payable_before_opening }
+  if item.is_joint() { check_names(item.owners()) }
   @receive(item.amount)
   _ = @owners.add(item.owner)
+  @owners.extend(item.joint)
   @items[item.id] = item
 }
 
@@ -57,7 +63,7 @@ pub fn Book.add_event(edit self, event: Event) fails Refusal {
   if not @owners.has(event.owner) { fail Refusal.unknown_owner }
   if event.action.item() is some(id) {
     item = @items.get(id) else fail Refusal.unknown_item
-    if item.owner != event.owner { fail Refusal.wrong_owner }
+    if not item.has_owner(event.owner) { fail Refusal.wrong_owner }
     if event.date < item.opened_on { fail Refusal.before_opening }
   }
 
@@ -79,6 +85,11 @@ internal fn Book.events_through(self, today: Date) -> List<Event> {
 
 internal fn Book.kind_of(self, item_id: Str) -> Kind {
   @policy.property_types[@items[item_id].property_type]
+}
+
+fn check_names(owners: [Text]) {
+  if owners.any(name => name.is_empty()) { fail Refusal.empty_name }
+  if Set.of(owners).size < owners.size { fail Refusal.repeated_name }
 }
 
 fn Book.check_jurisdiction(self, name: Str) {

@@ -1,4 +1,4 @@
-import ./fixtures { anns, date, example_policy, on }
+import ./fixtures { ann_and_bos, anns, by, date, example_policy, on }
 
 fn two_owners() -> Book {
   var book = Book.new(example_policy())
@@ -25,6 +25,24 @@ test "an event that doesn't fit the book is refused" {
   expect book.add_event(on(day, :address_change(:within("West")))) fails :unknown_jurisdiction
   expect book.add_event(on(day, :handover("S1", 1, "West"))) fails :unknown_jurisdiction
   expect book.add_event(on(day, :contact("S1"))) succeeds
+}
+
+test "a joint item with an empty or repeated name is refused, and adds no owner" {
+  var book = two_owners()
+  item = anns("J1", "savings")
+  expect book.add_item(Item { ..item, joint: ["cy", ""] }) fails :empty_name
+  expect book.add_item(Item { ..item, owner: "", joint: ["cy"] }) fails :empty_name
+  expect book.add_item(Item { ..item, joint: ["cy", each("ann", "cy")] }) fails :repeated_name
+  expect book.add_event(by("cy", "2021-01-01", :death)) fails :unknown_owner
+}
+
+test "an event about a joint item may be under any of its owners, and nobody else" {
+  var book = two_owners()
+  book.add_item(Item { ..anns("J1", "savings"), joint: ["cy", "dee"] })
+  day = "2021-01-01"
+  expect book.add_event(by(each("ann", "cy", "dee"), day, :deposit("J1", 1))) succeeds
+  expect book.add_event(by("bo", day, :deposit("J1", 1))) fails :wrong_owner
+  expect book.add_event(by("cy", day, :deposit("S1", 1))) fails :wrong_owner
 }
 
 test "money that couldn't be totaled is refused as it comes in" {

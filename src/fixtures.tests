@@ -24,8 +24,15 @@ pub fn anns(id: Str, property_type: Str, amount: Amount = 100) -> Item {
   Item { id, owner: "ann", property_type, amount, opened_on, payable_on: opened_on }
 }
 
+// The same, held jointly with Bo.
+pub fn ann_and_bos(id: Str, property_type: Str, amount: Amount = 100) -> Item {
+  Item { ..anns(id, property_type, amount), joint: ["bo"] }
+}
+
 // An event of Ann's.
 pub fn on(day: Str, action: Action) -> Event { Event { date: date(day), owner: "ann", action } }
+
+pub fn by(owner: Str, day: Str, action: Action) -> Event { Event { ..on(day, action), owner } }
 
 pub fn book_of(items: [Item], events: [Event] = []) -> Book {
   book_under(example_policy(), items, events)

@@ -9,6 +9,16 @@ pub data Item {
   amount: Amount,  // what it opened with
   opened_on: Date,
   payable_on: Date,  // when the owner could first ask for it, such as a term deposit's maturity
+  joint: List<Text> = [],  // its other owners
+}
+
+// In the order named.
+pub fn Item.owners(self) -> List<Text> { [@owner] + @joint }
+
+pub fn Item.is_joint(self) -> Bool { not @joint.is_empty() }
+
+internal fn Item.has_owner(self, name: Str) -> Bool {
+  @owner == name or @joint.any(other => other == name)
 }
 
 // Where an owner lives. A foreign address is in none of the jurisdictions that can take the money.

@@ -19,6 +19,8 @@ BadInput is Shown {
 // What an event's jurisdiction cell says for an address that's in none of them.
 const foreign = "foreign"
 
+const optional_columns: [Str] = ["joint"]
+
 pub fn read_book(policy_json: Str, items_csv: Str, events_csv: Str) -> Book {
   var book = Book.new(read_policy(policy_json))
   for_each_row<ItemRow>(:items, items_csv, row => book.add_item(row.to_item()))
@@ -47,7 +49,7 @@ fn for_each_row<Row: csv.Csv + Owned>(
 
   // The header is checked even if there are no rows, or an empty file would pass for silence.
   for column in csv.column_names<Row>() {
-    if not rows.names.any(name => name.trim() == column) {
+    if not optional_columns.has(column) and not rows.names.any(name => name.trim() == column) {
       fail BadInput { file, problem: "there's no column named {column}" }
     }
   }
@@ -55,7 +57,7 @@ fn for_each_row<Row: csv.Csv + Owned>(
   {
     while rows.next() {
       if rows.row.all(cell => cell.is_blank()) { continue }
-      add(rows.decode<Row>(csv.RecordOptions { trim_cells: true }))
+      add(rows.decode<Row>(csv.RecordOptions { allow_missing: optional_columns, trim_cells: true }))
     }
   } catch e {
     problem = match e {
@@ -85,6 +87,7 @@ data ItemRow {
   amount: Amount,
   opened: Date,
   payable: Date?,
+  joint: Text?,
 }
 
 ItemRow is csv.Csv { property_type as "type" }
@@ -97,7 +100,12 @@ fn ItemRow.to_item(self) -> Item {
     amount: @amount,
     opened_on: @opened,
     payable_on: @payable else @opened,
+    joint: names_in(@joint else ""),
   }
+}
+
+fn names_in(cell: Str) -> List<Text> {
+  if cell.is_blank() { [] } else { cell.split(';').map(name => copy name.trim()) }
 }
 
 data EventRow {

@@ -59,3 +59,23 @@ test "a jurisdiction can't be mistaken for a foreign address" {
   expect problem_with(policy_json.replace("South", "foreign"), items, event_header)
     == "policy.json: a jurisdiction can't be named foreign"
 }
+
+// The owners of an item of Ann's with this `joint` cell, or why it's refused.
+fn owners_with(cell: Str) -> Text {
+  items_csv = "item,owner,type,amount,opened,payable, joint\nS1,ann,savings,1,2020-01-15,,{cell}"
+  book = read_book(policy_json, items_csv, event_header) catch e { return "{e}" }
+  book.items["S1"].owners().join("|")
+}
+
+test owners_with {
+  ""               => "ann"
+  "  "             => "ann"
+  "bo"             => "ann|bo"
+  " dee ; bo; Ann" => "ann|dee|bo|Ann"
+  "mary lou"       => "ann|mary lou"
+  ";"              => "items.csv: line 2: one of the item's owners has an empty name"
+  "bo;"            => "items.csv: line 2: one of the item's owners has an empty name"
+  "bo; ;cy"        => "items.csv: line 2: one of the item's owners has an empty name"
+  "bo; bo"         => "items.csv: line 2: one of the item's owners is named twice"
+  "bo; ann"        => "items.csv: line 2: one of the item's owners is named twice"
+}

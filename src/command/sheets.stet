@@ -36,7 +36,7 @@ fn list_row(entry: Entry, today: Date) -> List<Text> {
   [
     entry.status.name,
     entry.item.id,
-    entry.item.owner,
+    entry.item.owners().join(";"),
     "{entry.balance.held}",
     // A closed item's money may have gone somewhere else, before its owner moved.
     if entry.status is :closed { "" } else { entry.jurisdiction },
