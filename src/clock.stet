@@ -1,37 +1,40 @@
 // When an item becomes dormant, if nothing else happens.
 import time { Date }
 import ./calendar { later, months_after }
-import ./owner { Owner }
-import ./policy { Dormancy, Kind, Months }
+import ./history { last_death_among, last_interest_among, survivors_among }
+import ./holders { Holder, last_death_of, last_interest_of, survivors_of }
+import ./policy { Dormancy, Months }
 import ./records { Item }
 
 pub data DormancyClock { started_on: Date, dormant_on: Date }
 
 // Returns none if the clock is waiting for mail to come back, and so hasn't started.
-pub fn clock_of(item: Item, kind: Kind, owner: Owner, rule: Dormancy) -> DormancyClock? {
+pub fn clock_of(item: Item, holders: [Holder], rule: Dormancy) -> DormancyClock? {
   claim if succeeds and result is some(clock) {
-    follows_silence(clock.dormant_on, item, kind, owner, rule)
+    follows_silence(clock.dormant_on, item, holders, rule)
   }
 
-  claim if succeeds and (rule.trigger is :silence or owner.residence is none) { result is not none }
-
-  claim if succeeds and owner.mail_returned_on.is_sorted() {
-    shown_on = owner.interest.last_shown(item.id, kind)
-    has_address = owner.residence is not none
-    result
-      == earliest_clock(item, rule, shown_on, owner.died_on, has_address, owner.mail_returned_on)
+  claim if succeeds and (rule.trigger is :silence or addressed_survivors(holders).size == 0) {
+    result is not none
   }
 
-  last_interest = owner.interest.last_shown(item.id, kind)
+  claim if succeeds and every holder in holders { holder.mail_returned_on.is_sorted() } {
+    result == earliest_clock(item, rule, holders)
+  }
+
+  last_interest = last_interest_of(holders)
   quiet_since = later(item.payable_on, last_interest)
   triggered_on: Date? = match rule.trigger {
     :silence => quiet_since
-    :returned_mail if owner.residence is none => quiet_since  // There's nowhere to send any.
-    :returned_mail => first_unanswered_return(owner, item, last_interest)
+    :returned_mail => {
+      addressed = survivors_of(holders).into_filtered(survivor => survivor.address is not none)
+      last_to_come_back(addressed, item, last_interest, quiet_since)
+    }
   }
 
   usual = run_from(triggered_on, quiet_since, rule.months)
-  after_death = run_from(owner.died_on, quiet_since, rule.months_after_death) else return usual
+  after_death =
+    run_from(last_death_of(holders), quiet_since, rule.months_after_death) else return usual
   if usual is some(clock) and clock.dormant_on <= after_death.dormant_on {
     usual
   } else {
@@ -44,53 +47,77 @@ fn run_from(trigger: Date?, quiet_since: Date, months: Months?) -> DormancyClock
   DormancyClock { started_on, dormant_on: months_after(started_on, try months) }
 }
 
-// The first return, so that more mailings which come back don't restart the clock.
-fn first_unanswered_return(owner: Owner, item: Item, last_interest: Date?) -> Date? {
-  claim if owner.mail_returned_on.is_sorted() {
-    result == first_return_since(item, last_interest, owner.mail_returned_on)
+// When mail had come back from each of these owners, or `quiet_since` if that's later. With nobody
+// to send any to, there's nothing to wait for.
+fn last_to_come_back(
+  addressed: [Holder],
+  item: Item,
+  last_interest: Date?,
+  quiet_since: Date,
+) -> Date? {
+  claim if every holder in addressed { holder.mail_returned_on.is_sorted() } {
+    result == returned_from_all(addressed, item, last_interest, quiet_since)
   }
 
-  too_early = owner.mail_returned_on.partition_point(returned_on => {
+  var latest = quiet_since
+  for holder in addressed {
+    latest = later(try first_unanswered_return(holder, item, last_interest), latest)
+  }
+
+  latest
+}
+
+// The first return, so that more mailings which come back don't restart the clock.
+fn first_unanswered_return(holder: Holder, item: Item, last_interest: Date?) -> Date? {
+  claim if holder.mail_returned_on.is_sorted() {
+    result == first_return_since(item, last_interest, holder.mail_returned_on)
+  }
+
+  too_early = holder.mail_returned_on.partition_point(returned_on => {
     returned_on < item.opened_on or (last_interest is some(shown_on) and returned_on <= shown_on)
   })
 
-  owner.mail_returned_on.get(too_early)
+  holder.mail_returned_on.get(too_early)
 }
 
 // Whatever period a policy sets after a death, an item is dormant no later than without one.
-pub proof fn death_never_delays(item: Item, kind: Kind, owner: Owner, rule: Dormancy) {
-  claim if clock_of(item, kind, owner, Dormancy { ..rule, months_after_death: none }) returns some(
+pub proof fn death_never_delays(item: Item, holders: [Holder], rule: Dormancy) {
+  claim if clock_of(item, holders, Dormancy { ..rule, months_after_death: none }) returns some(
     usual
-  ) and clock_of(item, kind, owner, rule) returns found {
+  ) and clock_of(item, holders, rule) returns found {
     found is some(clock) and clock.dormant_on <= usual.dormant_on
   }
 }
 
 // Of the usual clock and the one that a death starts, the first to run out.
-pub spec fn earliest_clock(
-  item: Item,
-  rule: Dormancy,
-  shown_on: Date?,
-  died_on: Date?,
-  has_address: Bool,
-  returned_on: [Date],
-) -> DormancyClock? {
+pub spec fn earliest_clock(item: Item, rule: Dormancy, holders: [Holder]) -> DormancyClock? {
   opaque
+  shown_on = last_interest_among(holders)
   quiet_since = max(item.payable_on, shown_on else item.payable_on)
-  unanswered = first_return_since(item, shown_on, returned_on)
-  trigger: Date? = if rule.trigger is :silence or not has_address {
+  trigger: Date? = if rule.trigger is :silence {
     quiet_since
   } else {
-    unanswered
+    returned_from_all(addressed_survivors(holders), item, shown_on, quiet_since)
   }
 
   usual = period_from(trigger, quiet_since, rule.months)
-  after_death = period_from(died_on, quiet_since, rule.months_after_death)
+  after_death = period_from(last_death_among(holders), quiet_since, rule.months_after_death)
   match (usual, after_death) {
     (some(first), some(second)) if second.dormant_on < first.dormant_on => after_death
     (some(_), _) => usual
     (none, _) => after_death
   }
+}
+
+pub spec fn addressed_survivors(holders: [Holder]) -> [Holder] {
+  survivors_among(holders).filter(survivor => survivor.address is not none)
+}
+
+// The latest of `start` and each owner's first return, or none if one of them has had no return.
+spec fn returned_from_all(holders: [Holder], item: Item, shown_on: Date?, start: Date) -> Date? {
+  last = holders.last() else return start
+  others = try returned_from_all(holders[..holders.size - 1], item, shown_on, start)
+  max(others, try first_return_since(item, shown_on, last.mail_returned_on))
 }
 
 spec fn first_return_since(item: Item, shown_on: Date?, returned_on: [Date]) -> Date? {
@@ -104,18 +131,12 @@ spec fn period_from(trigger: Date?, quiet_since: Date, months: Months?) -> Dorma
   DormancyClock { started_on, dormant_on: try started_on.plus_months(try months) }
 }
 
-// By `date`, the item has been payable and its owner silent for a whole dormancy period. The period
-// after a death will only do if the owner has also been dead for that long.
-pub spec fn follows_silence(
-  date: Date,
-  item: Item,
-  kind: Kind,
-  owner: Owner,
-  rule: Dormancy,
-) -> Bool {
-  quiet_since = later(item.payable_on, owner.interest.last_shown(item.id, kind))
+// By `date`, the item has been payable and its owners silent for a whole dormancy period. The
+// period after a death will only do if they have all been dead for that long too.
+pub spec fn follows_silence(date: Date, item: Item, holders: [Holder], rule: Dormancy) -> Bool {
+  quiet_since = later(item.payable_on, last_interest_among(holders))
   are_months_apart(quiet_since, date, rule.months)
-    or (owner.died_on is some(death)
+    or (last_death_among(holders) is some(death)
       and rule.months_after_death is some(months)
       and are_months_apart(quiet_since, date, months)
       and are_months_apart(death, date, months))

@@ -1,5 +1,6 @@
 import ./calendar { OutsideCalendar }
-import ./fixtures { anns, book_of, date, on }
+import ./fixtures { ann_and_bos, anns, book_of, by, date, on }
+import ./owner { Owner }
 import ./records { Address, Event }
 
 const by_silence = Dormancy { months: 36, months_after_death: 24 }
@@ -14,7 +15,8 @@ fn dormant_on(
   item = Item { ..anns("S1", "savings"), payable_on: date(payable_on) }
   var history: List<Event> = events
   if address is some(known) { history.insert(0, on("2019-01-01", :address_on_file(known))) }
-  clock = clock_of(item, :deposit, Owner.of(book_of([item]), history), rule) else return "never"
+  ann = Owner.of(book_of([item]), history)
+  clock = clock_of(item, [ann.as_holder("ann", item, :deposit)], rule) else return "never"
   "{clock.dormant_on}"
 }
 
@@ -63,4 +65,38 @@ test "a period after death that's no shorter than the usual one doesn't put dorm
 test "an estate's interest restarts the shorter period" {
   events = [on("2020-06-01", :death), on("2021-03-01", :estate_contact(none))]
   expect dormant_on(by_silence, events) == "2023-03-01"
+}
+
+// When an item of Ann's and Bo's is dormant. Each has an address if they're named in `addressed`.
+fn jointly_dormant_on(rule: Dormancy, events: [Event], addressed: [Str] = ["ann", "bo"]) -> Text {
+  item = ann_and_bos("S1", "savings")
+  history = addressed.map(name => by(name, "2019-01-01", :address_on_file(:foreign))) + events
+  book = book_of([item])
+  ann = Owner.of(book, history.filter(event => event.owner == "ann"))
+  bo = Owner.of(book, history.filter(event => event.owner == "bo"))
+  holders = [ann.as_holder("ann", item, :deposit), bo.as_holder("bo", item, :deposit)]
+  clock = clock_of(item, holders, rule) else return "never"
+  "{clock.dormant_on}"
+}
+
+test "a joint clock waits for mail from each survivor who has an address" {
+  (anns_mail, bos_mail) =
+    (on("2021-01-01", :returned_mail(none)), by("bo", "2022-01-01", :returned_mail(none)))
+  expect jointly_dormant_on(by_returned_mail, [anns_mail]) == "never"
+  expect jointly_dormant_on(by_returned_mail, [anns_mail, bos_mail]) == "2025-01-01"
+  expect jointly_dormant_on(by_returned_mail, [anns_mail], addressed: ["ann"]) == "2024-01-01"
+  expect jointly_dormant_on(by_returned_mail, [anns_mail, by("bo", "2022-01-01", :death)])
+    == "2024-01-01"
+  expect jointly_dormant_on(by_returned_mail, [anns_mail], addressed: []) == "2023-01-15"
+
+  // Bo's call answers Ann's mail too.
+  call = by("bo", "2021-01-01", :contact(none))
+  expect jointly_dormant_on(by_returned_mail, [anns_mail, call, bos_mail]) == "never"
+}
+
+test "the period after a death runs from the last owner's" {
+  anns_death = on("2020-03-01", :death)
+  expect jointly_dormant_on(by_silence, [anns_death]) == "2023-01-15"
+  expect jointly_dormant_on(by_silence, [anns_death, by("bo", "2020-06-01", :death)])
+    == "2022-06-01"
 }

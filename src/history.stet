@@ -3,14 +3,62 @@
 import time { Date, days_between }
 import ./book { Book }
 import ./chronology { in_order, is_in_order }
+import ./holders { Holder }
 import ./policy { Kind }
-import ./records { Action, Event, Item }
+import ./records { Action, Address, Event, Item }
 
 // The owner's events up to the end of `today`, in order.
 pub spec fn history_of(owner: Str, book: Book, today: Date) -> [Event] {
   claim is_in_order(result)
 
   in_order(book.events.filter(event => event.date <= today)).filter(event => event.owner == owner)
+}
+
+pub spec fn owners_of(item: Item) -> [Text] { [item.owner] + item.joint }
+
+// Each of the item's owners, in the order named, as their own history alone shows them.
+pub spec fn holders_of(item: Item, book: Book, today: Date) -> [Holder] {
+  owners_of(item).map(name => holder_with(history_of(name, book, today), name, item, book))
+}
+
+pub spec fn holder_with(history: [Event], name: Text, item: Item, book: Book) -> Holder {
+  opaque
+  Holder {
+    name,
+    address: last_known_address(history),
+    is_reachable: not is_unreachable(history),
+    mail_returned_on: return_dates(history),
+    died_on: death_date(history),
+    last_interest: last_interest_in(item.id, book, history),
+    has_activity_after_death: casts_doubt_on_death(item, book, history),
+  }
+}
+
+pub spec fn survivors_among(holders: [Holder]) -> [Holder] {
+  holders.filter(holder => is_survivor(holder, holders))
+}
+
+// This owner lives, or nobody outlived them.
+pub spec fn is_survivor(holder: Holder, holders: [Holder]) -> Bool {
+  died_on = holder.died_on else return true
+  every other in holders { other.died_on is some(death) and death <= died_on }
+}
+
+pub spec fn last_death_among(holders: [Holder]) -> Date? {
+  survivors_among(holders).first()?.died_on
+}
+
+pub spec fn last_interest_among(holders: [Holder]) -> Date? {
+  last = try holders.last()
+  earlier = last_interest_among(holders[..holders.size - 1])
+  shown_on = last.last_interest else return earlier
+  max(shown_on, earlier else shown_on)
+}
+
+pub spec fn rightful_jurisdiction(holders: [Holder], home: Text) -> Text {
+  followed = survivors_among(holders).first_where(holder => holder.address is not none)
+    else holders.first_where(holder => holder.address is not none)
+  if followed?.address is some(:within(name)) { name } else { home }
 }
 
 pub spec fn gives_address(action: Action) -> Bool {
@@ -25,13 +73,9 @@ pub spec fn last_address(history: [Event]) -> Event? {
   history.filter(event => gives_address(event.action)).last()
 }
 
-pub spec fn rightful_jurisdiction(history: [Event], home: Text) -> Text {
-  event = last_address(history) else return home
-  if event.action is :address_change(:within(name)) | :address_on_file(:within(name)) {
-    name
-  } else {
-    home
-  }
+spec fn last_known_address(history: [Event]) -> Address? {
+  event = try last_address(history)
+  if event.action is :address_change(address) | :address_on_file(address) { address } else { none }
 }
 
 pub spec fn return_dates(history: [Event]) -> [Date] {

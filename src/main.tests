@@ -56,6 +56,16 @@ fn with_rows(items: Str, events: Str, scene: fn()) {
   )
 }
 
+// A book of these rows, whose items end with a `joint` cell, under the example's policy.
+fn with_joint_rows(items: Str, events: Str, scene: fn()) {
+  with_book(
+    policy_json,
+    "item,owner,type,amount,opened,payable,joint\n{items}\n",
+    "date,owner,event,item,amount,jurisdiction\n{events}\n",
+    scene,
+  )
+}
+
 test "list shows what's to be done, most urgent first" with scenarios {
   expected = """
     status,item,owner,held,jurisdiction,dormant,report,note
@@ -353,6 +363,38 @@ test "list warns of activity after a death, on each item that it would have refr
     active,S5,cy,480.00,South,,,no clock until mail comes back (activity after death)
     """
   with_rows(items, events, () => {
+    expect run_command("list book --as-of 2026-08-15 --csv")
+      == CommandResult { stdout: "{listed}\n" }
+  })
+}
+
+test "an owner's interest refreshes the items that they share, and none that others hold without them"
+    with scenarios {
+  items = """
+    J1,ann,savings,5000.00,2023-04-01,,bo
+    A1,ann,savings,300.00,2023-04-01,,
+    B1,bo,savings,200.00,2023-04-01,,
+    J2,cy,savings,700.00,2023-04-01,,dee; bo
+    K1,ann,vendor_check,900.00,2023-04-01,,bo
+    K2,ann,vendor_check,800.00,2023-04-01,,dee
+    """
+  events = """
+    2023-04-01,ann,address_on_file,,,North
+    2023-04-01,bo,address_on_file,,,North
+    2023-04-01,cy,address_on_file,,,North
+    2024-02-01,dee,contact,K2,,
+    2026-01-05,bo,deposit,J1,100.00,
+    """
+  listed = """
+    status,item,owner,held,jurisdiction,dormant,report,note
+    needs_letter,A1,ann,300.00,North,2026-04-01,2026-10-31,write by 2026-09-01
+    needs_letter,K1,ann;bo,900.00,North,2026-04-01,2026-10-31,write by 2026-09-01
+    active,J1,ann;bo,5100.00,North,2029-01-05,2029-10-31,write from 2029-05-04
+    active,B1,bo,200.00,North,2029-01-05,2029-10-31,write from 2029-05-04
+    active,J2,cy;dee;bo,700.00,North,2029-01-05,2029-10-31,write from 2029-05-04
+    active,K2,ann;dee,800.00,North,2027-02-01,2027-10-31,write from 2027-05-04
+    """
+  with_joint_rows(items, events, () => {
     expect run_command("list book --as-of 2026-08-15 --csv")
       == CommandResult { stdout: "{listed}\n" }
   })

@@ -20,15 +20,16 @@ pub fn World.entry(self, item: Item) -> Entry {
     item,
     balance: @balance(item),
     jurisdiction: @jurisdiction(item),
-    is_reachable: not @is_lost(item),
+    is_reachable: not @survivors(item).any(owner => @is_lost(owner)),
     status: :active,
   }
 
   law = @policy.jurisdictions[entry.jurisdiction]
   if @held(item) == 0 { return Entry { ..entry, status: :closed } }
   rule = law.dormancy.get(item.property_type) else return Entry { ..entry, status: :exempt }
-  entry.has_activity_after_death =
-    @owner_dates(item).any(day => { day >= item.opened_on and @is_dead(item, day) })
+  entry.has_activity_after_death = owners(item).any(owner => {
+    @owner_dates(owner, item).any(day => { day >= item.opened_on and @is_dead(owner, day) })
+  })
 
   clock = @clock(item, rule) else return entry
   report_due = walk_to(law.report_due, walk_to(law.cutoff, clock.dormant_on))
@@ -68,26 +69,44 @@ fn World.held(self, item: Item) -> Money {
   held
 }
 
+fn owners(item: Item) -> List<Text> {
+  var names = item.joint
+  names.insert(0, item.owner)
+  names
+}
+
+fn World.died_on(self, owner: Str) -> Date? { @dates(owner, action => action is :death).min() }
+
+fn World.survivors(self, item: Item) -> List<Text> {
+  living = owners(item).filter(owner => @died_on(owner) is none)
+  if not living.is_empty() { return living }
+  owners(item).filter(owner => @died_on(owner) == @deaths(item).max())
+}
+
+fn World.deaths(self, item: Item) -> List<Date> {
+  owners(item).filter_map(owner => @died_on(owner))
+}
+
 fn World.jurisdiction(self, item: Item) -> Text {
-  for event in @events.reversed() {
-    if event.owner == item.owner
-        and event.action is :address_change(address) | :address_on_file(address) {
-      return if address is :within(name) { name } else { @policy.home }
+  for owner in @survivors(item) + owners(item) {
+    for event in @events.reversed() {
+      if event.owner == owner
+          and event.action is :address_change(address) | :address_on_file(address) {
+        return if address is :within(name) { name } else { @policy.home }
+      }
     }
   }
 
   @policy.home
 }
 
-// The dates of the matching events of the item's owner.
-fn World.dates(self, item: Item, matches: fn(Action) -> Bool) -> List<Date> {
-  @events
-    .filter(event => event.owner == item.owner and matches(event.action))
-    .map(event => event.date)
+// The dates of the owner's matching events.
+fn World.dates(self, owner: Str, matches: fn(Action) -> Bool) -> List<Date> {
+  @events.filter(event => event.owner == owner and matches(event.action)).map(event => event.date)
 }
 
-fn World.address_dates(self, item: Item) -> List<Date> {
-  @dates(item, action => action is :address_change(_) | :address_on_file(_))
+fn World.address_dates(self, owner: Str) -> List<Date> {
+  @dates(owner, action => action is :address_change(_) | :address_on_file(_))
 }
 
 fn World.kind(self, id: Str) -> Kind {
@@ -101,13 +120,13 @@ fn World.concerns(self, named: Text?, item: Item) -> Bool {
   id == item.id or (kind != :check and kind == @kind(id))
 }
 
-fn World.is_dead(self, item: Item, day: Date) -> Bool {
-  @dates(item, action => action is :death).any(death => death < day)
+fn World.is_dead(self, owner: Str, day: Date) -> Bool {
+  @dates(owner, action => action is :death).any(death => death < day)
 }
 
-// When something that concerns the item was done in its owner's name.
-fn World.owner_dates(self, item: Item) -> List<Date> {
-  @dates(item, action => match action {
+// When something that concerns the item was done in this owner's name.
+fn World.owner_dates(self, owner: Str, item: Item) -> List<Date> {
+  @dates(owner, action => match action {
     :contact(named) => @concerns(named, item)
     :address_change(_) => @concerns(none, item)
     :deposit(id, _) | :withdrawal(id, _) => @concerns(id, item)
@@ -116,25 +135,33 @@ fn World.owner_dates(self, item: Item) -> List<Date> {
 }
 
 fn World.interest_dates(self, item: Item) -> List<Date> {
-  by_estate = @dates(item, action => action is :estate_contact(named) and @concerns(named, item))
-  @owner_dates(item).filter(day => not @is_dead(item, day)) + by_estate
+  owners(item).flat_map(owner => {
+    by_estate = @dates(owner, action => action is :estate_contact(named) and @concerns(named, item))
+    @owner_dates(owner, item).filter(day => not @is_dead(owner, day)) + by_estate
+  })
 }
 
 // Every trigger sets a deadline, and the earliest one wins.
 fn World.clock(self, item: Item, rule: Dormancy) -> DormancyClock? {
   interest = @interest_dates(item)
+  addressed = @survivors(item).filter(owner => not @address_dates(owner).is_empty())
   var triggers = List<(Date, Int)>()
-  if rule.trigger is :silence or @address_dates(item).is_empty() {
+  if rule.trigger is :silence or addressed.is_empty() {
     triggers.push((item.payable_on, rule.months))
   }
 
-  for day in @dates(item, action => action is :returned_mail(_)) {
-    if day >= item.opened_on and interest.all(shown => shown < day) {
-      triggers.push((day, rule.months))
-    }
+  first_returns = addressed.filter_map(owner => {
+    @dates(owner, action => action is :returned_mail(_))
+      .filter(day => day >= item.opened_on and interest.all(shown => shown < day))
+      .min()
+  })
+
+  if first_returns.size == addressed.size and first_returns.max() is some(day) {
+    triggers.push((day, rule.months))
   }
 
-  for day in @dates(item, action => action is :death) {
+  deaths = @deaths(item)
+  if deaths.size == owners(item).size and deaths.max() is some(day) {
     if rule.months_after_death is some(months) { triggers.push((day, months)) }
   }
 
@@ -146,9 +173,9 @@ fn World.clock(self, item: Item, rule: Dormancy) -> DormancyClock? {
   clocks.sorted_by(clock => clock.dormant_on).first()
 }
 
-fn World.is_lost(self, item: Item) -> Bool {
-  returns = @dates(item, action => action is :returned_mail(_))
-  @address_dates(item).all(moved => returns.any(returned => returned >= shift(moved, 31)))
+fn World.is_lost(self, owner: Str) -> Bool {
+  returns = @dates(owner, action => action is :returned_mail(_))
+  @address_dates(owner).all(moved => returns.any(returned => returned >= shift(moved, 31)))
 }
 
 // When the letters that count went out.
@@ -168,7 +195,7 @@ fn World.letters(self, item: Item, rule: NoticeRule, due: Date) -> List<Date> {
 fn World.notice(self, item: Item, rule: NoticeRule, due: Date) -> Notice {
   if @letters(item, rule, due).min() is some(sent) { return :sent(sent, shift(sent, rule.days)) }
   if @held(item) < rule.waived_below { return :waived(:small_balance) }
-  if @is_lost(item) and rule.waived_if_unreachable { return :waived(:unreachable_owner) }
+  if @is_lost(item.owner) and rule.waived_if_unreachable { return :waived(:unreachable_owner) }
   :unsent(shift(due, -rule.window_days), shift(due, -rule.days))
 }
 

@@ -5,8 +5,9 @@ import ./calendar { later }
 import ./chronology { is_in_order }
 import ./history {
   casts_doubt_on_death, death_date, is_unreachable, kind_in, last_activity_after, last_address,
-  last_interest_given, last_interest_in, shows_interest, return_dates, rightful_jurisdiction,
+  last_interest_given, last_interest_in, shows_interest, return_dates, holder_with,
 }
+import ./holders { Holder }
 import ./interest { Interest, is_company_action, judge }
 import ./records { Address, Event, Item }
 import ./policy { Kind }
@@ -85,24 +86,30 @@ fn Owner.record(edit self, book: Book, event: Event) {
   if event.action is :death and @died_on is none { @died_on = event.date }
 }
 
-// The jurisdiction that receives this owner's money. An address still decides that after mail to it
-// has come back.
-pub fn Owner.jurisdiction(self, home: Str) -> Text {
-  if @residence?.address is some(:within(name)) { name } else { home }
+pub fn Owner.as_holder(self, name: Str, item: Item, kind: Kind) -> Holder {
+  Holder {
+    name,
+    address: @residence?.address,
+    is_reachable: @is_reachable(),
+    mail_returned_on: @mail_returned_on,
+    died_on: @died_on,
+    last_interest: @interest.last_shown(item.id, kind),
+    has_activity_after_death: @has_activity_after_death(item, kind),
+  }
 }
 
 // The book can't say where mail was sent. If it comes back within this many days of an address
 // being recorded, it's taken to have gone to the one before.
 const old_mail_days = 30
 
-pub fn Owner.is_reachable(self) -> Bool {
+fn Owner.is_reachable(self) -> Bool {
   residence = @residence else return false
   returned_on = @mail_returned_on.last() else return true
   days_between(residence.since, returned_on) <= old_mail_days
 }
 
 // An event from before the item was opened wouldn't have refreshed it, even had the owner lived.
-pub fn Owner.has_activity_after_death(self, item: Item, kind: Kind) -> Bool {
+fn Owner.has_activity_after_death(self, item: Item, kind: Kind) -> Bool {
   @after_death.last_shown(item.id, kind) is some(active_on) and active_on >= item.opened_on
 }
 
@@ -131,19 +138,19 @@ pub spec fn Owner.has_activity_of(self, history: [Event], book: Book) -> Bool {
   }
 }
 
-pub proof fn address_is_read_rightly(owner: Owner, history: [Event], home: Text) {
-  require is_in_order(history), owner.has_addresses_of(history)
-  claim owner.jurisdiction(home) == rightful_jurisdiction(history, home)
-  claim owner.is_reachable() == not is_unreachable(history)
-}
-
-pub proof fn activity_is_read_rightly(
+pub proof fn holder_is_read_rightly(
   owner: Owner,
+  name: Text,
   history: [Event],
   item: Item,
   kind: Kind,
   book: Book,
 ) {
-  require is_in_order(history), owner.has_activity_of(history, book), kind_in(book, item.id) == kind
-  claim owner.has_activity_after_death(item, kind) == casts_doubt_on_death(item, book, history)
+  require is_in_order(history), kind_in(book, item.id) == kind
+  require owner.has_addresses_of(history), owner.has_interest_of(history, book)
+  require owner.has_activity_of(history, book)
+  claim owner.as_holder(name, item, kind) == holder_with(history, name, item, book)
+
+  prove owner.is_reachable() == not is_unreachable(history)
+  prove owner.has_activity_after_death(item, kind) == casts_doubt_on_death(item, book, history)
 }

@@ -1,4 +1,5 @@
 import ./fixtures { anns, book_of, on }
+import ./holders { jurisdiction_of }
 import ./records { Action }
 
 fn two_of_each_kind() -> Book {
@@ -49,15 +50,20 @@ test "after the day of a death, only the estate can show interest" {
   expect refreshed_by([death, on("2021-01-02", :estate_contact("P1"))]) == "P1"
 }
 
+fn jurisdiction_after(events: [Event]) -> Text {
+  ann = ann_after(events)
+  jurisdiction_of([ann.as_holder("ann", anns("S1", "savings"), :deposit)], "Home")
+}
+
 test "money goes to the last known address, and failing that to the company's home" {
   in_north = on("2021-01-01", :address_on_file(:within("North")))
   in_south = on("2021-02-01", :address_change(:within("South")))
   bounce = on("2021-03-01", :returned_mail(none))
   abroad = on("2021-03-01", :address_change(:foreign))
-  expect ann_after([in_north, in_south]).jurisdiction("Home") == "South"
-  expect ann_after([in_south, bounce]).jurisdiction("Home") == "South"
-  expect ann_after([in_south, abroad]).jurisdiction("Home") == "Home"
-  expect ann_after([]).jurisdiction("Home") == "Home"
+  expect jurisdiction_after([in_north, in_south]) == "South"
+  expect jurisdiction_after([in_south, bounce]) == "South"
+  expect jurisdiction_after([in_south, abroad]) == "Home"
+  expect jurisdiction_after([]) == "Home"
 }
 
 test "returned mail spoils an address until there's a new one" {

@@ -1,12 +1,12 @@
 // What `review` claims of each entry, in terms of the book alone.
 part of review
 
-// Money goes to the jurisdiction of its own owner's last known address.
+// Money goes to the jurisdiction of the last known address that its own owners give it.
 spec fn follows_address(entry: Entry, book: Book, today: Date) -> Bool {
   opaque
-  history = history_of(entry.item.owner, book, today)
-  entry.jurisdiction == rightful_jurisdiction(history, book.policy.home)
-    and entry.is_reachable == not is_unreachable(history)
+  holders = holders_of(entry.item, book, today)
+  entry.jurisdiction == rightful_jurisdiction(holders, book.policy.home)
+    and entry.is_reachable == every survivor in survivors_among(holders) { survivor.is_reachable }
 }
 
 // Nobody goes without a letter as unreachable unless each address that they ever had was followed
@@ -24,33 +24,32 @@ spec fn spares_new_addresses(entry: Entry, book: Book, today: Date) -> Bool {
   }
 }
 
-// An item that holds money has just the clock that its owner's history gives it, and belongs in the
-// first report whose cutoff it makes.
+// An item that holds money has just the clock that its owners' histories give it, and belongs in
+// the first report whose cutoff it makes.
 spec fn has_right_dates(entry: Entry, book: Book, today: Date) -> Bool {
   opaque
   law = book.policy.jurisdictions.get(entry.jurisdiction) else return false
   if entry.balance.held == 0 { return entry.timeline is none }
   entry.timeline?.clock
-      == rightful_clock(entry.item, book, history_of(entry.item.owner, book, today))
+      == rightful_clock(entry.item, book.policy, holders_of(entry.item, book, today))
     and (entry.timeline is not some(timeline)
       or law.is_first_report_for(timeline.clock.dormant_on, timeline.report_due))
 }
 
-pub spec fn rightful_clock(item: Item, book: Book, history: [Event]) -> DormancyClock? {
-  law = try book.policy.jurisdictions.get(rightful_jurisdiction(history, book.policy.home))
-  rule = try law.dormancy.get(item.property_type)
-  shown_on = last_interest_in(item.id, book, history)
-  has_address = last_address(history) is not none
-  earliest_clock(item, rule, shown_on, death_date(history), has_address, return_dates(history))
+pub spec fn rightful_clock(item: Item, policy: Policy, holders: [Holder]) -> DormancyClock? {
+  law = try policy.jurisdictions.get(rightful_jurisdiction(holders, policy.home))
+  earliest_clock(item, try law.dormancy.get(item.property_type), holders)
 }
 
-// Money that a jurisdiction could take is on its way to a report, unless there's an address for
-// mail to come back from.
+// Money that a jurisdiction could take is on its way to a report, unless a survivor has an address
+// for mail to come back from.
 spec fn is_not_stranded(entry: Entry, book: Book, today: Date) -> Bool {
   opaque
   entry.status is :closed | :exempt
     or entry.timeline is not none
-    or any event in history_of(entry.item.owner, book, today) { gives_address(event.action) }
+    or any survivor in survivors_among(holders_of(entry.item, book, today)) {
+      any event in history_of(survivor.name, book, today) { gives_address(event.action) }
+    }
 }
 
 spec fn has_had_notice(entry: Entry, book: Book, today: Date) -> Bool {
@@ -102,8 +101,9 @@ spec fn has_right_notice(entry: Entry, book: Book, today: Date) -> Bool {
 spec fn has_right_warning(entry: Entry, book: Book, today: Date) -> Bool {
   opaque
   entry.has_activity_after_death
-    == (entry.status is not :closed | :exempt
-      and casts_doubt_on_death(entry.item, book, history_of(entry.item.owner, book, today)))
+    == (entry.status is not :closed | :exempt and any owner in owners_of(entry.item) {
+      casts_doubt_on_death(entry.item, book, history_of(owner, book, today))
+    })
 }
 
 spec fn is_accounted_for(entry: Entry, book: Book, today: Date) -> Bool {
@@ -122,20 +122,22 @@ spec fn has_lain_dormant(entry: Entry, book: Book, today: Date) -> Bool {
   is_dormant_under(rule, entry.item, book, today)
 }
 
-// The owner has been silent for the usual period, or has been dead and silent for the other one.
+// All the owners have been silent for the usual period, or all have been dead and silent for the
+// other one.
 spec fn is_dormant_under(rule: Dormancy, item: Item, book: Book, today: Date) -> Bool {
   opaque
-  has_been_silent_for(rule.months, item, book, today)
-    or (rule.months_after_death is some(months)
-      and death_date(history_of(item.owner, book, today)) is some(died_on)
-      and are_months_apart(died_on, today, months)
-      and has_been_silent_for(months, item, book, today))
+  (every owner in owners_of(item) { has_been_silent_for(rule.months, owner, item, book, today) })
+    or (rule.months_after_death is some(months) and every owner in owners_of(item) {
+      death_date(history_of(owner, book, today)) is some(died_on)
+        and are_months_apart(died_on, today, months)
+        and has_been_silent_for(months, owner, item, book, today)
+    })
 }
 
-spec fn has_been_silent_for(months: Int, item: Item, book: Book, today: Date) -> Bool {
-  died_on = death_date(history_of(item.owner, book, today))
+spec fn has_been_silent_for(months: Int, owner: Text, item: Item, book: Book, today: Date) -> Bool {
+  died_on = death_date(history_of(owner, book, today))
   are_months_apart(item.payable_on, today, months) and every event in book.events {
-    if event.owner == item.owner
+    if event.owner == owner
         and event.date <= today
         and shows_interest(event, item.id, book, died_on) {
       are_months_apart(event.date, today, months)

@@ -61,13 +61,23 @@ fn random_policy(edit rng: Rng) -> Policy {
   }
 }
 
-fn random_items(edit rng: Rng) -> List<Item> {
+// Up to two more owners, one of whom may own nothing alone.
+fn random_joint_owners(edit rng: Rng, owner: Text) -> List<Text> {
+  var others = List.filled_by(3, number => "owner {number}").filter(name => name != owner)
+  rng.shuffle(edit others)
+  others.truncate(rng.below(3))
+  others
+}
+
+fn random_items(edit rng: Rng, has_joint_items: Bool) -> List<Item> {
   property_types = example_policy().property_types.keys()
   List.filled_by(6, number => {
     opened = rng.below(12)
+    owner = "owner {rng.below(2)}"
     Item {
       id: "item {number}",
-      owner: "owner {rng.below(2)}",
+      owner,
+      joint: if has_joint_items { random_joint_owners(edit rng, owner) } else { [] },
       property_type: pick(edit rng, property_types),
       amount: pick<Money>(edit rng, [0, 49.99, 50, 1000, 1000]),
       opened_on: day(opened),
@@ -118,7 +128,7 @@ fn random_events(
     item = pick(edit rng, items)
     Event {
       date: max(item.opened_on, day(rng.below(90))),
-      owner: item.owner,
+      owner: pick(edit rng, item.owners()),
       action: action(edit rng, item),
     }
   })
@@ -140,10 +150,10 @@ fn review_both_ways(policy: Policy, items: [Item], events: [Event], today: Date)
 }
 
 // Compares a random book with the model over ten years, and returns the statuses that came up.
-fn compare_with_model(seed: u64) -> Set<Status> {
+fn compare_with_model(seed: u64, has_joint_items: Bool) -> Set<Status> {
   var rng = random.new(seed), seen = Set<Status>()
   policy = random_policy(edit rng)
-  items = random_items(edit rng)
+  items = random_items(edit rng, has_joint_items)
   var events = random_events(edit rng, items, 20, other_action)
     + random_events(edit rng, items, 50, company_action)
   rng.shuffle(edit events)
@@ -159,18 +169,23 @@ fn compare_with_model(seed: u64) -> Set<Status> {
   seen
 }
 
-test "a review agrees with the model" (seed: u64) { _ = compare_with_model(seed) }
+test "a review agrees with the model" (seed: u64) { _ = compare_with_model(seed, false) }
+
+test "a review of joint items agrees with the model" (seed: u64) {
+  _ = compare_with_model(seed, true)
+}
 
 test "the random books reach every status" {
+  has_joint_items = each(false, true)
   var seen = Set<Status>()
-  for seed in 0..10 { seen.add_all(compare_with_model(u64(seed))) }
+  for seed in 0..10 { seen.add_all(compare_with_model(u64(seed), has_joint_items)) }
   expect seen == Set.of(Status.all)
 }
 
 test "whatever the company mails or posts, each clock stays as it was" (seed: u64) {
   var rng = random.new(seed)
   policy = random_policy(edit rng)
-  items = random_items(edit rng)
+  items = random_items(edit rng, each(false, true))
   events = random_events(edit rng, items, 20, other_action)
   noise = random_events(edit rng, items, 50, company_action)
   today = day(rng.below(120))
@@ -188,7 +203,7 @@ test "a note warns of activity just when a death kept an event from refreshing i
 ) {
   var rng = random.new(seed)
   policy = random_policy(edit rng)
-  items = random_items(edit rng)
+  items = random_items(edit rng, false)
   events = random_events(edit rng, items, 30, other_action)
     + random_events(edit rng, items, 10, company_action)
   book = book_under(policy, items, events)

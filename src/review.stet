@@ -10,13 +10,15 @@ import ./clock { DormancyClock, are_months_apart, clock_of, earliest_clock, foll
 import ./history {
   casts_doubt_on_death, death_date, history_of, is_open_letter, is_unanswered, is_unreachable,
   kind_in, gives_address, last_address, last_interest_given, last_interest_in, standing_letters,
-  letters_that_count, return_dates, rightful_jurisdiction, shows_interest,
+  letters_that_count, return_dates, rightful_jurisdiction, shows_interest, holders_of, holder_with,
+  owners_of, survivors_among, last_interest_among,
 }
+import ./holders { Holder, jurisdiction_of, last_interest_of, survivors_of }
 import ./interest { is_company_action }
 import ./money { Money }
 import ./notice { NoticeFacts, letters_by_item, notice_of }
-import ./owner { Owner, activity_is_read_rightly, address_is_read_rightly }
-import ./policy { Dormancy, Kind }
+import ./owner { Owner, holder_is_read_rightly }
+import ./policy { Dormancy, Policy }
 import ./records { Event, Item }
 import ./status { Status, Timeline }
 
@@ -24,10 +26,10 @@ pub data Entry {
   item: Item,
   balance: Balance,
   jurisdiction: Text,  // who would receive what's held
-  is_reachable: Bool,  // whether the owner has a working address
+  is_reachable: Bool,  // whether every survivor has a working address
   status: Status,
   timeline: Timeline? = none,  // none if no clock is running
-  // An event would have refreshed the item, had it not come after its owner's recorded death. So
+  // An event would have refreshed the item, had it not come after an owner's recorded death. So
   // that death may be a mistake. This is false for an exempt or closed item.
   has_activity_after_death: Bool = false,
 }
@@ -100,8 +102,10 @@ pub fn review(book: Book, today: Date) -> List<Entry> {
   book.items.values().into_filtered(item => item.opened_on <= today).map(item => {
     file = files.get(item.owner) else empty_file
     postings = by_item.get(item.id) else []
-    prove file.sums_up(history_of(item.owner, book, today), book)
-    review_item(book, item, file, postings, today) catch e {
+    kind = book.kind_of(item.id)
+    holders =
+      item.owners().map(name => (files.get(name) else empty_file).owner.as_holder(name, item, kind))
+    review_item(book, item, holders, file, postings, today) catch e {
       reason: Reason = match e {
         Overdrawn(overdrawn) => :overdrawn(overdrawn)
         MissingPeriod(missing) => :missing_period(missing)
@@ -185,9 +189,17 @@ spec fn postings_to(item_id: Str, events: [Event]) -> [Event] {
   events.filter(event => event.action.moves_money() and event.action.item() == item_id)
 }
 
-fn review_item(book: Book, item: Item, file: OwnerFile, postings: [Event], today: Date) -> Entry {
+fn review_item(
+  book: Book,
+  item: Item,
+  holders: [Holder],
+  file: OwnerFile,
+  postings: [Event],
+  today: Date,
+) -> Entry {
   proved require postings
     == postings_to(item.id, in_order(book.events.filter(event => event.date <= today)))
+  proved require holders == holders_of(item, book, today)
   proved require file.sums_up(history_of(item.owner, book, today), book)
   claim if succeeds {
     result.item == item and is_accounted_for(result, book, today)
@@ -203,14 +215,13 @@ fn review_item(book: Book, item: Item, file: OwnerFile, postings: [Event], today
   claim if succeeds and result.status is :handover { has_had_notice(result, book, today) }
   claim if succeeds and result.status is :handover { has_lain_dormant(result, book, today) }
 
-  owner = file.owner
+  survivors = survivors_of(holders)
   spec history = history_of(item.owner, book, today)
-  proof address_is_read_rightly(owner, history, book.policy.home)
   var entry = Entry {
     item,
     balance: balance_of(item, postings),
-    jurisdiction: owner.jurisdiction(book.policy.home),
-    is_reachable: owner.is_reachable(),
+    jurisdiction: jurisdiction_of(holders, book.policy.home),
+    is_reachable: survivors.all(survivor => survivor.is_reachable),
     status: :active,
   }
 
@@ -219,25 +230,22 @@ fn review_item(book: Book, item: Item, file: OwnerFile, postings: [Event], today
   if entry.balance.held == 0 { return Entry { ..entry, status: :closed } }
   if law.exempt.has(item.property_type) { return Entry { ..entry, status: :exempt } }
 
-  kind = book.kind_of(item.id)
-  entry.has_activity_after_death = owner.has_activity_after_death(item, kind)
-  proof activity_is_read_rightly(owner, history, item, kind, book)
+  entry.has_activity_after_death = holders.any(holder => holder.has_activity_after_death)
 
   dormancy = law.dormancy.get(item.property_type)
     else fail MissingPeriod { jurisdiction: entry.jurisdiction, property_type: item.property_type }
-  prove owner.interest.last_shown(item.id, kind) == last_interest_in(item.id, book, history)
-  prove owner.mail_returned_on.is_sorted()
-  clock = clock_of(item, kind, owner, dormancy) else return entry
-  prove if clock.dormant_on <= today { follows_silence(today, item, kind, owner, dormancy) }
-  proof silence_is_real(item, kind, owner, dormancy, book, today)
+  prove every holder in holders { holder.mail_returned_on.is_sorted() }
+  clock = clock_of(item, holders, dormancy) else return entry
+  prove if clock.dormant_on <= today { follows_silence(today, item, holders, dormancy) }
+  proof silence_is_real(item, dormancy, book, today)
 
   report_due = law.first_report_for(clock.dormant_on)
   facts = NoticeFacts {
     held: entry.balance.held,
     report_due,
     letters: file.letters.get(item.id) else [],
-    last_interest: owner.interest.last_shown(item.id, kind),
-    is_reachable: owner.is_reachable(),
+    last_interest: last_interest_of(holders),
+    is_reachable: holders[0].is_reachable,
   }
 
   timeline = Timeline { clock, report_due, notice: notice_of(facts, law.notice) }

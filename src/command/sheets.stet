@@ -4,7 +4,11 @@ import time { Date }
 import unclaimed { Effect, Entry, Finding, Totals }
 import unicode
 
-pub data Sheet { headings: List<Text>, rows: List<List<Text>> }
+pub data Sheet {
+  headings: List<Text>,
+  rows: List<List<Text>>,
+  joint_rows: Set<Int> = Set(),  // the positions of those that name several owners, as ann;bo
+}
 
 pub fn Sheet.to_table(take self) -> Text {
   alignments = @headings.map(heading => alignment_of(heading))
@@ -17,18 +21,43 @@ fn alignment_of(heading: Str) -> unicode.Align {
 }
 
 pub fn Sheet.to_csv(self) -> Text {
-  var writer = csv.Writer.for_people(',', line_ending: :lf)
+  var writer = spreadsheet_writer(), text = ""
   writer.write_row(@headings)
-  for row in @rows { writer.write_row(row) }
-  writer.take_text()
+  for at, row in @rows {
+    if @joint_rows.has(at) and is_safe_unquoted(row) {
+      text += writer.take_text()
+      csv.add_exact_row(edit text, row, ',', :lf)
+    } else {
+      writer.write_row(row)
+    }
+  }
+
+  text + writer.take_text()
+}
+
+fn spreadsheet_writer() -> csv.Writer { csv.Writer.for_people(',', line_ending: :lf) }
+
+// The writer quotes any row with a semicolon, since some spreadsheets start a new cell there. A
+// joint item's row can do without that if the writer would leave each of those cells as it is.
+fn is_safe_unquoted(row: [Text]) -> Bool {
+  cells = row.flat_map(cell => cell.split(';').map(piece => copy piece))
+  var writer = spreadsheet_writer()
+  writer.write_row(cells)
+  writer.take_text() == cells.join(",") + "\n"
 }
 
 // The most urgent items come first.
 pub fn list_sheet(take entries: List<Entry>, today: Date) -> Sheet {
   entries.sort_by_int(entry => Int(entry.status))
+  var joint_rows = Set<Int>()
+  for at, entry in entries {
+    if entry.item.is_joint() { _ = joint_rows.add(at) }
+  }
+
   Sheet {
     headings: ["status", "item", "owner", "held", "jurisdiction", "dormant", "report", "note"],
     rows: entries.map(entry => list_row(entry, today)),
+    joint_rows,
   }
 }
 

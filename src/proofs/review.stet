@@ -76,10 +76,10 @@ proof fn timely_letters_count(
   }
 }
 
-proof fn no_interest_is_missed(item: Item, book: Book, today: Date) {
-  spec history = history_of(item.owner, book, today)
+proof fn no_interest_is_missed(owner: Text, item: Item, book: Book, today: Date) {
+  spec history = history_of(owner, book, today)
   claim every event in book.events {
-    if event.owner == item.owner
+    if event.owner == owner
         and event.date <= today
         and shows_interest(event, item.id, book, death_date(history)) {
       last_interest_in(item.id, book, history) is some(shown_on) and event.date <= shown_on
@@ -87,21 +87,23 @@ proof fn no_interest_is_missed(item: Item, book: Book, today: Date) {
   }
 }
 
-proof fn silence_is_real(
-  item: Item,
-  kind: Kind,
-  owner: Owner,
-  rule: Dormancy,
-  book: Book,
-  today: Date,
-) {
-  require owner.has_interest_of(history_of(item.owner, book, today), book)
-  require kind_in(book, item.id) == kind
-  claim if follows_silence(today, item, kind, owner, rule) {
+proof fn silence_is_real(item: Item, rule: Dormancy, book: Book, today: Date) {
+  claim if follows_silence(today, item, holders_of(item, book, today), rule) {
     is_dormant_under(rule, item, book, today)
   }
 
-  no_interest_is_missed(item, book, today)
+  holders = holders_of(item, book, today)
+  prove every owner in owners_of(item) {
+    every event in book.events {
+      if event.owner == owner
+          and event.date <= today
+          and shows_interest(event, item.id, book, death_date(history_of(owner, book, today))) {
+        last_interest_among(holders) is some(shown_on) and event.date <= shown_on
+      }
+    }
+  } by {
+    no_interest_is_missed(owner, item, book, today)
+  }
 }
 
 spec fn is_dated_by(entry: Entry, book: Book, today: Date) -> Bool {
@@ -115,11 +117,21 @@ proof fn dates_agree(entry: Entry, book: Book, other: Entry, other_book: Book, t
     have_same_dates(entry, other)
   }
 
-  item = entry.item
-  history_without_company_actions(item.owner, book, today)
-  history_without_company_actions(item.owner, other_book, today)
-  clock_ignores_company_actions(item, book, book, history_of(item.owner, book, today))
-  clock_ignores_company_actions(item, other_book, book, history_of(item.owner, other_book, today))
+  prove every owner in owners_of(entry.item) {
+    holder_with(history_of(owner, book, today), owner, entry.item, book)
+      == holder_with(history_of(owner, other_book, today), owner, entry.item, other_book)
+  } by {
+    history_without_company_actions(owner, book, today)
+    history_without_company_actions(owner, other_book, today)
+    holder_ignores_company_actions(owner, entry.item, book, book, history_of(owner, book, today))
+    holder_ignores_company_actions(
+      owner,
+      entry.item,
+      other_book,
+      book,
+      history_of(owner, other_book, today),
+    )
+  }
 }
 
 proof fn history_without_company_actions(owner: Text, book: Book, today: Date) {
@@ -133,12 +145,17 @@ proof fn history_without_company_actions(owner: Text, book: Book, today: Date) {
   filters_commute(in_order(past), event => event.owner == owner)
 }
 
-proof fn clock_ignores_company_actions(item: Item, book: Book, other_book: Book, history: [Event]) {
+proof fn holder_ignores_company_actions(
+  owner: Text,
+  item: Item,
+  book: Book,
+  other_book: Book,
+  history: [Event],
+) {
   require identical(book.policy, other_book.policy), identical(book.items, other_book.items)
 
   spec rest = without_company_actions(history)
-  claim last_address(history) == last_address(rest)
-  claim rightful_clock(item, book, history) == rightful_clock(item, other_book, rest)
+  claim holder_with(history, owner, item, book) == holder_with(rest, owner, item, other_book)
 
   died_on = death_date(history)
   prove died_on == death_date(rest)
