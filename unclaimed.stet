@@ -59,6 +59,7 @@ pub type Handover = balance.Handover
 pub type Timeline = status.Timeline
 pub type DormancyClock = clock.DormancyClock
 pub type Notice = notice.Notice
+pub type OwnerNotice = notice.OwnerNotice
 pub type Waiver = notice.Waiver
 pub type Totals = totals.Totals
 pub type Finding = explaining.Finding

@@ -7,14 +7,23 @@ import ./holders { Holder }
 import ./policy { Kind }
 import ./records { Action, Address, Event, Item }
 
+// The book's events up to the end of `today`, in order.
+pub spec fn past_of(book: Book, today: Date) -> [Event] {
+  in_order(book.events.filter(event => event.date <= today))
+}
+
 // The owner's events up to the end of `today`, in order.
 pub spec fn history_of(owner: Str, book: Book, today: Date) -> [Event] {
   claim is_in_order(result)
 
-  in_order(book.events.filter(event => event.date <= today)).filter(event => event.owner == owner)
+  past_of(book, today).filter(event => event.owner == owner)
 }
 
 pub spec fn owners_of(item: Item) -> [Text] { [item.owner] + item.joint }
+
+pub spec fn is_owner(name: Text, item_id: Str, book: Book) -> Bool {
+  book.items.get(item_id) is some(item) and owners_of(item).has(name)
+}
 
 // Each of the item's owners, in the order named, as their own history alone shows them.
 pub spec fn holders_of(item: Item, book: Book, today: Date) -> [Holder] {
@@ -91,50 +100,53 @@ pub spec fn is_unreachable(history: [Event]) -> Bool {
   }
 }
 
-// This event is a final letter about the item. The owner hasn't answered it, or moved since, and
-// none of the item has been handed over since.
-pub spec fn is_open_letter(at: Int, item_id: Str, book: Book, history: [Event]) -> Bool {
-  letter = history.get(at) else return false
-  letter.action is :final_letter(id)
-    and id == item_id
-    and is_unanswered(letter.date, item_id, book, history)
-    and every later in at..history.size {
-      not gives_address(history[later].action) and not hands_over(history[later].action, item_id)
-    }
+pub spec fn is_letter_to(owner: Str, item_id: Str, event: Event) -> Bool {
+  event.owner == owner and event.action is :final_letter(id) and id == item_id
 }
 
-pub spec fn is_unanswered(sent_on: Date, item_id: Str, book: Book, history: [Event]) -> Bool {
-  every event in history {
-    if shows_interest(event, item_id, book, death_date(history)) { event.date < sent_on }
+// The event is a new address for this owner, or a handover of the item under any name.
+pub spec fn voids_letters_to(owner: Str, item_id: Str, event: Event) -> Bool {
+  (event.owner == owner and gives_address(event.action)) or hands_over(event.action, item_id)
+}
+
+// This event of the book's past is a final letter to the owner about the item. None of the item's
+// owners has answered it, this one hasn't moved since, and none of the item has been handed over.
+pub spec fn is_open_letter(at: Int, owner: Str, item: Item, book: Book, today: Date) -> Bool {
+  past = past_of(book, today)
+  letter = past.get(at) else return false
+  is_letter_to(owner, item.id, letter)
+    and is_unanswered(letter.date, item, book, today)
+    and every later in at..past.size { not voids_letters_to(owner, item.id, past[later]) }
+}
+
+pub spec fn is_unanswered(sent_on: Date, item: Item, book: Book, today: Date) -> Bool {
+  opaque
+  every owner in owners_of(item) {
+    history = history_of(owner, book, today)
+    every event in history {
+      if shows_interest(event, item.id, book, death_date(history)) { event.date < sent_on }
+    }
   }
 }
 
 pub spec fn letters_that_count(
-  item_id: Str,
+  owner: Str,
+  item: Item,
   book: Book,
-  history: [Event],
+  today: Date,
   report_due: Date,
   window_days: Int,
 ) -> [Date] {
   opaque
-  standing_letters(item_id, history).filter(sent_on => {
-    days_between(sent_on, report_due) <= window_days
-      and is_unanswered(sent_on, item_id, book, history)
+  standing_letters(owner, item.id, past_of(book, today)).filter(sent_on => {
+    days_between(sent_on, report_due) <= window_days and is_unanswered(sent_on, item, book, today)
   })
 }
 
-// The dates of the final letters about the item, apart from any before the owner's latest address
-// or the item's last handover.
-pub spec fn standing_letters(item_id: Str, history: [Event]) -> [Date] {
-  moved_at = history.find_last_where(event => gives_address(event.action)) else 0
-  letters_since_handover(item_id, history[moved_at..])
-}
-
-pub spec fn letters_since_handover(item_id: Str, history: [Event]) -> [Date] {
-  handed_over_at = history.find_last_where(event => hands_over(event.action, item_id)) else 0
-  history[handed_over_at..]
-    .filter(event => event.action is :final_letter(id) and id == item_id)
-    .map(event => event.date)
+// The dates of the final letters to the owner about the item, since the last event that voids them.
+pub spec fn standing_letters(owner: Str, item_id: Str, past: [Event]) -> [Date] {
+  voided_at = past.find_last_where(event => voids_letters_to(owner, item_id, event)) else 0
+  past[voided_at..].filter(event => is_letter_to(owner, item_id, event)).map(event => event.date)
 }
 
 pub spec fn death_date(history: [Event]) -> Date? {

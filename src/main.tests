@@ -399,3 +399,146 @@ test "an owner's interest refreshes the items that they share, and none that oth
       == CommandResult { stdout: "{listed}\n" }
   })
 }
+
+test "each survivor needs a letter of their own, and the money is counted once" with scenarios {
+  items = """
+    N1,bo,savings,100.00,2023-04-01,,ann
+    N2,ann,savings,200.00,2023-04-01,,bo
+    N3,ann,savings,300.00,2023-04-01,,bo
+    N4,cy,savings,400.00,2023-04-01,,dee
+    N5,bo,savings,500.00,2023-04-01,,ann
+    N6,ann,savings,600.00,2023-04-01,,Zed
+    N7,Zed,savings,700.00,2023-04-01,,bo
+    M1,ann,payroll,80.00,2024-01-10,,
+    """
+  events = """
+    2023-04-01,ann,address_on_file,,,North
+    2023-04-01,bo,address_on_file,,,North
+    2023-04-01,cy,address_on_file,,,North
+    2023-04-01,dee,address_on_file,,,North
+    2026-06-01,bo,final_letter,N1,,
+    2026-06-01,ann,final_letter,N2,,
+    2026-06-17,bo,final_letter,N2,,
+    2026-06-01,ann,final_letter,N3,,
+    2026-06-16,bo,final_letter,N3,,
+    2026-07-20,ann,final_letter,N3,,
+    2026-06-01,cy,final_letter,N4,,
+    2026-06-01,dee,final_letter,N4,,
+    2026-06-10,dee,address_on_file,,,South
+    2026-06-01,bo,final_letter,N5,,
+    2026-06-01,ann,handover,N5,50.00,North
+    2026-06-01,ann,final_letter,N5,,
+    2026-06-01,ann,final_letter,N6,,
+    2026-06-01,Zed,final_letter,N7,,
+    """
+  listed = """
+    status,item,owner,held,jurisdiction,dormant,report,note
+    handover,N3,ann;bo,300.00,North,2026-04-01,2026-10-31,notice ended 2026-08-15
+    needs_letter,N1,bo;ann,100.00,North,2026-04-01,2026-10-31,write by 2026-09-01
+    needs_letter,N4,cy;dee,400.00,North,2026-04-01,2026-10-31,write by 2026-09-01
+    needs_letter,N5,bo;ann,450.00,North,2026-04-01,2026-10-31,write by 2026-09-01
+    needs_letter,N6,ann;Zed,600.00,North,2026-04-01,2026-10-31,write by 2026-09-01 (no working address)
+    needs_letter,N7,Zed;bo,700.00,North,2026-04-01,2026-10-31,write by 2026-09-01
+    needs_letter,M1,ann,80.00,North,2025-01-10,2025-10-31,write now (overdue)
+    in_notice,N2,ann;bo,200.00,North,2026-04-01,2026-10-31,notice ends 2026-08-16
+    """
+  totals = """
+    money,jurisdiction,amount
+    kept,,2530.00
+    returned,,0.00
+    to_hand_over,North,300.00
+    handed_over,North,50.00
+    total,,2880.00
+    """
+  with_joint_rows(items, events, () => {
+    expect run_command("list book --as-of 2026-08-15 --csv")
+      == CommandResult { stdout: "{listed}\n" }
+    expect run_command("totals book --as-of 2026-08-15 --csv")
+      == CommandResult { stdout: "{totals}\n" }
+  })
+}
+
+test "deaths decide whose address a joint item follows, and who needs a letter" with scenarios {
+  items = """
+    D1,gil,savings,1000.00,2018-02-20,,hal
+    D2,ida,savings,2000.00,2018-02-20,,jo
+    D3,kit,savings,3000.00,2024-02-20,,lee
+    D4,max,savings,4000.00,2024-02-20,,ned
+    D5,ola,savings,5000.00,2024-02-20,,pat
+    D6,quin,savings,6000.00,2023-12-01,,ray
+    """
+  events = """
+    2018-02-20,gil,address_on_file,,,South
+    2018-02-20,hal,address_on_file,,,North
+    2024-01-10,hal,contact,,,
+    2024-01-10,gil,contact,,,
+    2024-03-09,gil,death,,,
+    2024-04-01,gil,withdrawal,D1,40.00,
+    2018-02-20,ida,address_on_file,,,South
+    2018-02-20,jo,address_on_file,,,North
+    2023-11-01,ida,contact,,,
+    2023-12-01,ida,death,,,
+    2024-03-09,jo,death,,,
+    2026-06-01,jo,final_letter,D2,,
+    2024-02-20,kit,address_on_file,,,South
+    2024-05-01,kit,death,,,
+    2024-02-20,max,address_on_file,,,foreign
+    2024-02-20,ned,address_on_file,,,South
+    2024-02-20,pat,address_on_file,,,South
+    2023-12-01,quin,address_on_file,,,North
+    2023-12-01,ray,address_on_file,,,South
+    2024-03-09,quin,death,,,
+    2024-03-09,ray,death,,,
+    2026-06-01,ray,final_letter,D6,,
+    """
+  listed = """
+    status,item,owner,held,jurisdiction,dormant,report,note
+    handover,D2,ida;jo,2000.00,North,2026-03-09,2026-10-31,notice ended 2026-07-31
+    needs_letter,D6,quin;ray,6000.00,North,2026-03-09,2026-10-31,write by 2026-09-01
+    active,D1,gil;hal,960.00,North,2027-01-10,2027-10-31,write from 2027-05-04 (activity after death)
+    active,D3,kit;lee,3000.00,South,2027-02-20,2028-03-01,no letter: no working address
+    active,D4,max;ned,4000.00,North,2027-02-20,2027-10-31,write from 2027-05-04
+    active,D5,ola;pat,5000.00,South,,,no clock until mail comes back
+    """
+  with_joint_rows(items, events, () => {
+    expect run_command("list book --as-of 2026-08-15 --csv")
+      == CommandResult { stdout: "{listed}\n" }
+  })
+}
+
+test "a joint item waits for everyone's mail, and is waived owner by owner" with scenarios {
+  items = """
+    R1,ann,savings,100.00,2015-07-07,,bo
+    R2,cy,savings,200.00,2015-07-07,,dee
+    R3,ann,payroll,300.00,2024-08-29,,bo
+    R4,ann,payroll,400.00,2024-08-29,,bo
+    R5,ann,payroll,49.99,2024-08-29,,bo
+    R6,cy,savings,600.00,2015-07-07,,eli
+    """
+  events = """
+    2015-07-07,ann,address_on_file,,,South
+    2015-07-07,bo,address_on_file,,,South
+    2015-07-07,cy,address_on_file,,,South
+    2015-07-07,dee,address_on_file,,,South
+    2021-02-01,ann,returned_mail,,,
+    2019-05-01,cy,returned_mail,,,
+    2020-06-01,dee,contact,,,
+    2021-02-01,cy,returned_mail,,,
+    2022-09-18,dee,returned_mail,,,
+    2022-11-01,cy,returned_mail,,,
+    2025-12-01,bo,final_letter,R3,,
+    """
+  listed = """
+    status,item,owner,held,jurisdiction,dormant,report,note
+    handover,R2,cy;dee,200.00,South,2025-09-18,2026-03-01,no letter: no working address
+    handover,R3,ann;bo,300.00,South,2025-08-29,2026-03-01,notice ended 2025-12-31
+    handover,R5,ann;bo,49.99,South,2025-08-29,2026-03-01,no letter: small balance
+    handover,R6,cy;eli,600.00,South,2022-05-01,2023-03-01,no letter: no working address (overdue)
+    needs_letter,R4,ann;bo,400.00,South,2025-08-29,2026-03-01,write by 2026-01-30
+    active,R1,ann;bo,100.00,South,,,no clock until mail comes back
+    """
+  with_joint_rows(items, events, () => {
+    expect run_command("list book --as-of 2026-01-15 --csv")
+      == CommandResult { stdout: "{listed}\n" }
+  })
+}

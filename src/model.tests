@@ -6,7 +6,7 @@ import ./calendar { AnnualDay }
 import ./clock { DormancyClock }
 import ./fixtures { shift }
 import ./money { Money }
-import ./notice { Notice }
+import ./notice { Notice, OwnerNotice }
 import ./policy { Dormancy, Jurisdiction, Kind, NoticeRule, Policy }
 import ./records { Action, Event, Item }
 import ./review { Entry }
@@ -37,6 +37,11 @@ pub fn World.entry(self, item: Item) -> Entry {
     ..entry,
     status: @status(item, law, clock.dormant_on, report_due),
     timeline: Timeline { clock, report_due, notice: @notice(item, law.notice, report_due) },
+    notices: @survivors(item).map(owner => OwnerNotice {
+      owner,
+      is_reachable: not @is_lost(owner),
+      notice: @own_notice(owner, item, law.notice, report_due),
+    }),
   }
 }
 
@@ -178,13 +183,14 @@ fn World.is_lost(self, owner: Str) -> Bool {
   @address_dates(owner).all(moved => returns.any(returned => returned >= shift(moved, 31)))
 }
 
-// When the letters that count went out.
-fn World.letters(self, item: Item, rule: NoticeRule, due: Date) -> List<Date> {
+// When the letters to this owner that count went out.
+fn World.letters(self, owner: Str, item: Item, rule: NoticeRule, due: Date) -> List<Date> {
   var standing = List<Date>()
-  for event in @events.filter(each => each.owner == item.owner) {
+  for event in @events {
+    if event.action is :handover(id, _, _) and id == item.id { standing.clear() }
+    if event.owner != owner { continue }
     if event.action == :final_letter(item.id) { standing.push(event.date) }
     if event.action is :address_change(_) | :address_on_file(_) { standing.clear() }
-    if event.action is :handover(id, _, _) and id == item.id { standing.clear() }
   }
 
   standing
@@ -192,27 +198,50 @@ fn World.letters(self, item: Item, rule: NoticeRule, due: Date) -> List<Date> {
     .filter(sent => @interest_dates(item).all(shown => shown < sent))
 }
 
-fn World.notice(self, item: Item, rule: NoticeRule, due: Date) -> Notice {
-  if @letters(item, rule, due).min() is some(sent) { return :sent(sent, shift(sent, rule.days)) }
+fn World.own_notice(self, owner: Str, item: Item, rule: NoticeRule, due: Date) -> Notice {
+  if @letters(owner, item, rule, due).min() is some(sent) {
+    return :sent(sent, shift(sent, rule.days))
+  }
+
   if @held(item) < rule.waived_below { return :waived(:small_balance) }
-  if @is_lost(item.owner) and rule.waived_if_unreachable { return :waived(:unreachable_owner) }
+  if @is_lost(owner) and rule.waived_if_unreachable { return :waived(:unreachable_owner) }
   :unsent(shift(due, -rule.window_days), shift(due, -rule.days))
+}
+
+fn World.owed(self, item: Item, rule: NoticeRule, due: Date) -> List<Text> {
+  @survivors(item).filter(owner => @own_notice(owner, item, rule, due) is :unsent(_, _))
+}
+
+// When each survivor who has had a letter was sent their first.
+fn World.first_letters(self, item: Item, rule: NoticeRule, due: Date) -> List<Date> {
+  @survivors(item).filter_map(owner => @letters(owner, item, rule, due).min())
+}
+
+fn World.notice(self, item: Item, rule: NoticeRule, due: Date) -> Notice {
+  if not @owed(item, rule, due).is_empty() {
+    return :unsent(shift(due, -rule.window_days), shift(due, -rule.days))
+  }
+
+  if @first_letters(item, rule, due).max() is some(sent) {
+    return :sent(sent, shift(sent, rule.days))
+  }
+
+  :waived(if @held(item) < rule.waived_below { :small_balance } else { :unreachable_owner })
 }
 
 fn World.status(self, item: Item, law: Jurisdiction, dormant_on: Date, due: Date) -> Status {
   is_dormant = dormant_on <= @today
   is_reportable = is_dormant and due <= walk_to(law.report_due, @today)
 
-  letters = @letters(item, law.notice, due)
-  if letters.any(sent => days_between(sent, @today) >= law.notice.days) {
+  is_owed = not @owed(item, law.notice, due).is_empty()
+  letters = @first_letters(item, law.notice, due)
+  if not is_owed and not letters.is_empty() {
+    if letters.any(sent => days_between(sent, @today) < law.notice.days) { return :in_notice }
     return if is_reportable { :handover } else { :waiting }
   }
 
-  if not letters.is_empty() { return :in_notice }
-
-  is_waived = @notice(item, law.notice, due) is :waived(_)
-  if is_waived and is_reportable { return :handover }
-  if not is_waived and days_between(@today, due) <= law.notice.window_days { return :needs_letter }
+  if not is_owed and is_reportable { return :handover }
+  if is_owed and days_between(@today, due) <= law.notice.window_days { return :needs_letter }
   if is_dormant { :waiting } else { :active }
 }
 

@@ -1,10 +1,8 @@
-// Whether an item's owner is owed a final letter, and which letter counts.
+// Whether each of an item's survivors is owed a final letter, and which letter counts.
 import time { Date, days_between }
 import ./calendar { days_after }
-import ./history { gives_address, letters_since_handover, standing_letters }
 import ./money { Amount }
 import ./policy { NoticeRule }
-import ./records { Event }
 
 pub type Notice =
   | unsent(send_from: Date, send_by: Date)
@@ -13,12 +11,15 @@ pub type Notice =
 
 pub type Waiver = small_balance | unreachable_owner
 
-// All that decides an item's notice.
+// One survivor's own notice about an item.
+pub data OwnerNotice { owner: Text, is_reachable: Bool, notice: Notice }
+
+// All that decides that notice.
 pub data NoticeFacts {
   held: Amount,
   report_due: Date,
-  letters: List<Date>,  // its final letters since the latest address and handover, in order
-  last_interest: Date?,
+  letters: List<Date>,   // those since their latest address and the last handover, in order
+  last_interest: Date?,  // from any of the item's owners
   is_reachable: Bool,
 }
 
@@ -58,26 +59,41 @@ fn was_answered(sent_on: Date, facts: NoticeFacts) -> Bool {
   facts.last_interest is some(shown_on) and shown_on >= sent_on
 }
 
-// The dates of the final letters that went to an owner's latest address, and that no handover has
-// used up. Their events are in order. Dates alone couldn't say whether a letter came before or
-// after a move or a handover on the same day.
-pub fn letters_by_item(events: [Event]) -> Map<Text, List<Date>> {
-  claim every id: Text { (result.get(id) else []) == standing_letters(id, events) }
+// An item's notice is that of the survivor who keeps it waiting longest.
+pub fn longest_of(notices: [OwnerNotice]) -> Notice {
+  require notices.size > 0
+  claim result.is_longest_of(notices)
 
-  var letters = Map<Text, List<Date>>()
-  moved_at = events.find_last_where(event => event.action.address() is not none) else 0
-  prove moved_at == (events.find_last_where(event => gives_address(event.action)) else 0)
-  recent = events[moved_at..]
-  for done, event in recent {
-    invariant every id: Text {
-      (letters.get(id) else []) == letters_since_handover(id, recent[..done])
-    }
+  var longest = notices[0].notice
+  for done, own in notices {
+    invariant notices.any(other => other.notice == longest)
+    invariant every earlier in notices[..done] { longest.covers(earlier.notice) }
 
-    if event.action is :final_letter(id) { letters.get_or_insert(id, []).push(event.date) }
-    if event.action is :handover(id, _, _) { letters.swap_remove(id) }
+    if own.notice.outlasts(longest) { longest = own.notice }
   }
 
-  letters
+  longest
+}
+
+fn Notice.outlasts(self, other: Notice) -> Bool {
+  match (self, other) {
+    (:waived(_), _) | (_, :unsent(_, _)) => false
+    (:unsent(_, _), _) | (_, :waived(_)) => true
+    (:sent(_, ends_on), :sent(_, other_ends_on)) => ends_on > other_ends_on
+  }
+}
+
+internal spec fn Notice.is_longest_of(self, notices: [OwnerNotice]) -> Bool {
+  (any own in notices { own.notice == self }) and every own in notices { @covers(own.notice) }
+}
+
+// An item with this notice can't be listed before the other has run.
+spec fn Notice.covers(self, other: Notice) -> Bool {
+  match other {
+    :unsent(_, _) => self is :unsent(_, _)
+    :sent(_, ends_on) => self is :unsent(_, _) or (self is :sent(_, end) and end >= ends_on)
+    :waived(_) => true
+  }
 }
 
 pub spec fn NoticeFacts.timely_letters(self, window_days: Int) -> [Date] {

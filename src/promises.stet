@@ -13,8 +13,14 @@ spec fn follows_address(entry: Entry, book: Book, today: Date) -> Bool {
 // by returned mail, more than 30 days later.
 spec fn spares_new_addresses(entry: Entry, book: Book, today: Date) -> Bool {
   opaque
-  if entry.timeline?.notice is not some(:waived(:unreachable_owner)) { return true }
-  history = history_of(entry.item.owner, book, today)
+  every own in entry.notices {
+    if own.notice is :waived(:unreachable_owner) {
+      has_lost_every_address(history_of(own.owner, book, today))
+    }
+  }
+}
+
+spec fn has_lost_every_address(history: [Event]) -> Bool {
   every address in history {
     if gives_address(address.action) {
       any mail in history {
@@ -52,18 +58,33 @@ spec fn is_not_stranded(entry: Entry, book: Book, today: Date) -> Bool {
     }
 }
 
+// Each survivor's own notice has run, or is waived.
 spec fn has_had_notice(entry: Entry, book: Book, today: Date) -> Bool {
   opaque
   law = book.policy.jurisdictions.get(entry.jurisdiction) else return false
   timeline = entry.timeline else return false
-  history = history_of(entry.item.owner, book, today)
   entry.balance.held < law.notice.waived_below
-    or (law.notice.waived_if_unreachable and is_unreachable(history))
-    or any at in 0..history.size {
-      is_open_letter(at, entry.item.id, book, history)
-        and days_between(history[at].date, timeline.report_due) <= law.notice.window_days
-        and days_between(history[at].date, today) >= law.notice.days
+    or every survivor in survivors_among(holders_of(entry.item, book, today)) {
+      (law.notice.waived_if_unreachable and is_unreachable(history_of(survivor.name, book, today)))
+        or has_had_letter(survivor.name, entry.item, law.notice, timeline.report_due, book, today)
     }
+}
+
+spec fn has_had_letter(
+  owner: Text,
+  item: Item,
+  rule: NoticeRule,
+  due: Date,
+  book: Book,
+  today: Date,
+) -> Bool {
+  opaque
+  past = past_of(book, today)
+  any at in 0..past.size {
+    is_open_letter(at, owner, item, book, today)
+      and days_between(past[at].date, due) <= rule.window_days
+      and days_between(past[at].date, today) >= rule.days
+  }
 }
 
 // The status is exact, so all that's due is listed, and every owner who's owed a letter is named.
@@ -88,14 +109,34 @@ spec fn has_right_status(entry: Entry, book: Book, today: Date) -> Bool {
   entry.status == expected
 }
 
+// Each survivor has just the notice that the rules give them, and the item has the longest.
 spec fn has_right_notice(entry: Entry, book: Book, today: Date) -> Bool {
   opaque
   law = book.policy.jurisdictions.get(entry.jurisdiction) else return false
-  timeline = entry.timeline else return true
-  history = history_of(entry.item.owner, book, today)
-  due = timeline.report_due
-  letters = letters_that_count(entry.item.id, book, history, due, law.notice.window_days)
-  timeline.notice.follows(law.notice, letters, entry.balance.held, not is_unreachable(history), due)
+  timeline = entry.timeline else return entry.notices.size == 0
+  survivors = survivors_among(holders_of(entry.item, book, today))
+  timeline.notice.is_longest_of(entry.notices)
+    and entry.notices.size == survivors.size
+    and every i, own in entry.notices {
+      own.owner == survivors[i].name
+        and is_rightful(
+          own, entry.item, entry.balance.held, law.notice, timeline.report_due, book, today,
+        )
+    }
+}
+
+spec fn is_rightful(
+  own: OwnerNotice,
+  item: Item,
+  held: Amount,
+  rule: NoticeRule,
+  due: Date,
+  book: Book,
+  today: Date,
+) -> Bool {
+  letters = letters_that_count(own.owner, item, book, today, due, rule.window_days)
+  own.is_reachable == not is_unreachable(history_of(own.owner, book, today))
+    and own.notice.follows(rule, letters, held, own.is_reachable, due)
 }
 
 spec fn has_right_warning(entry: Entry, book: Book, today: Date) -> Bool {

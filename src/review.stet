@@ -11,14 +11,15 @@ import ./history {
   casts_doubt_on_death, death_date, history_of, is_open_letter, is_unanswered, is_unreachable,
   kind_in, gives_address, last_address, last_interest_given, last_interest_in, standing_letters,
   letters_that_count, return_dates, rightful_jurisdiction, shows_interest, holders_of, holder_with,
-  owners_of, survivors_among, last_interest_among,
+  owners_of, past_of, survivors_among, last_interest_among,
 }
 import ./holders { Holder, jurisdiction_of, last_interest_of, survivors_of }
 import ./interest { is_company_action }
-import ./money { Money }
-import ./notice { NoticeFacts, letters_by_item, notice_of }
+import ./letters { Letters }
+import ./money { Amount, Money }
+import ./notice { NoticeFacts, OwnerNotice, longest_of, notice_of }
 import ./owner { Owner, holder_is_read_rightly }
-import ./policy { Dormancy, Policy }
+import ./policy { Dormancy, NoticeRule, Policy }
 import ./records { Event, Item }
 import ./status { Status, Timeline }
 
@@ -28,10 +29,16 @@ pub data Entry {
   jurisdiction: Text,  // who would receive what's held
   is_reachable: Bool,  // whether every survivor has a working address
   status: Status,
-  timeline: Timeline? = none,  // none if no clock is running
+  timeline: Timeline? = none,       // none if no clock is running
+  notices: List<OwnerNotice> = [],  // each survivor's, if there's a timeline, which has the longest
   // An event would have refreshed the item, had it not come after an owner's recorded death. So
   // that death may be a mistake. This is false for an exempt or closed item.
   has_activity_after_death: Bool = false,
+}
+
+// The survivors who are still owed a final letter that can go out now.
+pub fn Entry.owed_letters(self) -> List<OwnerNotice> {
+  if @status is :needs_letter { @notices.filter(own => own.notice is :unsent(_, _)) } else { [] }
 }
 
 pub data Unreviewable { item: Text, reason: Reason }
@@ -95,17 +102,17 @@ pub fn review(book: Book, today: Date) -> List<Entry> {
   }
 
   events = book.events_through(today)
-  files = files_by_owner(book, events)
+  owners = owners_by_name(book, events)
+  letters = Letters.of(book, events)
   by_item = postings_by_item(events)
-  empty_file = OwnerFile.of(book, [])
+  unheard_of = Owner.of(book, [])
 
   book.items.values().into_filtered(item => item.opened_on <= today).map(item => {
-    file = files.get(item.owner) else empty_file
-    postings = by_item.get(item.id) else []
     kind = book.kind_of(item.id)
     holders =
-      item.owners().map(name => (files.get(name) else empty_file).owner.as_holder(name, item, kind))
-    review_item(book, item, holders, file, postings, today) catch e {
+      item.owners().map(name => (owners.get(name) else unheard_of).as_holder(name, item, kind))
+    postings = by_item.get(item.id) else []
+    review_item(book, item, holders, letters, postings, today) catch e {
       reason: Reason = match e {
         Overdrawn(overdrawn) => :overdrawn(overdrawn)
         MissingPeriod(missing) => :missing_period(missing)
@@ -139,37 +146,26 @@ pub proof fn company_actions_move_no_clock(book: Book, other_book: Book, today: 
   }
 }
 
-// Letters are kept out of the Owner, so that no clock can see them.
-data OwnerFile { owner: Owner, letters: Map<Text, List<Date>> }
-
-fn OwnerFile.of(book: Book, history: [Event]) -> OwnerFile {
-  proved require is_in_order(history)
-  claim result.sums_up(history, book)
-
-  OwnerFile { owner: Owner.of(book, history), letters: letters_by_item(history) }
-}
-
-spec fn OwnerFile.sums_up(self, history: [Event], book: Book) -> Bool {
+spec fn sums_up(owner: Owner, history: [Event], book: Book) -> Bool {
   opaque
-  @owner.has_addresses_of(history)
-    and @owner.has_interest_of(history, book)
-    and @owner.has_activity_of(history, book)
-    and every id: Text { (@letters.get(id) else []) == standing_letters(id, history) }
+  owner.has_addresses_of(history)
+    and owner.has_interest_of(history, book)
+    and owner.has_activity_of(history, book)
 }
 
-fn files_by_owner(book: Book, events: [Event]) -> Map<Text, OwnerFile> {
+fn owners_by_name(book: Book, events: [Event]) -> Map<Text, Owner> {
   proved require is_in_order(events)
-  claim every id: Text {
-    history = events.filter(event => event.owner == id)
-    if result.get(id) is some(file) { file.sums_up(history, book) } else { history == [] }
+  claim every name: Text {
+    history = events.filter(event => event.owner == name)
+    if result.get(name) is some(owner) { sums_up(owner, history, book) } else { history == [] }
   }
 
-  var files = Map<Text, OwnerFile>()
-  for id, history in events.group_by(event => event.owner) {
-    files[id] = OwnerFile.of(book, history)
+  var owners = Map<Text, Owner>()
+  for name, history in events.group_by(event => event.owner) {
+    owners[name] = Owner.of(book, history)
   }
 
-  files
+  owners
 }
 
 fn postings_by_item(events: [Event]) -> Map<Text, List<Event>> {
@@ -193,14 +189,14 @@ fn review_item(
   book: Book,
   item: Item,
   holders: [Holder],
-  file: OwnerFile,
+  letters: Letters,
   postings: [Event],
   today: Date,
 ) -> Entry {
-  proved require postings
-    == postings_to(item.id, in_order(book.events.filter(event => event.date <= today)))
+  proved require postings == postings_to(item.id, past_of(book, today))
+  proved require book.items.get(item.id) == item
   proved require holders == holders_of(item, book, today)
-  proved require file.sums_up(history_of(item.owner, book, today), book)
+  proved require letters.sums_up(past_of(book, today), book)
   claim if succeeds {
     result.item == item and is_accounted_for(result, book, today)
   }
@@ -216,7 +212,6 @@ fn review_item(
   claim if succeeds and result.status is :handover { has_lain_dormant(result, book, today) }
 
   survivors = survivors_of(holders)
-  spec history = history_of(item.owner, book, today)
   var entry = Entry {
     item,
     balance: balance_of(item, postings),
@@ -240,18 +235,23 @@ fn review_item(
   proof silence_is_real(item, dormancy, book, today)
 
   report_due = law.first_report_for(clock.dormant_on)
-  facts = NoticeFacts {
-    held: entry.balance.held,
-    report_due,
-    letters: file.letters.get(item.id) else [],
-    last_interest: last_interest_of(holders),
-    is_reachable: holders[0].is_reachable,
-  }
+  last_interest = last_interest_of(holders)
+  notices = survivors.map(survivor => {
+    facts = NoticeFacts {
+      held: entry.balance.held,
+      report_due,
+      letters: letters.standing(survivor.name, item.id),
+      last_interest,
+      is_reachable: survivor.is_reachable,
+    }
 
-  timeline = Timeline { clock, report_due, notice: notice_of(facts, law.notice) }
+    notice = notice_of(facts, law.notice)
+    OwnerNotice { owner: survivor.name, is_reachable: survivor.is_reachable, notice }
+  })
 
-  timed = Entry { ..entry, status: timeline.status(today, law.next_report(today)), timeline }
-  proof timely_letters_count(facts, item.id, book, history, law.notice.window_days)
+  timeline = Timeline { clock, report_due, notice: longest_of(notices) }
+  status = timeline.status(today, law.next_report(today))
+  timed = Entry { ..entry, status, timeline, notices }
   proof listing_follows_notice(timed, book, today)
   proof waiver_spares_new_addresses(timed, book, today)
   timed

@@ -1,4 +1,4 @@
-import ./fixtures { anns, book_of, date, on }
+import ./fixtures { ann_and_bos, anns, book_of, by, date, on }
 
 fn statuses(book: Book, today: Str) -> List<Status> {
   review(book, date(today)).map(entry => entry.status)
@@ -36,6 +36,41 @@ test "a letter that went out before a new address is no notice, even on the same
   expect statuses(book_of(paycheck, [later_move, letter]), "2021-10-01") == [:needs_letter]
   expect statuses(book_of(paycheck, [letter, move]), "2021-10-01") == [:needs_letter]
   expect statuses(book_of(paycheck, [letter, move, letter]), "2021-10-01") == [:handover]
+}
+
+test "one owner's new address voids another's letter only if it's interest in the item" {
+  items = [ann_and_bos("P1", "payroll"), ann_and_bos("C1", "store_credit")]
+  events = [
+    on("2021-06-01", :final_letter("P1")),
+    on("2021-06-01", :final_letter("C1")),
+    by("bo", "2021-06-02", :address_change(:within("North"))),
+  ]
+
+  // A short period keeps Ann's letter about the credit within its window.
+  var policy = fixtures.example_policy()
+  policy.jurisdictions["North"].dormancy["store_credit"] = Dormancy { months: 1 }
+  policy.jurisdictions["North"].cutoff = policy.jurisdictions["North"].report_due
+  entries = review(fixtures.book_under(policy, items, events), date("2021-10-01"))
+  expect entries.map(entry => entry.owed_letters().map(owed => owed.owner).join(" "))
+    == ["bo", "ann bo"]
+}
+
+test "a letter to an owner who has died is no notice to the survivor" {
+  events = [on("2021-01-01", :death), on("2021-06-01", :final_letter("P1"))]
+  to_bo = by("bo", "2021-06-01", :final_letter("P1"))
+  paycheck = [ann_and_bos("P1", "payroll")]
+  expect statuses(book_of(paycheck, events), "2021-10-01") == [:needs_letter]
+  expect statuses(book_of(paycheck, events + [to_bo]), "2021-10-01") == [:handover]
+}
+
+test "one survivor's letter gets its period, even on a small balance" {
+  events = [
+    on("2020-01-15", :address_on_file(:within("South"))),
+    by("bo", "2022-02-01", :final_letter("P1")),
+  ]
+  book = book_of([ann_and_bos("P1", "payroll", 10)], events)
+  expect statuses(book, each("2022-01-31", "2022-03-03")) == [:handover]
+  expect statuses(book, each("2022-02-01", "2022-03-02")) == [:in_notice]
 }
 
 test "a move puts each item under the new jurisdiction's rules" {

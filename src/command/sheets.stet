@@ -100,7 +100,7 @@ fn timeline_note(entry: Entry, today: Date) -> Text {
     :waived(:unreachable_owner) => "no letter: no working address"
   }
 
-  if entry.status is :needs_letter and not entry.is_reachable { note += " (no working address)" }
+  if entry.owed_letters().any(owed => not owed.is_reachable) { note += " (no working address)" }
   if timeline.report_due < today { note += " (overdue)" }
   note
 }

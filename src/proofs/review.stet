@@ -30,50 +30,11 @@ proof fn postings_have_the_sum(item_id: Text, events: [Event], amount: fn(Event)
 proof fn listing_follows_notice(entry: Entry, book: Book, today: Date) {
   require has_right_notice(entry, book, today), has_right_status(entry, book, today)
   claim if entry.status is :handover { has_had_notice(entry, book, today) }
-
-  history = history_of(entry.item.owner, book, today)
-  if entry.timeline?.notice is some(:sent(sent_on, _)) {
-    letter_is_in_history(sent_on, entry.item.id, book, history)
-  }
 }
 
 proof fn waiver_spares_new_addresses(entry: Entry, book: Book, today: Date) {
   require has_right_notice(entry, book, today)
   claim spares_new_addresses(entry, book, today)
-
-  history = history_of(entry.item.owner, book, today)
-  prove every event in history {
-    if gives_address(event.action) {
-      last_address(history) is some(latest) and event.date <= latest.date
-    }
-  }
-}
-
-proof fn letter_is_in_history(sent_on: Date, item_id: Text, book: Book, history: [Event]) {
-  require standing_letters(item_id, history).has(sent_on)
-  require is_unanswered(sent_on, item_id, book, history)
-  claim any at in 0..history.size {
-    is_open_letter(at, item_id, book, history) and history[at].date == sent_on
-  }
-}
-
-proof fn timely_letters_count(
-  facts: NoticeFacts,
-  item_id: Text,
-  book: Book,
-  history: [Event],
-  window_days: Int,
-) {
-  require is_in_order(history)
-  require facts.letters == standing_letters(item_id, history)
-  require facts.last_interest == last_interest_in(item_id, book, history)
-  claim facts.timely_letters(window_days)
-    == letters_that_count(item_id, book, history, facts.report_due, window_days)
-
-  prove every sent_on: Date {
-    is_unanswered(sent_on, item_id, book, history)
-      == (facts.last_interest is not some(shown_on) or shown_on < sent_on)
-  }
 }
 
 proof fn no_interest_is_missed(owner: Text, item: Item, book: Book, today: Date) {

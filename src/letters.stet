@@ -1,0 +1,51 @@
+// Which final letters still stand: those that went to their owner's latest address, and that no
+// handover has used up.
+import time { Date }
+import ./book { Book }
+import ./history { is_owner, standing_letters }
+import ./records { Event }
+
+// Letters are kept out of the Owner, so that no clock can see them.
+pub type Letters { by_owner: Map<Text, Map<Text, List<Date>>> = Map() }
+
+// The events are in order. Dates alone couldn't say whether a letter came before or after a move or
+// a handover on the same day.
+pub fn Letters.of(book: Book, events: [Event]) -> Letters {
+  claim result.sums_up(events, book)
+
+  var letters = Letters {}
+  for done, event in events {
+    invariant letters.sums_up(events[..done], book)
+
+    letters.record(book, event)
+  }
+
+  letters
+}
+
+// When the letters to this owner about this item went out, in order.
+pub fn Letters.standing(self, owner: Str, item_id: Str) -> [Date] {
+  by_item = @by_owner.get(owner) else return []
+  by_item.get(item_id) else []
+}
+
+fn Letters.record(edit self, book: Book, event: Event) {
+  if event.action.address() is not none { @by_owner.swap_remove(event.owner) }
+  if event.action is :final_letter(id) {
+    @by_owner.get_or_insert(event.owner, Map()).get_or_insert(id, []).push(event.date)
+  }
+
+  if event.action is :handover(id, _, _) {
+    for owner in book.items[id].owners() {
+      if edit @by_owner.get(owner) is some(by_item) { by_item.swap_remove(id) }
+    }
+  }
+}
+
+pub spec fn Letters.sums_up(self, events: [Event], book: Book) -> Bool {
+  every owner: Text {
+    every id: Text {
+      if is_owner(owner, id, book) { @standing(owner, id) == standing_letters(owner, id, events) }
+    }
+  }
+}
