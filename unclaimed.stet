@@ -25,7 +25,7 @@ pub fn review(book: Book, today: Date) -> List<Entry> fails Unreviewable {
 // Adds up the entries of one review.
 pub fn totals_of(entries: [Entry]) -> Totals { totals.totals_of(entries) }
 
-// Says why each of its owner's events so far did or didn't refresh an item.
+// Says why each of its owners' events so far did or didn't refresh an item.
 pub fn explain(book: Book, item_id: Str, today: Date) -> List<Finding> fails NoSuchItem {
   explaining.explain(book, item_id, today)
 }

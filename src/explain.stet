@@ -1,9 +1,9 @@
-// Says, for an auditor, why each of an owner's events did or didn't refresh an item.
+// Says, for an auditor, why each event of an item's owners did or didn't refresh it.
 import time { Date }
 import ./book { Book }
-import ./history { death_date, history_of, shows_interest }
+import ./history { death_date, history_of, owners_of, past_of, shows_interest }
 import ./interest { judge }
-import ./owner { Owner }
+import ./owner { owners_by_name }
 import ./records { Event }
 
 pub type Effect = refreshes | interest_elsewhere | company_action | news_from_others | after_death
@@ -17,24 +17,26 @@ NoSuchItem is Shown {
 pub fn explain(book: Book, item_id: Str, today: Date) -> List<Finding> {
   claim fails == not book.items.has(item_id)
 
-  // Every event of the owner's is shown, and those marked as refreshing are the ones a review
+  // Every event of each owner's is shown, and those marked as refreshing are the ones a review
   // counts.
   claim if succeeds and book.items.get(item_id) is some(item) {
-    history = history_of(item.owner, book, today)
-    result.map(finding => finding.event) == history and every finding in result {
+    events = past_of(book, today).filter(event => owners_of(item).has(event.owner))
+    result.map(finding => finding.event) == events and every finding in result {
+      died_on = death_date(history_of(finding.event.owner, book, today))
       (finding.effect is :refreshes)
         == (finding.event.date >= item.opened_on
-          and shows_interest(finding.event, item_id, book, death_date(history)))
+          and shows_interest(finding.event, item_id, book, died_on))
     }
   }
 
   item = book.items.get(item_id) else fail NoSuchItem { id: item_id }
   kind = book.kind_of(item_id)
-  events = book.events_through(today).filter(event => event.owner == item.owner)
-  died_on = Owner.of(book, events).died_on
+  names = Set.of(item.owners())
+  events = book.events_through(today).filter(event => names.has(event.owner))
+  owners = owners_by_name(book, events)
 
   events.map(event => {
-    effect: Effect = match judge(book, event, died_on) {
+    effect: Effect = match judge(book, event, owners[event.owner].died_on) {
       :interest(reach) if reach.covers(item_id, kind) and event.date >= item.opened_on => :refreshes
       :interest(_) => :interest_elsewhere
       :company_action => :company_action

@@ -35,7 +35,11 @@ fn run(command: Command, today: Date) -> Sheet {
   match command {
     :list(folder) => sheets.list_sheet(review(load(folder), today), today)
     :totals(folder) => sheets.totals_sheet(totals_of(review(load(folder), today)))
-    :explain(folder, item) => sheets.findings_sheet(explain(load(folder), item, today))
+    :explain(folder, item) => {
+      book = load(folder)
+      findings = explain(book, item, today)
+      sheets.findings_sheet(findings, book.items[item])
+    }
   }
 }
 

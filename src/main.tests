@@ -500,9 +500,20 @@ test "deaths decide whose address a joint item follows, and who needs a letter" 
     active,D4,max;ned,4000.00,North,2027-02-20,2027-10-31,write from 2027-05-04
     active,D5,ola;pat,5000.00,South,,,no clock until mail comes back
     """
+  explained = """
+    date,owner,event,item,refreshes
+    2018-02-20,gil,address_on_file,,no: it didn't come from the owner
+    2018-02-20,hal,address_on_file,,no: it didn't come from the owner
+    2024-01-10,hal,contact,,yes
+    2024-01-10,gil,contact,,yes
+    2024-03-09,gil,death,,no: it didn't come from the owner
+    2024-04-01,gil,withdrawal,D1,no: the owner had died
+    """
   with_joint_rows(items, events, () => {
     expect run_command("list book --as-of 2026-08-15 --csv")
       == CommandResult { stdout: "{listed}\n" }
+    expect run_command("explain book D1 --as-of 2026-08-15 --csv")
+      == CommandResult { stdout: "{explained}\n" }
   })
 }
 
@@ -540,5 +551,19 @@ test "a joint item waits for everyone's mail, and is waived owner by owner" with
   with_joint_rows(items, events, () => {
     expect run_command("list book --as-of 2026-01-15 --csv")
       == CommandResult { stdout: "{listed}\n" }
+  })
+}
+
+test "explain has a column of owners just for a joint item, even if it has no events"
+    with scenarios {
+  items = """
+    J1,ann,savings,100.00,2023-04-01,,bo
+    A1,ann,savings,100.00,2023-04-01,,
+    """
+  with_joint_rows(items, "2026-01-05,bo,deposit,J1,5.00,", () => {
+    expect run_command("explain book J1 --as-of 2026-01-04 --csv").stdout
+      == "date,owner,event,item,refreshes\n"
+    expect run_command("explain book A1 --as-of 2026-08-15 --csv").stdout
+      == "date,event,item,refreshes\n"
   })
 }

@@ -56,6 +56,22 @@ pub fn Owner.of(book: Book, events: [Event]) -> Owner {
   owner
 }
 
+// Sums up each owner who has any of these events.
+pub fn owners_by_name(book: Book, events: [Event]) -> Map<Text, Owner> {
+  proved require is_in_order(events)
+  claim every name: Text {
+    history = events.filter(event => event.owner == name)
+    if result.get(name) is some(owner) { owner.sums_up(history, book) } else { history == [] }
+  }
+
+  var owners = Map<Text, Owner>()
+  for name, history in events.group_by(event => event.owner) {
+    owners[name] = Owner.of(book, history)
+  }
+
+  owners
+}
+
 fn Owner.record(edit self, book: Book, event: Event) {
   // The company's mailings and automatic postings leave no trace for a clock to see.
   claim if is_company_action(event.action) { identical(self, old self) }
@@ -113,6 +129,11 @@ fn Owner.has_activity_after_death(self, item: Item, kind: Kind) -> Bool {
   @after_death.last_shown(item.id, kind) is some(active_on) and active_on >= item.opened_on
 }
 
+pub spec fn Owner.sums_up(self, history: [Event], book: Book) -> Bool {
+  opaque
+  @has_addresses_of(history) and @has_interest_of(history, book) and @has_activity_of(history, book)
+}
+
 pub spec fn Owner.has_addresses_of(self, history: [Event]) -> Bool {
   @mail_returned_on == return_dates(history) and match last_address(history) {
     none => @residence is none
@@ -147,8 +168,7 @@ pub proof fn holder_is_read_rightly(
   book: Book,
 ) {
   require is_in_order(history), kind_in(book, item.id) == kind
-  require owner.has_addresses_of(history), owner.has_interest_of(history, book)
-  require owner.has_activity_of(history, book)
+  require owner.sums_up(history, book)
   claim owner.as_holder(name, item, kind) == holder_with(history, name, item, book)
 
   prove owner.is_reachable() == not is_unreachable(history)

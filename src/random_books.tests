@@ -203,7 +203,7 @@ test "a note warns of activity just when a death kept an event from refreshing i
 ) {
   var rng = random.new(seed)
   policy = random_policy(edit rng)
-  items = random_items(edit rng, false)
+  items = random_items(edit rng, each(false, true))
   events = random_events(edit rng, items, 30, other_action)
     + random_events(edit rng, items, 10, company_action)
   book = book_under(policy, items, events)

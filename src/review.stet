@@ -18,7 +18,7 @@ import ./interest { is_company_action }
 import ./letters { Letters }
 import ./money { Amount, Money }
 import ./notice { NoticeFacts, OwnerNotice, longest_of, notice_of }
-import ./owner { Owner, holder_is_read_rightly }
+import ./owner { Owner, holder_is_read_rightly, owners_by_name }
 import ./policy { Dormancy, NoticeRule, Policy }
 import ./records { Event, Item }
 import ./status { Status, Timeline }
@@ -144,28 +144,6 @@ pub proof fn company_actions_move_no_clock(book: Book, other_book: Book, today: 
   } by {
     dates_agree(entry, book, other, other_book, today)
   }
-}
-
-spec fn sums_up(owner: Owner, history: [Event], book: Book) -> Bool {
-  opaque
-  owner.has_addresses_of(history)
-    and owner.has_interest_of(history, book)
-    and owner.has_activity_of(history, book)
-}
-
-fn owners_by_name(book: Book, events: [Event]) -> Map<Text, Owner> {
-  proved require is_in_order(events)
-  claim every name: Text {
-    history = events.filter(event => event.owner == name)
-    if result.get(name) is some(owner) { sums_up(owner, history, book) } else { history == [] }
-  }
-
-  var owners = Map<Text, Owner>()
-  for name, history in events.group_by(event => event.owner) {
-    owners[name] = Owner.of(book, history)
-  }
-
-  owners
 }
 
 fn postings_by_item(events: [Event]) -> Map<Text, List<Event>> {

@@ -1,7 +1,7 @@
 // Lays out what the library decided as rows and columns.
 import csv
 import time { Date }
-import unclaimed { Effect, Entry, Finding, Totals }
+import unclaimed { Effect, Entry, Finding, Item, Totals }
 import unicode
 
 pub data Sheet {
@@ -116,8 +116,19 @@ pub fn totals_sheet(totals: Totals) -> Sheet {
   Sheet { headings: ["money", "jurisdiction", "amount"], rows }
 }
 
-pub fn findings_sheet(findings: [Finding]) -> Sheet {
-  Sheet { headings: ["date", "event", "item", "refreshes"], rows: findings.map(finding_row) }
+// Only a joint item's sheet says whose each event is.
+pub fn findings_sheet(findings: [Finding], item: Item) -> Sheet {
+  var sheet = Sheet {
+    headings: ["date", "event", "item", "refreshes"],
+    rows: findings.map(finding_row),
+  }
+
+  if item.is_joint() {
+    sheet.headings.insert(1, "owner")
+    for at, finding in findings { sheet.rows[at].insert(1, finding.event.owner) }
+  }
+
+  sheet
 }
 
 fn finding_row(finding: Finding) -> List<Text> {
