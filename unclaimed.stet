@@ -9,6 +9,7 @@ import ./src/book as books
 import ./src/calendar
 import ./src/clock
 import ./src/explain as explaining
+import ./src/mailing_list
 import ./src/money
 import ./src/notice
 import ./src/policy
@@ -24,6 +25,9 @@ pub fn review(book: Book, today: Date) -> List<Entry> fails Unreviewable {
 
 // Adds up the entries of one review.
 pub fn totals_of(entries: [Entry]) -> Totals { totals.totals_of(entries) }
+
+// Lists the final letters that a review calls for, by owner and then in the items' order.
+pub fn letters_of(entries: [Entry]) -> List<Letter> { mailing_list.letters_of(entries) }
 
 // Says why each of its owners' events so far did or didn't refresh an item.
 pub fn explain(book: Book, item_id: Str, today: Date) -> List<Finding> fails NoSuchItem {
@@ -62,6 +66,7 @@ pub type Notice = notice.Notice
 pub type OwnerNotice = notice.OwnerNotice
 pub type Waiver = notice.Waiver
 pub type Totals = totals.Totals
+pub type Letter = mailing_list.Letter
 pub type Finding = explaining.Finding
 pub type Effect = explaining.Effect
 

@@ -3,7 +3,7 @@ import cli
 import io
 import system
 import time { Date }
-import unclaimed { Book, explain, review, totals_of }
+import unclaimed { Book, explain, letters_of, review, totals_of }
 import ./command/input
 import ./command/sheets { Sheet }
 
@@ -16,6 +16,7 @@ data Options {
 
 type Command =
   | list(folder: cli.File)                 // list the items, with the most urgent first
+  | letters(folder: cli.File)              // list whom to write to
   | totals(folder: cli.File)               // add up where the money is
   | explain(folder: cli.File, item: Text)  // say which events refreshed an item
 
@@ -34,6 +35,7 @@ fn read_file(folder: cli.File, file: input.File) -> Text {
 fn run(command: Command, today: Date) -> Sheet {
   match command {
     :list(folder) => sheets.list_sheet(review(load(folder), today), today)
+    :letters(folder) => sheets.letters_sheet(letters_of(review(load(folder), today)))
     :totals(folder) => sheets.totals_sheet(totals_of(review(load(folder), today)))
     :explain(folder, item) => {
       book = load(folder)

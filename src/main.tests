@@ -450,11 +450,22 @@ test "each survivor needs a letter of their own, and the money is counted once" 
     handed_over,North,50.00
     total,,2880.00
     """
+  letters = """
+    owner,item,held,jurisdiction,write_by,note
+    Zed,N6,600.00,North,2026-09-01,no working address
+    ann,N1,100.00,North,2026-09-01,
+    ann,M1,80.00,North,2025-09-01,
+    bo,N5,450.00,North,2026-09-01,
+    bo,N7,700.00,North,2026-09-01,
+    dee,N4,400.00,North,2026-09-01,
+    """
   with_joint_rows(items, events, () => {
     expect run_command("list book --as-of 2026-08-15 --csv")
       == CommandResult { stdout: "{listed}\n" }
     expect run_command("totals book --as-of 2026-08-15 --csv")
       == CommandResult { stdout: "{totals}\n" }
+    expect run_command("letters book --as-of 2026-08-15 --csv")
+      == CommandResult { stdout: "{letters}\n" }
   })
 }
 
@@ -565,5 +576,36 @@ test "explain has a column of owners just for a joint item, even if it has no ev
       == "date,owner,event,item,refreshes\n"
     expect run_command("explain book A1 --as-of 2026-08-15 --csv").stdout
       == "date,event,item,refreshes\n"
+  })
+}
+
+test "letters prints its headings, even with nobody to write to" with scenarios {
+  expected = """
+    owner  item      held  jurisdiction  write_by    note
+    corex  VEN-1  4100.00  North         2026-09-01
+    """
+  with_example(() => {
+    expect run_command("letters book --as-of 2026-08-15")
+      == CommandResult { stdout: "{expected}\n" }
+    expect run_command("letters book --as-of 2010-01-01")
+      == CommandResult { stdout: "owner  item  held  jurisdiction  write_by  note\n" }
+    expect run_command("letters book --as-of 2010-01-01 --csv")
+      == CommandResult { stdout: "owner,item,held,jurisdiction,write_by,note\n" }
+  })
+}
+
+test "letters refuses a mistake in the items" with scenarios {
+  with_joint_rows("J1,ann,savings,5000.00,2023-04-01,,bo; ann", "", () => {
+    stderr = "unclaimed: items.csv: line 2: one of the item's owners is named twice\n"
+    expect run_command("letters book --as-of 2026-08-15 --csv")
+      == CommandResult { exit_code: 1, stderr }
+  })
+}
+
+test "letters refuses a review that fails, and a missing file" with scenarios {
+  with_joint_rows("J1,ann,savings,5.00,2023-04-01,,bo", "2024-01-01,bo,withdrawal,J1,6.00,", () => {
+    stderr = "unclaimed: item J1: 6.00 was taken on 2024-01-01, when it held 5.00\n"
+    expect run_command("letters book --as-of 2026-08-15") == CommandResult { exit_code: 1, stderr }
+    expect run_command("letters x --as-of 2026-08-15").exit_code == 2
   })
 }

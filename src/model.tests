@@ -5,6 +5,7 @@ import ./balance { Balance, Handover }
 import ./calendar { AnnualDay }
 import ./clock { DormancyClock }
 import ./fixtures { shift }
+import ./mailing_list { Letter }
 import ./money { Money }
 import ./notice { Notice, OwnerNotice }
 import ./policy { Dormancy, Jurisdiction, Kind, NoticeRule, Policy }
@@ -43,6 +44,28 @@ pub fn World.entry(self, item: Item) -> Entry {
       notice: @own_notice(owner, item, law.notice, report_due),
     }),
   }
+}
+
+pub fn World.mailing_list(self) -> List<Letter> {
+  entries = @items.filter(item => item.opened_on <= @today).map(item => @entry(item))
+  var letters = List<Letter>()
+  for owner in Set.of(@items.flat_map(owners)).keys().sorted() {
+    for entry in entries.filter(each => each.status is :needs_letter) {
+      rule = @policy.jurisdictions[entry.jurisdiction].notice
+      due = entry.timeline?.report_due else panic("an item that needs a letter has a report")
+      if not @owed(entry.item, rule, due).has(owner) { continue }
+      letters.push(Letter {
+        owner,
+        item: entry.item.id,
+        held: @held(entry.item),
+        jurisdiction: entry.jurisdiction,
+        write_by: shift(due, -rule.days),
+        is_reachable: not @is_lost(owner),
+      })
+    }
+  }
+
+  letters
 }
 
 fn World.balance(self, item: Item) -> Balance {

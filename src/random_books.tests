@@ -6,6 +6,7 @@ import ./calendar { AnnualDay }
 import ./command/sheets { list_sheet }
 import ./explain { explain }
 import ./fixtures { book_under, date, example_policy, shift }
+import ./mailing_list { letters_of }
 import ./model { World }
 import ./money { Money }
 import ./policy { Dormancy, Jurisdiction, Kind, NoticeRule, Policy, Trigger }
@@ -146,6 +147,11 @@ fn review_both_ways(policy: Policy, items: [Item], events: [Event], today: Date)
   world = World { policy, items, events: past, today }
   entries = review(book_under(policy, items, events), today)
   expect entries == items.filter(item => item.opened_on <= today).map(item => world.entry(item))
+
+  letters = letters_of(entries)
+  expect letters == world.mailing_list()
+  expect Set.of(letters.map(letter => letter.item))
+    == Set.of(entries.filter(entry => entry.status is :needs_letter).map(entry => entry.item.id))
   entries
 }
 

@@ -1,7 +1,7 @@
 // Lays out what the library decided as rows and columns.
 import csv
 import time { Date }
-import unclaimed { Effect, Entry, Finding, Item, Totals }
+import unclaimed { Effect, Entry, Finding, Item, Letter, Totals }
 import unicode
 
 pub data Sheet {
@@ -103,6 +103,18 @@ fn timeline_note(entry: Entry, today: Date) -> Text {
   if entry.owed_letters().any(owed => not owed.is_reachable) { note += " (no working address)" }
   if timeline.report_due < today { note += " (overdue)" }
   note
+}
+
+pub fn letters_sheet(letters: [Letter]) -> Sheet {
+  Sheet {
+    headings: ["owner", "item", "held", "jurisdiction", "write_by", "note"],
+    rows: letters.map(letter_row),
+  }
+}
+
+fn letter_row(letter: Letter) -> List<Text> {
+  note = if letter.is_reachable { "" } else { "no working address" }
+  [letter.owner, letter.item, "{letter.held}", letter.jurisdiction, "{letter.write_by}", note]
 }
 
 pub fn totals_sheet(totals: Totals) -> Sheet {
