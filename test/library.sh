@@ -13,7 +13,7 @@ cp "$library/example/policy.json" src/
 rm -f src/main.tests
 
 cat > src/main.stet <<'END'
-import acme/unclaimed { Book, Event, Item, Policy, explain, review, totals_of }
+import acme/unclaimed { Book, Event, Item, Policy, explain, letters_of, review, totals_of }
 import json
 import time { Date }
 
@@ -40,6 +40,12 @@ fn main() {
   for name, amount in totals_of(entries).to_hand_over { Console.print("{name}: {amount}") }
   for finding in explain(book, "P1", today) { Console.print("letter: {finding.effect}") }
   _ = explain(book, "P2", today) catch e { Console.print("{e}") }
+
+  book.add_item(Item { ..book.items["P1"], id: "J1", joint: ["bo"] })
+  book.add_event(Event { date: sent_on, owner: "ann", action: :final_letter("J1") })
+  for letter in letters_of(review(book, today)) {
+    Console.print("write to {letter.owner} about {letter.item} by {letter.write_by}")
+  }
 }
 END
 
@@ -48,6 +54,7 @@ P1: handover
 North: 812.40
 letter: company_action
 there's no item P2
+write to bo about J1 by 2026-09-01
 END
 
 stet run src/main.stet > output
