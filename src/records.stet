@@ -13,7 +13,11 @@ pub data Item {
 }
 
 // In the order named.
-pub fn Item.owners(self) -> List<Text> { [@owner] + @joint }
+pub fn Item.owners(self) -> List<Text> {
+  var owners: List<Text> = [@owner]
+  owners.extend(@joint)
+  owners
+}
 
 pub fn Item.is_joint(self) -> Bool { not @joint.is_empty() }
 

@@ -108,7 +108,7 @@ pub fn review(book: Book, today: Date) -> List<Entry> {
   unheard_of = Owner.of(book, [])
 
   book.items.values().into_filtered(item => item.opened_on <= today).map(item => {
-    kind = book.kind_of(item.id)
+    kind = book.policy.property_types[item.property_type]
     holders =
       item.owners().map(name => (owners.get(name) else unheard_of).as_holder(name, item, kind))
     postings = by_item.get(item.id) else []

@@ -19,12 +19,10 @@ BadInput is Shown {
 // What an event's jurisdiction cell says for an address that's in none of them.
 const foreign = "foreign"
 
-const optional_columns: [Str] = ["joint"]
-
 pub fn read_book(policy_json: Str, items_csv: Str, events_csv: Str) -> Book {
   var book = Book.new(read_policy(policy_json))
-  for_each_row<ItemRow>(:items, items_csv, row => book.add_item(row.to_item()))
-  for_each_row<EventRow>(:events, events_csv, row => book.add_event(row.to_event()))
+  for_each_row<ItemRow>(:items, items_csv, ["joint"], row => book.add_item(row.to_item()))
+  for_each_row<EventRow>(:events, events_csv, [], row => book.add_event(row.to_event()))
   book
 }
 
@@ -43,6 +41,7 @@ fn read_policy(text: Str) -> Policy {
 fn for_each_row<Row: csv.Csv + Owned>(
   file: File,
   text: Str,
+  optional_columns: [Str],
   add: fn(take Row) fails Refusal | BadCell,
 ) {
   var rows = csv.named_reader(text, ',') catch e { fail BadInput { file, problem: "{e}" } }
