@@ -4,7 +4,7 @@ import ./book { Book }
 import ./history { death_date, history_of, owners_of, past_of, shows_interest }
 import ./interest { judge }
 import ./owner { owners_by_name }
-import ./records { Event }
+import ./records { Event, Item }
 
 pub type Effect = refreshes | interest_elsewhere | company_action | news_from_others | after_death
 pub data Finding { event: Event, effect: Effect }
@@ -35,6 +35,14 @@ pub fn explain(book: Book, item_id: Str, today: Date) -> List<Finding> {
   events = book.events_through(today).filter(event => names.has(event.owner))
   owners = owners_by_name(book, events)
 
+  prove events == past_of(book, today).filter(event => owners_of(item).has(event.owner))
+  prove every event in events {
+    owners.get(event.owner) is some(owner)
+      and owner.died_on == death_date(history_of(event.owner, book, today))
+  } by {
+    history_is_kept(event.owner, item, book, today)
+  }
+
   events.map(event => {
     effect: Effect = match judge(book, event, owners[event.owner].died_on) {
       :interest(reach) if reach.covers(item_id, kind) and event.date >= item.opened_on => :refreshes
@@ -46,4 +54,27 @@ pub fn explain(book: Book, item_id: Str, today: Date) -> List<Finding> {
 
     Finding { event, effect }
   })
+}
+
+proof fn history_is_kept(owner: Text, item: Item, book: Book, today: Date) {
+  require owners_of(item).has(owner)
+  claim past_of(book, today)
+      .filter(event => owners_of(item).has(event.owner))
+      .filter(event => event.owner == owner)
+    == history_of(owner, book, today)
+
+  narrower_filter_decides(
+    past_of(book, today),
+    event => owners_of(item).has(event.owner),
+    event => event.owner == owner,
+  )
+}
+
+proof fn narrower_filter_decides(
+  events: [Event],
+  wide: fn(Event) -> Bool,
+  narrow: fn(Event) -> Bool,
+) {
+  require every event in events { wide(event) or not narrow(event) }
+  claim events.filter(wide).filter(narrow) == events.filter(narrow)
 }

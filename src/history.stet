@@ -9,12 +9,16 @@ import ./records { Action, Address, Event, Item }
 
 // The book's events up to the end of `today`, in order.
 pub spec fn past_of(book: Book, today: Date) -> [Event] {
+  opaque
+
+  claim is_in_order(result) and result.size <= book.events.size
+
   in_order(book.events.filter(event => event.date <= today))
 }
 
 // The owner's events up to the end of `today`, in order.
 pub spec fn history_of(owner: Str, book: Book, today: Date) -> [Event] {
-  claim is_in_order(result)
+  claim is_in_order(result) and result.size <= book.events.size
 
   past_of(book, today).filter(event => event.owner == owner)
 }
@@ -27,11 +31,12 @@ pub spec fn is_owner(name: Text, item_id: Str, book: Book) -> Bool {
 
 // Each of the item's owners, in the order named, as their own history alone shows them.
 pub spec fn holders_of(item: Item, book: Book, today: Date) -> [Holder] {
-  owners_of(item).map(name => holder_with(history_of(name, book, today), name, item, book))
+  owners_of(item).map(name => holder_of(name, item, book, today))
 }
 
-pub spec fn holder_with(history: [Event], name: Text, item: Item, book: Book) -> Holder {
+pub spec fn holder_of(name: Text, item: Item, book: Book, today: Date) -> Holder {
   opaque
+  history = history_of(name, book, today)
   Holder {
     name,
     address: last_known_address(history),
@@ -58,6 +63,12 @@ pub spec fn last_death_among(holders: [Holder]) -> Date? {
 }
 
 pub spec fn last_interest_among(holders: [Holder]) -> Date? {
+  claim every holder in holders {
+    if holder.last_interest is some(shown_on) { result is some(latest) and shown_on <= latest }
+  }
+
+  claim result is none or any holder in holders { holder.last_interest == result }
+
   last = try holders.last()
   earlier = last_interest_among(holders[..holders.size - 1])
   shown_on = last.last_interest else return earlier
@@ -82,12 +93,13 @@ pub spec fn last_address(history: [Event]) -> Event? {
   history.filter(event => gives_address(event.action)).last()
 }
 
-spec fn last_known_address(history: [Event]) -> Address? {
+pub spec fn last_known_address(history: [Event]) -> Address? {
   event = try last_address(history)
   if event.action is :address_change(address) | :address_on_file(address) { address } else { none }
 }
 
 pub spec fn return_dates(history: [Event]) -> [Date] {
+  claim result.size <= history.size
   claim if is_in_order(history) { result.sorted((a, b) => a < b) }
 
   history.filter(event => event.action is :returned_mail(_)).map(event => event.date)

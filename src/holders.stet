@@ -34,7 +34,16 @@ pub fn last_death_of(holders: [Holder]) -> Date? {
   claim result == last_death_among(holders)
 
   var latest: Date? = none
-  for holder in holders { latest = later(try holder.died_on, latest) }
+  for done, holder in holders {
+    invariant every earlier in holders[..done] {
+      earlier.died_on is some(death) and latest is some(last) and death <= last
+    }
+
+    invariant latest is none or any earlier in holders[..done] { earlier.died_on == latest }
+
+    latest = later(try holder.died_on, latest)
+  }
+
   latest
 }
 
@@ -50,6 +59,17 @@ pub fn survivors_of(holders: [Holder]) -> List<Holder> {
 // back.
 pub fn jurisdiction_of(holders: [Holder], home: Str) -> Text {
   claim result == rightful_jurisdiction(holders, home)
+
+  // The address of someone who has died never takes the money away from a living owner's.
+  claim if any holder in holders { holder.died_on is none and holder.address is not none } {
+    any holder in holders {
+      holder.died_on is none and match holder.address {
+        some(:within(name)) => result == name
+        some(:foreign) => result == home
+        none => false
+      }
+    }
+  }
 
   last_death = last_death_of(holders)
   followed = holders.first_where(

@@ -2,7 +2,7 @@
 // handover has used up.
 import time { Date }
 import ./book { Book }
-import ./history { is_owner, standing_letters }
+import ./history { is_letter_to, is_owner, standing_letters, voids_letters_to }
 import ./records { Event }
 
 // Letters are kept out of the Owner, so that no clock can see them.
@@ -18,6 +18,7 @@ pub fn Letters.of(book: Book, events: [Event]) -> Letters {
     invariant letters.sums_up(events[..done], book)
 
     letters.record(book, event)
+    proof one_more_event(events[..done], event)
   }
 
   letters
@@ -30,15 +31,51 @@ pub fn Letters.standing(self, owner: Str, item_id: Str) -> [Date] {
 }
 
 fn Letters.record(edit self, book: Book, event: Event) {
+  claim every owner: Text {
+    every id: Text {
+      before = (old self).standing(owner, id)
+      if is_owner(owner, id, book) {
+        @standing(owner, id)
+          == if voids_letters_to(owner, id, event) {
+            []
+          } else if is_letter_to(owner, id, event) {
+            before + [event.date]
+          } else {
+            before
+          }
+      }
+    }
+  }
+
   if event.action.address() is not none { @by_owner.swap_remove(event.owner) }
   if event.action is :final_letter(id) {
     @by_owner.get_or_insert(event.owner, Map()).get_or_insert(id, []).push(event.date)
   }
 
-  if event.action is :handover(id, _, _) {
-    for owner in book.items[id].owners() {
-      if edit @by_owner.get(owner) is some(by_item) { by_item.swap_remove(id) }
+  if event.action is :handover(id, _, _) { @use_up(id, book.items[id].owners()) }
+}
+
+fn Letters.use_up(edit self, item_id: Str, owners: [Text]) {
+  claim every owner: Text {
+    every id: Text {
+      @standing(owner, id)
+        == if id == item_id and owners.has(owner) { [] } else { (old self).standing(owner, id) }
     }
+  }
+
+  for done, name in owners {
+    invariant every owner: Text {
+      every id: Text {
+        @standing(owner, id)
+          == if id == item_id and owners[..done].has(owner) {
+            []
+          } else {
+            (old self).standing(owner, id)
+          }
+      }
+    }
+
+    if edit @by_owner.get(name) is some(by_item) { by_item.swap_remove(item_id) }
   }
 }
 
@@ -46,6 +83,22 @@ pub spec fn Letters.sums_up(self, events: [Event], book: Book) -> Bool {
   every owner: Text {
     every id: Text {
       if is_owner(owner, id, book) { @standing(owner, id) == standing_letters(owner, id, events) }
+    }
+  }
+}
+
+proof fn one_more_event(events: [Event], event: Event) {
+  claim every owner: Text {
+    every id: Text {
+      before = standing_letters(owner, id, events)
+      standing_letters(owner, id, events + [event])
+        == if voids_letters_to(owner, id, event) {
+          []
+        } else if is_letter_to(owner, id, event) {
+          before + [event.date]
+        } else {
+          before
+        }
     }
   }
 }

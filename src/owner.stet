@@ -5,7 +5,8 @@ import ./calendar { later }
 import ./chronology { is_in_order }
 import ./history {
   casts_doubt_on_death, death_date, is_unreachable, kind_in, last_activity_after, last_address,
-  last_interest_given, last_interest_in, shows_interest, return_dates, holder_with,
+  last_interest_given, last_interest_in, shows_interest, return_dates, holder_of, history_of,
+  last_known_address,
 }
 import ./holders { Holder }
 import ./interest { Interest, is_company_action, judge }
@@ -162,15 +163,34 @@ pub spec fn Owner.has_activity_of(self, history: [Event], book: Book) -> Bool {
 pub proof fn holder_is_read_rightly(
   owner: Owner,
   name: Text,
+  item: Item,
+  kind: Kind,
+  book: Book,
+  today: Date,
+) {
+  spec history = history_of(name, book, today)
+
+  require owner.sums_up(history, book), kind_in(book, item.id) == kind
+
+  claim owner.as_holder(name, item, kind) == holder_of(name, item, book, today)
+
+  address_is_read_rightly(owner, history)
+  activity_is_read_rightly(owner, history, item, kind, book)
+}
+
+proof fn address_is_read_rightly(owner: Owner, history: [Event]) {
+  require is_in_order(history), owner.has_addresses_of(history)
+  claim owner.residence?.address == last_known_address(history)
+  claim owner.is_reachable() == not is_unreachable(history)
+}
+
+proof fn activity_is_read_rightly(
+  owner: Owner,
   history: [Event],
   item: Item,
   kind: Kind,
   book: Book,
 ) {
-  require is_in_order(history), kind_in(book, item.id) == kind
-  require owner.sums_up(history, book)
-  claim owner.as_holder(name, item, kind) == holder_with(history, name, item, book)
-
-  prove owner.is_reachable() == not is_unreachable(history)
-  prove owner.has_activity_after_death(item, kind) == casts_doubt_on_death(item, book, history)
+  require is_in_order(history), owner.has_activity_of(history, book), kind_in(book, item.id) == kind
+  claim owner.has_activity_after_death(item, kind) == casts_doubt_on_death(item, book, history)
 }

@@ -53,9 +53,14 @@ spec fn is_not_stranded(entry: Entry, book: Book, today: Date) -> Bool {
   opaque
   entry.status is :closed | :exempt
     or entry.timeline is not none
-    or any survivor in survivors_among(holders_of(entry.item, book, today)) {
-      any event in history_of(survivor.name, book, today) { gives_address(event.action) }
-    }
+    or has_addressed_survivor(entry.item, book, today)
+}
+
+spec fn has_addressed_survivor(item: Item, book: Book, today: Date) -> Bool {
+  opaque
+  any survivor in survivors_among(holders_of(item, book, today)) {
+    any event in history_of(survivor.name, book, today) { gives_address(event.action) }
+  }
 }
 
 // Each survivor's own notice has run, or is waived.
@@ -134,6 +139,7 @@ spec fn is_rightful(
   book: Book,
   today: Date,
 ) -> Bool {
+  opaque
   letters = letters_that_count(own.owner, item, book, today, due, rule.window_days)
   own.is_reachable == not is_unreachable(history_of(own.owner, book, today))
     and own.notice.follows(rule, letters, held, own.is_reachable, due)

@@ -14,6 +14,8 @@ pub data Item {
 
 // In the order named.
 pub fn Item.owners(self) -> List<Text> {
+  claim result == [@owner] + @joint
+
   var owners: List<Text> = [@owner]
   owners.extend(@joint)
   owners

@@ -4,14 +4,16 @@ part promises, proofs/review
 import time { Date, days_between }
 import ./balance { Balance, Overdrawn, balance_of, paid_back, paid_in, paid_over }
 import ./book { Book }
-import ./calendar { OutsideCalendar }
+import ./calendar { OutsideCalendar, later }
 import ./chronology { filter_keeps_order, in_order, is_in_order }
-import ./clock { DormancyClock, are_months_apart, clock_of, earliest_clock, follows_silence }
+import ./clock {
+  DormancyClock, addressed_survivors, are_months_apart, clock_of, earliest_clock, follows_silence,
+}
 import ./history {
   casts_doubt_on_death, death_date, history_of, is_open_letter, is_unanswered, is_unreachable,
   kind_in, gives_address, last_address, last_interest_given, last_interest_in, standing_letters,
-  letters_that_count, return_dates, rightful_jurisdiction, shows_interest, holders_of, holder_with,
-  owners_of, past_of, survivors_among, last_interest_among,
+  letters_that_count, return_dates, rightful_jurisdiction, shows_interest, holders_of, holder_of,
+  owners_of, past_of, survivors_among, last_interest_among, last_death_among,
 }
 import ./holders { Holder, jurisdiction_of, last_interest_of, survivors_of }
 import ./interest { is_company_action }
@@ -111,6 +113,14 @@ pub fn review(book: Book, today: Date) -> List<Entry> {
     kind = book.policy.property_types[item.property_type]
     holders =
       item.owners().map(name => (owners.get(name) else unheard_of).as_holder(name, item, kind))
+    prove every name in owners_of(item) {
+      (owners.get(name) else unheard_of).as_holder(name, item, kind)
+        == holder_of(name, item, book, today)
+    } by {
+      prove (owners.get(name) else unheard_of).sums_up(history_of(name, book, today), book)
+      holder_is_read_rightly(owners.get(name) else unheard_of, name, item, kind, book, today)
+    }
+
     postings = by_item.get(item.id) else []
     review_item(book, item, holders, letters, postings, today) catch e {
       reason: Reason = match e {
@@ -190,6 +200,7 @@ fn review_item(
   claim if succeeds and result.status is :handover { has_lain_dormant(result, book, today) }
 
   survivors = survivors_of(holders)
+  proof holders_are_the_owners(item, book, today)
   var entry = Entry {
     item,
     balance: balance_of(item, postings),
@@ -208,13 +219,21 @@ fn review_item(
   dormancy = law.dormancy.get(item.property_type)
     else fail MissingPeriod { jurisdiction: entry.jurisdiction, property_type: item.property_type }
   prove every holder in holders { holder.mail_returned_on.is_sorted() }
+  proof mail_is_awaited(item, book, today)
   clock = clock_of(item, holders, dormancy) else return entry
   prove if clock.dormant_on <= today { follows_silence(today, item, holders, dormancy) }
   proof silence_is_real(item, dormancy, book, today)
 
   report_due = law.first_report_for(clock.dormant_on)
   last_interest = last_interest_of(holders)
-  notices = survivors.map(survivor => {
+  var notices = List<OwnerNotice>()
+  notices.reserve(survivors.size)
+  for done, survivor in survivors {
+    invariant notices.size == done and every i, own in notices {
+      own.owner == survivors[i].name
+        and is_rightful(own, item, entry.balance.held, law.notice, report_due, book, today)
+    }
+
     facts = NoticeFacts {
       held: entry.balance.held,
       report_due,
@@ -223,9 +242,13 @@ fn review_item(
       is_reachable: survivor.is_reachable,
     }
 
+    prove holders.has(survivor)
+    proof timely_letters_count(facts, survivor.name, item, book, today, law.notice.window_days)
     notice = notice_of(facts, law.notice)
-    OwnerNotice { owner: survivor.name, is_reachable: survivor.is_reachable, notice }
-  })
+    own = OwnerNotice { owner: survivor.name, is_reachable: survivor.is_reachable, notice }
+    prove is_rightful(own, item, entry.balance.held, law.notice, report_due, book, today)
+    notices.push(own)
+  }
 
   timeline = Timeline { clock, report_due, notice: longest_of(notices) }
   status = timeline.status(today, law.next_report(today))

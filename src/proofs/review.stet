@@ -27,14 +27,156 @@ proof fn postings_have_the_sum(item_id: Text, events: [Event], amount: fn(Event)
     == postings_to(item_id, events).sum(amount)
 }
 
+proof fn holders_are_the_owners(item: Item, book: Book, today: Date) {
+  spec holders = holders_of(item, book, today)
+  claim every holder in holders {
+    history = history_of(holder.name, book, today)
+    owners_of(item).has(holder.name)
+      and holder.is_reachable == not is_unreachable(history)
+      and holder.mail_returned_on.is_sorted()
+      and (holder.address is none or any event in history { gives_address(event.action) })
+  }
+
+  claim (any holder in holders { holder.has_activity_after_death })
+    == any owner in owners_of(item) {
+      casts_doubt_on_death(item, book, history_of(owner, book, today))
+    }
+
+  prove every i, owner in owners_of(item) {
+    history = history_of(owner, book, today)
+    holders[i].name == owner
+      and holders[i].has_activity_after_death == casts_doubt_on_death(item, book, history)
+  }
+}
+
+proof fn mail_is_awaited(item: Item, book: Book, today: Date) {
+  spec holders = holders_of(item, book, today)
+  claim if addressed_survivors(holders).size > 0 { has_addressed_survivor(item, book, today) }
+
+  holders_are_the_owners(item, book, today)
+  if addressed_survivors(holders).first() is some(survivor) {
+    prove survivors_among(holders).has(survivor) and holders.has(survivor)
+  }
+}
+
 proof fn listing_follows_notice(entry: Entry, book: Book, today: Date) {
   require has_right_notice(entry, book, today), has_right_status(entry, book, today)
   claim if entry.status is :handover { has_had_notice(entry, book, today) }
+
+  if entry.status is :handover
+      and entry.timeline is some(timeline)
+      and book.policy.jurisdictions.get(entry.jurisdiction) is some(law) {
+    prove every own in entry.notices {
+      own.notice is :waived(_) or (own.notice is :sent(_, ends_on) and ends_on <= today)
+    }
+
+    prove every i, survivor in survivors_among(holders_of(entry.item, book, today)) {
+      entry.balance.held < law.notice.waived_below
+        or (law.notice.waived_if_unreachable
+          and is_unreachable(history_of(survivor.name, book, today)))
+        or has_had_letter(survivor.name, entry.item, law.notice, timeline.report_due, book, today)
+    } by {
+      letter_has_run(
+        entry.notices[i],
+        entry.item,
+        entry.balance.held,
+        law.notice,
+        timeline.report_due,
+        book,
+        today,
+      )
+    }
+  }
+}
+
+proof fn letter_has_run(
+  own: OwnerNotice,
+  item: Item,
+  held: Amount,
+  rule: NoticeRule,
+  due: Date,
+  book: Book,
+  today: Date,
+) {
+  require is_rightful(own, item, held, rule, due, book, today)
+  claim if own.notice is :sent(_, ends_on) and ends_on <= today {
+    has_had_letter(own.owner, item, rule, due, book, today)
+  }
+
+  if own.notice is :sent(sent_on, _) { letter_is_in_history(sent_on, own.owner, item, book, today) }
 }
 
 proof fn waiver_spares_new_addresses(entry: Entry, book: Book, today: Date) {
   require has_right_notice(entry, book, today)
   claim spares_new_addresses(entry, book, today)
+
+  prove every own in entry.notices {
+    if own.notice is :waived(:unreachable_owner) {
+      has_lost_every_address(history_of(own.owner, book, today))
+    }
+  } by {
+    latest_address_is_lost_last(history_of(own.owner, book, today))
+  }
+}
+
+proof fn latest_address_is_lost_last(history: [Event]) {
+  require is_in_order(history), is_unreachable(history)
+  claim has_lost_every_address(history)
+
+  prove every event in history {
+    if gives_address(event.action) {
+      last_address(history) is some(latest) and event.date <= latest.date
+    }
+  }
+}
+
+proof fn letter_is_in_history(sent_on: Date, owner: Text, item: Item, book: Book, today: Date) {
+  spec past = past_of(book, today)
+
+  require standing_letters(owner, item.id, past).has(sent_on)
+  require is_unanswered(sent_on, item, book, today)
+
+  claim any at in 0..past.size {
+    is_open_letter(at, owner, item, book, today) and past[at].date == sent_on
+  }
+}
+
+proof fn timely_letters_count(
+  facts: NoticeFacts,
+  owner: Text,
+  item: Item,
+  book: Book,
+  today: Date,
+  window_days: Int,
+) {
+  require facts.letters == standing_letters(owner, item.id, past_of(book, today))
+  require facts.last_interest == last_interest_among(holders_of(item, book, today))
+  claim facts.timely_letters(window_days)
+    == letters_that_count(owner, item, book, today, facts.report_due, window_days)
+
+  prove every sent_on: Date {
+    is_unanswered(sent_on, item, book, today)
+      == (facts.last_interest is not some(shown_on) or shown_on < sent_on)
+  } by {
+    last_interest_answers(sent_on, item, book, today)
+  }
+}
+
+proof fn last_interest_answers(sent_on: Date, item: Item, book: Book, today: Date) {
+  spec holders = holders_of(item, book, today)
+  claim is_unanswered(sent_on, item, book, today)
+    == (last_interest_among(holders) is not some(shown_on) or shown_on < sent_on)
+
+  prove every i, owner in owners_of(item) {
+    history = history_of(owner, book, today)
+    (holders[i].last_interest is not some(shown_on) or shown_on < sent_on)
+      == every event in history {
+        if shows_interest(event, item.id, book, death_date(history)) { event.date < sent_on }
+      }
+  } by {
+    prove holders[i].last_interest
+      == last_interest_in(item.id, book, history_of(owner, book, today))
+  }
 }
 
 proof fn no_interest_is_missed(owner: Text, item: Item, book: Book, today: Date) {
@@ -46,6 +188,20 @@ proof fn no_interest_is_missed(owner: Text, item: Item, book: Book, today: Date)
       last_interest_in(item.id, book, history) is some(shown_on) and event.date <= shown_on
     }
   }
+
+  prove every event in book.events {
+    if event.date <= today { past_of(book, today).has(event) }
+  }
+
+  prove every event in book.events {
+    if event.owner == owner and event.date <= today { history.has(event) }
+  }
+
+  prove every event in history {
+    if shows_interest(event, item.id, book, death_date(history)) {
+      last_interest_in(item.id, book, history) is some(shown_on) and event.date <= shown_on
+    }
+  }
 }
 
 proof fn silence_is_real(item: Item, rule: Dormancy, book: Book, today: Date) {
@@ -54,15 +210,35 @@ proof fn silence_is_real(item: Item, rule: Dormancy, book: Book, today: Date) {
   }
 
   holders = holders_of(item, book, today)
-  prove every owner in owners_of(item) {
-    every event in book.events {
-      if event.owner == owner
-          and event.date <= today
-          and shows_interest(event, item.id, book, death_date(history_of(owner, book, today))) {
-        last_interest_among(holders) is some(shown_on) and event.date <= shown_on
-      }
+  quiet_since = later(item.payable_on, last_interest_among(holders))
+  if are_months_apart(quiet_since, today, rule.months) {
+    all_have_been_silent(rule.months, item, book, today)
+  } else if follows_silence(today, item, holders, rule)
+      and rule.months_after_death is some(months)
+      and last_death_among(holders) is some(last) {
+    all_have_been_silent(months, item, book, today)
+    prove every holder in holders { holder.died_on is some(death) and death <= last }
+    prove every i, owner in owners_of(item) {
+      death_date(history_of(owner, book, today)) is some(death)
+        and are_months_apart(death, today, months)
+    } by {
+      prove holders[i].died_on == death_date(history_of(owner, book, today))
     }
+  }
+}
+
+proof fn all_have_been_silent(months: Int, item: Item, book: Book, today: Date) {
+  spec holders = holders_of(item, book, today)
+
+  require are_months_apart(later(item.payable_on, last_interest_among(holders)), today, months)
+
+  claim every owner in owners_of(item) { has_been_silent_for(months, owner, item, book, today) }
+
+  prove every i, owner in owners_of(item) {
+    has_been_silent_for(months, owner, item, book, today)
   } by {
+    prove holders[i].last_interest
+      == last_interest_in(item.id, book, history_of(owner, book, today))
     no_interest_is_missed(owner, item, book, today)
   }
 }
@@ -78,21 +254,17 @@ proof fn dates_agree(entry: Entry, book: Book, other: Entry, other_book: Book, t
     have_same_dates(entry, other)
   }
 
-  prove every owner in owners_of(entry.item) {
-    holder_with(history_of(owner, book, today), owner, entry.item, book)
-      == holder_with(history_of(owner, other_book, today), owner, entry.item, other_book)
+  item = entry.item
+  prove every owner in owners_of(item) {
+    holder_of(owner, item, book, today) == holder_of(owner, item, other_book, today)
   } by {
     history_without_company_actions(owner, book, today)
     history_without_company_actions(owner, other_book, today)
-    holder_ignores_company_actions(owner, entry.item, book, book, history_of(owner, book, today))
-    holder_ignores_company_actions(
-      owner,
-      entry.item,
-      other_book,
-      book,
-      history_of(owner, other_book, today),
-    )
+    holder_ignores_company_actions(item, book, book, history_of(owner, book, today))
+    holder_ignores_company_actions(item, other_book, book, history_of(owner, other_book, today))
   }
+
+  prove holders_of(item, book, today) == holders_of(item, other_book, today)
 }
 
 proof fn history_without_company_actions(owner: Text, book: Book, today: Date) {
@@ -107,7 +279,6 @@ proof fn history_without_company_actions(owner: Text, book: Book, today: Date) {
 }
 
 proof fn holder_ignores_company_actions(
-  owner: Text,
   item: Item,
   book: Book,
   other_book: Book,
@@ -116,7 +287,12 @@ proof fn holder_ignores_company_actions(
   require identical(book.policy, other_book.policy), identical(book.items, other_book.items)
 
   spec rest = without_company_actions(history)
-  claim holder_with(history, owner, item, book) == holder_with(rest, owner, item, other_book)
+  claim last_address(history) == last_address(rest)
+  claim is_unreachable(history) == is_unreachable(rest)
+  claim return_dates(history) == return_dates(rest)
+  claim death_date(history) == death_date(rest)
+  claim last_interest_in(item.id, book, history) == last_interest_in(item.id, other_book, rest)
+  claim casts_doubt_on_death(item, book, history) == casts_doubt_on_death(item, other_book, rest)
 
   died_on = death_date(history)
   prove died_on == death_date(rest)
