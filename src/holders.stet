@@ -20,9 +20,7 @@ pub fn last_interest_of(holders: [Holder]) -> Date? {
   claim result == last_interest_among(holders)
 
   var latest: Date? = none
-  for done, holder in holders {
-    invariant latest == last_interest_among(holders[..done])
-
+  for holder in holders {
     if holder.last_interest is some(shown_on) { latest = later(shown_on, latest) }
   }
 

@@ -15,6 +15,7 @@ pub fn Letters.of(book: Book, events: [Event]) -> Letters {
 
   var letters = Letters {}
   for done, event in events {
+    // The letters that stand after the events so far.
     invariant letters.sums_up(events[..done], book)
 
     letters.record(book, event)

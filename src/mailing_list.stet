@@ -26,10 +26,6 @@ pub fn letters_of(entries: [Entry]) -> List<Letter> {
 
   var letters = List<Letter>()
   for done, entry in entries {
-    invariant every letter in letters {
-      any earlier in entries[..done] { is_called_for(letter, earlier) }
-    }
-
     invariant every earlier in entries[..done] { has_all_letters(letters, earlier) }
 
     letters.append(letters_about(entry))

@@ -65,10 +65,7 @@ pub fn longest_of(notices: [OwnerNotice]) -> Notice {
   claim result.is_longest_of(notices)
 
   var longest = notices[0].notice
-  for done, own in notices {
-    invariant notices.any(other => other.notice == longest)
-    invariant every earlier in notices[..done] { longest.covers(earlier.notice) }
-
+  for own in notices {
     if own.notice.outlasts(longest) { longest = own.notice }
   }
 

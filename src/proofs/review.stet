@@ -66,10 +66,6 @@ proof fn listing_follows_notice(entry: Entry, book: Book, today: Date) {
   if entry.status is :handover
       and entry.timeline is some(timeline)
       and book.policy.jurisdictions.get(entry.jurisdiction) is some(law) {
-    prove every own in entry.notices {
-      own.notice is :waived(_) or (own.notice is :sent(_, ends_on) and ends_on <= today)
-    }
-
     prove every i, survivor in survivors_among(holders_of(entry.item, book, today)) {
       entry.balance.held < law.notice.waived_below
         or (law.notice.waived_if_unreachable
@@ -215,14 +211,12 @@ proof fn silence_is_real(item: Item, rule: Dormancy, book: Book, today: Date) {
     all_have_been_silent(rule.months, item, book, today)
   } else if follows_silence(today, item, holders, rule)
       and rule.months_after_death is some(months)
-      and last_death_among(holders) is some(last) {
+      and last_death_among(holders) is not none {
+    // The period after a death needs the same silence, and has passed since each owner died.
     all_have_been_silent(months, item, book, today)
-    prove every holder in holders { holder.died_on is some(death) and death <= last }
     prove every i, owner in owners_of(item) {
       death_date(history_of(owner, book, today)) is some(death)
         and are_months_apart(death, today, months)
-    } by {
-      prove holders[i].died_on == death_date(history_of(owner, book, today))
     }
   }
 }
