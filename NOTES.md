@@ -64,7 +64,8 @@ None.
   ignored, and so is a period or an exemption for a property type that the policy doesn't list.
 - Only the `joint` cell is split at `;`. An `owner` cell of `ann;bo` is one owner with that name.
 - A repeated event isn't refused, since two equal postings on a day can be real.
-- `--csv` only marks cells that could run as formulas, and leaves an id such as 007 as it is.
+- `--csv` only marks cells that could run as formulas, and leaves an id such as 007 as it is. It
+  writes joint owners as `ann;bo` with no quotes, unless a name or another cell of that row needs them.
 - Nothing is reported for a book with an unknown name, or a cell that its event doesn't use.
 - `list`, `letters` and `totals` also refuse a book that, on the as-of day, has an item that was ever
   overdrawn, a held item with neither a period nor an exemption, or a deadline outside the years 0 to

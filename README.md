@@ -13,6 +13,7 @@ in the next report, and to whom.
     needs_letter  VEN-1  corex  4100.00  North         2026-05-02  2026-10-31  write by 2026-09-01
     in_notice     SAV-3  bo      900.00  North         2026-03-09  2026-10-31  notice ends 2026-09-18 (activity after death)
     ...
+    $ tmp/main letters example --as-of 2026-08-15         # whom to write to
     $ tmp/main totals example --as-of 2026-08-15          # where all the money is
     $ tmp/main explain example SAV-3 --as-of 2026-08-15   # which events refreshed an item
 
@@ -29,6 +30,11 @@ wrong option or a file that can't be read, and 3 if output was lost.
 | `exempt` | Its jurisdiction never takes this type of property |
 | `closed` | Nothing is held |
 
+`letters` has a row for each owner who's still owed a letter about a `needs_letter` item, with the
+columns `owner,item,held,jurisdiction,write_by,note`. `held` is the whole balance, and `write_by` is the
+report date less the notice period, even if that's past. The note is `no working address` or empty.
+Rows go by owner, in the order of character codes, and then in the items' order.
+
 ## The files
 The jurisdictions in example/ are made up. No real law is built in.
 
@@ -44,7 +50,8 @@ The jurisdictions in example/ are made up. No real law is built in.
 - `exempt`, an optional list of the types that it never takes.
 
 **items.csv** has `item,owner,type,amount,opened,payable`. No clock starts before `payable`, which
-is `opened` if it's left blank.
+is `opened` if it's left blank. It may also have a column `joint`, which names an item's other owners,
+as in `bo; cy`. A name that's empty, or repeated on one item, is a mistake in the book.
 
 **events.csv** has `date,owner,event,item,amount,jurisdiction`, in any order of dates.
 
@@ -86,10 +93,35 @@ Mind these limits:
 - Mail that came back before an item was opened starts no clock for it.
 - A spreadsheet should import ids as text, or it may drop the zeros of 007, or round a long number.
 
+## Joint items
+An event about a joint item may be under any of its owners. Addresses, returned mail and deaths stay
+personal. The item's *survivors* are its owners with no death so far, or if all have died, whoever
+died last, which may be several on one day.
+
+- **Interest.** Each owner's events refresh the item, or mark it for activity after death, as if it
+  were theirs alone. So Bo's deposit in savings that he shares with Ann refreshes all his deposits, but
+  none that she holds without him.
+- **Clock.** The item's last interest is the latest from any owner. A returned-mail clock waits for
+  mail from every survivor who has an address, and starts at the latest of their first returns. If none
+  has an address, it runs on silence. The period after a death runs from the last, once all have died.
+- **Jurisdiction.** The whole item follows the first owner who has an address, taking the survivors in
+  the order named, and then the others. If that address is foreign, or nobody has one, it goes home.
+- **Notice.** Each survivor is owed a final letter under their own name. Any owner's interest in the
+  item, or a handover of it under any name, voids everyone's earlier letters. A new address voids only
+  that owner's. A small balance waives every letter, and being unreachable only that owner's.
+- **Status.** While any letter is owed, the item is as it would be with none sent, and its note says
+  `(no working address)` only if someone who's still owed one is unreachable. Once none is owed, its
+  notice ends when the last survivor's does.
+
+`list` gives a joint item one row, with its owners as `ann;bo`, and `totals` counts it once. `explain`
+gives all its owners' events, with a column `owner`.
+
 ## The library
 In your own program, run `stet add DIR acme/unclaimed`, where DIR is this folder and `acme` is a scope
 of your choice. The library reads no files and no clock, and unclaimed.stet lists all that it offers.
-Fill a `Book`, and pass it to `review` or `explain`. `totals_of` adds up a review. An entry's
+Fill a `Book`, and pass it to `review` or `explain`. `totals_of` adds up a review, and `letters_of`
+gives its mailing list. An item's `joint` lists its other owners. An entry's `notices` has each
+survivor's own notice, and its `is_reachable` is true if they all have a working address. Its
 `has_activity_after_death` is true just when `list` would give it that note.
 
     import acme/unclaimed { Book, Event, Item, review }
@@ -103,36 +135,44 @@ Fill a `Book`, and pass it to `review` or `explain`. `totals_of` adds up a revie
 Proved of every review that succeeds, for any policy, book and day, in terms of the book's own events:
 - **Company actions.** Adding or removing mailings, final letters and automatic postings changes no
   item's dormancy clock or report date, as long as the item holds money both with and without them.
-- **Notice.** An item is listed for handover only if a final letter about it is at least the notice
-  period old, and went out once the window had opened, after the owner's last interest in the item,
-  and with no address recorded and none of the item handed over since. The only exceptions are the
-  policy's waivers, for a small balance or for an owner whose events show that they're unreachable.
-  Mail that came back within 30 days after the latest address never waives a letter.
+- **Notice.** An item is listed for handover only if each survivor has had a final letter about it,
+  under their own name, that's at least the notice period old. It went out once the window had opened,
+  after every owner's last interest in the item, and with no address recorded for that survivor and
+  none of the item handed over since. The only exceptions are the policy's waivers, for a small balance
+  or for a survivor whose own events show that they're unreachable. Mail that came back within 30 days
+  after their latest address never waives a letter. An item's only owner is always its survivor.
 - **Dormancy.** An item is listed only if a whole dormancy period has passed since it became payable,
-  and since each event that refreshes it by the rules above. The period after a death will only do if
-  it has also passed since that death, and having such a period never puts dormancy off.
+  and since each event of any owner's that refreshes it by the rules above. The period after a death
+  will only do if all its owners have been dead for that long, and having such a period never puts
+  dormancy off.
 - **Jurisdiction.** An item is under the jurisdiction of its owner's last known address, or the
   company's home if that's foreign or unknown. Of two addresses on one day, the one given last counts.
+  A joint item follows the owner that the rule above names, who's a living one if any has an address.
 - **Money.** There's one entry for each item opened so far. In each entry, and in the totals, what's
   held, returned and handed over adds up to what came in. The amounts returned, and handed over to each
   jurisdiction, are just what the events say. A jurisdiction is due just what's listed for it.
 - **Nothing is missed.** Each entry's clock, report date, notice dates and status are exactly what the
   rules give, so everything that's due is listed, and so is every letter that can go out. No clock
   waits for returned mail from an owner who has no address.
+- **The mailing list.** An item is `needs_letter` just when the list has a row for it. The rows are in
+  order of owner, and are for just the survivors who are still owed a letter about such an item, with
+  its balance, jurisdiction and date, and whether they're reachable.
 - **Activity after death.** An entry is marked just when it's neither exempt nor closed, and an event
-  since its item was opened would have refreshed it but for the owner's death.
+  since its item was opened would have refreshed it but for the death of that event's owner.
 
-It's also proved that `explain` gives all of the owner's events so far, in order, and marks as
+It's also proved that `explain` gives all of an item's owners' events so far, in order, and marks as
 refreshing just those that a review takes for interest in the item, from the day that it was opened.
 
-The claims are in src/, on or beside the `review`, `totals_of` and `explain` that unclaimed.stet passes
-each call to. Their terms are mostly defined in src/promises.stet and src/history.stet, and their
-lemmas are in src/proofs/.
+The claims are in src/, on or beside the `review`, `totals_of`, `letters_of` and `explain` that
+unclaimed.stet passes each call to. Their terms are mostly defined in src/promises.stet and
+src/history.stet, and most of their lemmas are in src/proofs/.
 
 Where the proofs stop:
-- They begin with a `Book`, and end with entries, totals and findings. Reading the files and printing,
-  including the sum in the `total` row, are only tested, by examples and with damaged files. The reason
-  that `explain` gives when an event doesn't refresh an item is only tested too.
+- They begin with a `Book`, and end with entries, totals, letters and findings. Reading the files and
+  printing, including the sum in the `total` row, are only tested, by examples and with damaged files.
+  The reason that `explain` gives when an event doesn't refresh an item is only tested too.
+- That the mailing list has no row twice, and keeps one owner's rows in the items' order, is only tested.
+  So is that the rules for joint items change no answer for a book that has none.
 - Notice and dormancy are proved of an item, and not of each cent in it. Money that was posted
   yesterday can be listed today, on a letter that's years old, if no handover has used that letter up.
   Nor do the proofs protect an owner who is wrongly recorded as dead or unreachable.
@@ -141,4 +181,5 @@ Where the proofs stop:
   refusals are tested by examples.
 - Overflow and lookups are checked at run time.
 
-A book is held in memory. Listing 2 million items with 8 million events took 12 s and 4.6 GB.
+A book is held in memory. Listing 2 million items with 8 million events took 12 s and 4.4 GB. A
+million joint items that all share one owner, with 6.5 million events, took 10 s and 3.7 GB.
