@@ -1,10 +1,15 @@
 # Notes
 
 ## Open questions
-None.
+- **Should a slip still start a returned-mail clock?** The ticket on slips says that one "no longer
+  counts as returned mail". For a clock, that would let the company's own mailing stop it or start it
+  again from a later return, which rule 1 and SPEC.md forbid. So a slip still starts the clock, and is
+  forgiven only in deciding whether its owner has a working address. Savings can thus go dormant on a
+  slip, though their owner is then owed a letter. To change that, the owner has to relax rule 1.
 
 ## Rules that must always hold
-1. The company's own mailings and automatic postings never restart a clock.
+1. The company's own mailings and automatic postings never restart a clock. That includes a mailing
+   which shows a return to be a slip.
 2. Nothing is listed for handover until its required notice period has run. On a joint item, each
    survivor's own notice has to have run, or be waived.
 3. Every cent is held, returned to its owner or assigned to exactly one jurisdiction.
@@ -19,6 +24,8 @@ None.
 8. No clock waits for returned mail from an owner who has no address.
 9. An item is `needs_letter` just when `letters` has a row for it.
 10. The rules for joint items change no answer for a book that has none.
+11. No letter is waived, and no note says `no working address`, because of a slip.
+12. The rule for slips changes no answer for a book with no `mailing`.
 
 ## Other rules
 - One day's events happen in the order given. Items and events after the as-of day are left out.
@@ -35,7 +42,12 @@ None.
   day when any owner refreshed the item.
 - An owner's first address stops a returned-mail clock that was running on silence, even if the item
   was already listed. Mail that came back before that address can still start it.
-- Only a new address makes an unreachable owner reachable again.
+- An unreachable owner becomes reachable again only by a new address, or when their returns are shown
+  to be slips. A call or a deposit doesn't do it.
+- A return is a slip once its owner has a `mailing` on a later day, none of their mail came back on that
+  day or in the 30 after it, and those 30 days are over. It doesn't matter which items they name.
+- A slip voids no letter, and an owner whose letter was waived is owed one again, even if the item was
+  already listed. A mailing shows a slip even after its owner's death.
 - Every item needs a final letter, even with no address to send it to, unless the policy says that its
   jurisdiction waives the letter.
 - A final letter counts if it went out once the window had opened, after the day of any owner's last
