@@ -3,6 +3,7 @@ import ./fixtures { ann_and_bos, anns, book_of, by, date, on }
 import ./owner { Owner }
 import ./records { Address, Event }
 
+const today = date("2030-01-01")
 const by_silence = Dormancy { months: 36, months_after_death: 24 }
 const by_returned_mail = Dormancy { ..by_silence, trigger: :returned_mail }
 
@@ -16,7 +17,7 @@ fn dormant_on(
   var history: List<Event> = events
   if address is some(known) { history.insert(0, on("2019-01-01", :address_on_file(known))) }
   ann = Owner.of(book_of([item]), history)
-  clock = clock_of(item, [ann.as_holder("ann", item, :deposit)], rule) else return "never"
+  clock = clock_of(item, [ann.as_holder("ann", item, :deposit, today)], rule) else return "never"
   "{clock.dormant_on}"
 }
 
@@ -38,6 +39,14 @@ test "a returned-mail clock runs from the first return since the last interest" 
   expect dormant_on(by_returned_mail, [call, first]) == "never"
   expect dormant_on(by_returned_mail, [first, call, second]) == "2025-01-01"
   expect dormant_on(by_returned_mail, [first], payable_on: "2025-06-01") == "2028-06-01"
+}
+
+test "a mailing that shows a return to be a slip neither stops nor restarts its clock" {
+  slip = on("2021-01-01", :returned_mail(none))
+  mailing = on("2021-02-01", :mailing(none))
+  next_return = on("2022-01-01", :returned_mail(none))
+  expect dormant_on(by_returned_mail, [slip, mailing]) == "2024-01-01"
+  expect dormant_on(by_returned_mail, [slip, mailing, next_return]) == "2024-01-01"
 }
 
 test "with no address, a returned-mail clock runs on silence until one is recorded" {
@@ -74,7 +83,7 @@ fn jointly_dormant_on(rule: Dormancy, events: [Event], addressed: [Str] = ["ann"
   book = book_of([item])
   ann = Owner.of(book, history.filter(event => event.owner == "ann"))
   bo = Owner.of(book, history.filter(event => event.owner == "bo"))
-  holders = [ann.as_holder("ann", item, :deposit), bo.as_holder("bo", item, :deposit)]
+  holders = [ann.as_holder("ann", item, :deposit, today), bo.as_holder("bo", item, :deposit, today)]
   clock = clock_of(item, holders, rule) else return "never"
   "{clock.dormant_on}"
 }

@@ -609,3 +609,171 @@ test "letters refuses a review that fails, and a missing file" with scenarios {
     expect run_command("letters x --as-of 2026-08-15").exit_code == 2
   })
 }
+
+test "an owner is owed her letter again once a return is shown to be a slip" with scenarios {
+  items = """
+    P1,dee,payroll,400.00,2025-06-02,,
+    """
+  events = """
+    2024-01-10,dee,address_on_file,,,South
+    2026-10-12,dee,returned_mail,,,
+    2026-11-02,dee,mailing,,,
+    """
+  on_day_30 = """
+    status,item,owner,held,jurisdiction,dormant,report,note
+    handover,P1,dee,400.00,South,2026-06-02,2027-03-01,no letter: no working address
+    """
+  on_day_31 = """
+    status,item,owner,held,jurisdiction,dormant,report,note
+    needs_letter,P1,dee,400.00,South,2026-06-02,2027-03-01,write by 2027-01-30
+    """
+  with_joint_rows(items, events, () => {
+    expect run_command("list book --as-of 2026-12-02 --csv")
+      == CommandResult { stdout: "{on_day_30}\n" }
+    expect run_command("list book --as-of 2026-12-03 --csv")
+      == CommandResult { stdout: "{on_day_31}\n" }
+  })
+}
+
+test "only a later mailing that doesn't come back shows a slip" with scenarios {
+  items = """
+    P1,ann,payroll,100.00,2025-06-02,,
+    P2,bo,payroll,100.00,2025-06-02,,
+    P3,cy,payroll,100.00,2025-06-02,,
+    P4,dee,payroll,100.00,2025-06-02,,
+    P5,eli,payroll,100.00,2025-06-02,,
+    P6,fay,payroll,100.00,2025-06-02,,
+    P7,gus,payroll,100.00,2025-06-02,,
+    V1,eli,vendor_check,700.00,2025-06-02,,
+    """
+  events = """
+    2024-01-10,ann,address_on_file,,,South
+    2024-01-10,bo,address_on_file,,,South
+    2024-01-10,cy,address_on_file,,,South
+    2024-01-10,dee,address_on_file,,,South
+    2024-01-10,eli,address_on_file,,,South
+    2024-01-10,fay,address_on_file,,,South
+    2024-01-10,gus,address_on_file,,,South
+    2026-03-02,ann,returned_mail,,,
+    2026-03-02,ann,mailing,,,
+    2026-03-02,bo,returned_mail,,,
+    2026-03-03,bo,mailing,,,
+    2026-03-02,cy,returned_mail,,,
+    2026-04-01,cy,mailing,,,
+    2026-05-01,cy,returned_mail,,,
+    2026-03-02,dee,returned_mail,,,
+    2026-04-01,dee,mailing,,,
+    2026-09-14,dee,returned_mail,,,
+    2026-03-02,eli,returned_mail,P5,,
+    2026-04-13,eli,returned_mail,,,
+    2026-05-01,eli,mailing,V1,,
+    2026-03-02,fay,returned_mail,,,
+    2026-04-01,fay,final_letter,P6,,
+    2026-03-02,gus,returned_mail,,,
+    2026-04-01,gus,mailing,,,
+    2026-09-14,gus,returned_mail,,,
+    2026-10-01,gus,mailing,,,
+    2026-12-01,gus,mailing,,,
+    """
+  listed = """
+    status,item,owner,held,jurisdiction,dormant,report,note
+    handover,P1,ann,100.00,South,2026-06-02,2027-03-01,no letter: no working address
+    handover,P3,cy,100.00,South,2026-06-02,2027-03-01,no letter: no working address
+    handover,P4,dee,100.00,South,2026-06-02,2027-03-01,no letter: no working address
+    handover,P6,fay,100.00,South,2026-06-02,2027-03-01,no letter: no working address
+    needs_letter,P2,bo,100.00,South,2026-06-02,2027-03-01,write by 2027-01-30
+    needs_letter,P5,eli,100.00,South,2026-06-02,2027-03-01,write by 2027-01-30
+    needs_letter,P7,gus,100.00,South,2026-06-02,2027-03-01,write by 2027-01-30
+    active,V1,eli,700.00,South,2030-06-02,2031-03-01,write from 2030-11-01
+    """
+  totals = """
+    money,jurisdiction,amount
+    kept,,1000.00
+    returned,,0.00
+    to_hand_over,South,400.00
+    total,,1400.00
+    """
+  with_joint_rows(items, events, () => {
+    expect run_command("list book --as-of 2026-12-15 --csv")
+      == CommandResult { stdout: "{listed}\n" }
+    expect run_command("totals book --as-of 2026-12-15 --csv")
+      == CommandResult { stdout: "{totals}\n" }
+  })
+}
+
+test "a slip is one owner's alone, and gives no address to an owner with none" with scenarios {
+  items = """
+    S1,ann,savings,900.00,2023-02-01,,bo
+    P1,cy,payroll,250.00,2025-03-14,,
+    """
+  events = """
+    2023-02-01,ann,address_on_file,,,North
+    2023-02-01,bo,address_on_file,,,North
+    2025-01-20,ann,returned_mail,,,
+    2025-01-20,bo,returned_mail,,,
+    2025-04-01,ann,mailing,S1,,
+    2025-06-09,cy,returned_mail,,,
+    2025-07-01,cy,mailing,,,
+    """
+  letters = """
+    owner,item,held,jurisdiction,write_by,note
+    ann,S1,900.00,North,2026-09-01,
+    bo,S1,900.00,North,2026-09-01,no working address
+    cy,P1,250.00,North,2026-09-01,no working address
+    """
+  with_joint_rows(items, events, () => {
+    expect run_command("letters book --as-of 2026-08-15 --csv")
+      == CommandResult { stdout: "{letters}\n" }
+  })
+}
+
+test "a slip leaves letters standing, and explain as it was" with scenarios {
+  items = """
+    P1,ann,payroll,300.00,2025-06-02,,bo
+    P2,bo,payroll,80.00,2025-06-02,,
+    P3,bo,payroll,20.00,2025-06-02,,
+    """
+  events = """
+    2024-01-10,ann,address_on_file,,,South
+    2024-01-10,bo,address_on_file,,,South
+    2026-11-02,ann,final_letter,P1,,
+    2026-11-02,bo,final_letter,P2,,
+    2026-11-09,bo,returned_mail,,,
+    2026-11-10,bo,mailing,,,
+    """
+  listed = """
+    status,item,owner,held,jurisdiction,dormant,report,note
+    handover,P2,bo,80.00,South,2026-06-02,2027-03-01,notice ended 2026-12-02
+    handover,P3,bo,20.00,South,2026-06-02,2027-03-01,no letter: small balance
+    needs_letter,P1,ann;bo,300.00,South,2026-06-02,2027-03-01,write by 2027-01-30
+    """
+  explained = """
+    date,event,item,refreshes
+    2024-01-10,address_on_file,,no: it didn't come from the owner
+    2026-11-02,final_letter,P2,no: the company did it
+    2026-11-09,returned_mail,,no: it didn't come from the owner
+    2026-11-10,mailing,,no: the company did it
+    """
+  with_joint_rows(items, events, () => {
+    expect run_command("list book --as-of 2026-12-15 --csv")
+      == CommandResult { stdout: "{listed}\n" }
+    expect run_command("explain book P2 --as-of 2026-12-15 --csv")
+      == CommandResult { stdout: "{explained}\n" }
+  })
+}
+
+test "savings go dormant from a slip, but their owner is owed a letter" with scenarios {
+  events = """
+    2015-07-07,dee,address_on_file,,,South
+    2023-09-18,dee,returned_mail,,,
+    2023-10-02,dee,mailing,,,
+    """
+  listed = """
+    status,item,owner,held,jurisdiction,dormant,report,note
+    needs_letter,S1,dee,400.00,South,2026-09-18,2027-03-01,write by 2027-01-30
+    """
+  with_rows("S1,dee,savings,400.00,2015-07-07,", events, () => {
+    expect run_command("list book --as-of 2026-12-15 --csv")
+      == CommandResult { stdout: "{listed}\n" }
+  })
+}

@@ -169,7 +169,7 @@ fn World.interest_dates(self, item: Item) -> List<Date> {
   })
 }
 
-// Every trigger sets a deadline, and the earliest one wins.
+// Every trigger sets a deadline, and the earliest one wins. A slip is a trigger like any return.
 fn World.clock(self, item: Item, rule: Dormancy) -> DormancyClock? {
   interest = @interest_dates(item)
   addressed = @survivors(item).filter(owner => not @address_dates(owner).is_empty())
@@ -201,8 +201,17 @@ fn World.clock(self, item: Item, rule: Dormancy) -> DormancyClock? {
   clocks.sorted_by(clock => clock.dormant_on).first()
 }
 
-fn World.is_lost(self, owner: Str) -> Bool {
+fn World.is_slip(self, owner: Str, returned: Date) -> Bool {
   returns = @dates(owner, action => action is :returned_mail(_))
+  @dates(owner, action => action is :mailing(_)).any(mailed => {
+    last_day = shift(mailed, 30)
+    returned < mailed and last_day < @today and not returns.any(day => mailed <= day <= last_day)
+  })
+}
+
+fn World.is_lost(self, owner: Str) -> Bool {
+  returns =
+    @dates(owner, action => action is :returned_mail(_)).filter(day => not @is_slip(owner, day))
   @address_dates(owner).all(moved => returns.any(returned => returned >= shift(moved, 31)))
 }
 

@@ -18,7 +18,8 @@ pub type Owner {
   pub readonly died_on: Date? = none,
   after_death: Interest,  // what would have been interest had they lived, which moves no clock
   pub readonly residence: Residence? = none,
-  pub readonly mail_returned_on: List<Date> = [],
+  pub readonly mail_returned_on: List<Date> = [],  // slips too, since no mailing may move a clock
+  mailed_again_on: Date? = none,  // the first mailing on a later day than the last of those
 }
 
 // The last known address, and when the company learned it.
@@ -75,7 +76,9 @@ pub fn owners_by_name(book: Book, events: [Event]) -> Map<Text, Owner> {
 
 fn Owner.record(edit self, book: Book, event: Event) {
   // The company's mailings and automatic postings leave no trace for a clock to see.
-  claim if is_company_action(event.action) { identical(self, old self) }
+  claim if is_company_action(event.action) {
+    identical(self, Owner { ..old self, mailed_again_on: @mailed_again_on })
+  }
 
   // No sign of interest is lost, and nothing else passes for one.
   claim every id: Text {
@@ -99,15 +102,26 @@ fn Owner.record(edit self, book: Book, event: Event) {
     @residence = Residence { address, since: event.date }
   }
 
-  if event.action is :returned_mail(_) { @mail_returned_on.push(event.date) }
+  if event.action is :returned_mail(_) {
+    @mail_returned_on.push(event.date)
+    @mailed_again_on = none
+  }
+
+  if event.action is :mailing(_)
+      and @mailed_again_on is none
+      and @mail_returned_on.last() is some(returned_on)
+      and returned_on < event.date {
+    @mailed_again_on = event.date
+  }
+
   if event.action is :death and @died_on is none { @died_on = event.date }
 }
 
-pub fn Owner.as_holder(self, name: Str, item: Item, kind: Kind) -> Holder {
+pub fn Owner.as_holder(self, name: Str, item: Item, kind: Kind, today: Date) -> Holder {
   Holder {
     name,
     address: @residence?.address,
-    is_reachable: @is_reachable(),
+    is_reachable: @is_reachable(today),
     mail_returned_on: @mail_returned_on,
     died_on: @died_on,
     last_interest: @interest.last_shown(item.id, kind),
@@ -119,10 +133,15 @@ pub fn Owner.as_holder(self, name: Str, item: Item, kind: Kind) -> Holder {
 // being recorded, it's taken to have gone to the one before.
 const old_mail_days = 30
 
-fn Owner.is_reachable(self) -> Bool {
+// A mailing that hasn't come back within this many days is taken to have arrived.
+const delivery_days = 30
+
+// The last return decides. If it's old mail or a slip, so is each one before it.
+fn Owner.is_reachable(self, today: Date) -> Bool {
   residence = @residence else return false
   returned_on = @mail_returned_on.last() else return true
   days_between(residence.since, returned_on) <= old_mail_days
+    or (@mailed_again_on is some(mailed_on) and days_between(mailed_on, today) > delivery_days)
 }
 
 // An event from before the item was opened wouldn't have refreshed it, even had the owner lived.
@@ -172,16 +191,16 @@ pub proof fn holder_is_read_rightly(
 
   require owner.sums_up(history, book), kind_in(book, item.id) == kind
 
-  claim owner.as_holder(name, item, kind) == holder_of(name, item, book, today)
+  claim owner.as_holder(name, item, kind, today) == holder_of(name, item, book, today)
 
-  address_is_read_rightly(owner, history)
+  address_is_read_rightly(owner, history, today)
   activity_is_read_rightly(owner, history, item, kind, book)
 }
 
-proof fn address_is_read_rightly(owner: Owner, history: [Event]) {
+proof fn address_is_read_rightly(owner: Owner, history: [Event], today: Date) {
   require is_in_order(history), owner.has_addresses_of(history)
   claim owner.residence?.address == last_known_address(history)
-  claim owner.is_reachable() == not is_unreachable(history)
+  claim owner.is_reachable(today) == not is_unreachable(history)
 }
 
 proof fn activity_is_read_rightly(

@@ -1,6 +1,8 @@
-import ./fixtures { anns, book_of, on }
+import ./fixtures { anns, book_of, date, on }
 import ./holders { jurisdiction_of }
 import ./records { Action }
+
+const today = date("2022-01-01")
 
 fn two_of_each_kind() -> Book {
   book_of([
@@ -52,7 +54,7 @@ test "after the day of a death, only the estate can show interest" {
 
 fn jurisdiction_after(events: [Event]) -> Text {
   ann = ann_after(events)
-  jurisdiction_of([ann.as_holder("ann", anns("S1", "savings"), :deposit)], "Home")
+  jurisdiction_of([ann.as_holder("ann", anns("S1", "savings"), :deposit, today)], "Home")
 }
 
 test "money goes to the last known address, and failing that to the company's home" {
@@ -70,8 +72,38 @@ test "returned mail spoils an address until there's a new one" {
   address = on("2021-01-01", :address_on_file(:within("North")))
   bounce = on("2021-03-01", :returned_mail(none))
   forwarding = on("2021-03-01", :address_on_file(:within("North")))
-  expect not ann_after([]).is_reachable()
-  expect ann_after([address]).is_reachable()
-  expect not ann_after([address, bounce]).is_reachable()
-  expect ann_after([address, forwarding, bounce]).is_reachable()
+  expect not ann_after([]).is_reachable(today)
+  expect ann_after([address]).is_reachable(today)
+  expect not ann_after([address, bounce]).is_reachable(today)
+  expect ann_after([address, forwarding, bounce]).is_reachable(today)
+}
+
+// Ann has an address, and then these events.
+fn is_reachable_on(day: Str, events: [Event]) -> Bool {
+  ann_after([on("2021-01-01", :address_on_file(:foreign))] + events).is_reachable(date(day))
+}
+
+test "the first mailing after a return shows a slip, from its 31st day" {
+  events = [
+    on("2021-11-01", :returned_mail("P1")),
+    on("2021-11-02", :mailing("S1")),
+    on("2021-12-01", :mailing(none)),
+  ]
+  expect not is_reachable_on("2021-12-02", events)
+  expect is_reachable_on("2021-12-03", events)
+}
+
+test "a mailing on the day of a return shows nothing, whichever is given first" {
+  (bounce, mailing) = (on("2021-03-01", :returned_mail(none)), on("2021-03-01", :mailing(none)))
+  events = each([bounce, mailing], [mailing, bounce])
+  expect not is_reachable_on("2022-01-01", events)
+  expect is_reachable_on("2022-01-01", events + [on("2021-03-02", :mailing(none))])
+}
+
+test "a slip is shown even after a death, and at the end of the calendar" {
+  bounce = on("2021-03-01", :returned_mail(none))
+  death = on("2021-03-02", :death)
+  expect is_reachable_on("2022-01-01", [bounce, death, on("2021-03-03", :mailing(none))])
+  expect is_reachable_on("9999-12-31", [bounce, on("9999-11-30", :mailing(none))])
+  expect not is_reachable_on("9999-12-31", [bounce, on("9999-12-31", :mailing(none))])
 }

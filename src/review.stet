@@ -111,10 +111,10 @@ pub fn review(book: Book, today: Date) -> List<Entry> {
 
   book.items.values().into_filtered(item => item.opened_on <= today).map(item => {
     kind = book.policy.property_types[item.property_type]
-    holders =
-      item.owners().map(name => (owners.get(name) else unheard_of).as_holder(name, item, kind))
+    holders = item.owners()
+      .map(name => (owners.get(name) else unheard_of).as_holder(name, item, kind, today))
     prove every name in owners_of(item) {
-      (owners.get(name) else unheard_of).as_holder(name, item, kind)
+      (owners.get(name) else unheard_of).as_holder(name, item, kind, today)
         == holder_of(name, item, book, today)
     } by {
       prove (owners.get(name) else unheard_of).sums_up(history_of(name, book, today), book)
