@@ -5,7 +5,7 @@ import ./book { Book }
 import ./calendar { AnnualDay }
 import ./command/sheets { list_sheet }
 import ./explain { explain }
-import ./fixtures { book_under, date, example_policy, shift }
+import ./fixtures { ann_and_bos, anns, book_of, book_under, by, date, example_policy, shift }
 import ./mailing_list { letters_of }
 import ./model { World }
 import ./money { Money }
@@ -223,6 +223,43 @@ test "a note warns of activity just when a death kept an event from refreshing i
       expect note.ends_with(" (activity after death)")
         == (times_refreshed(book, entry.item, today)
           < times_refreshed(had_they_lived, entry.item, today))
+    }
+  }
+}
+
+// Returns and mailings of Ann's and Bo's. The gaps add up to 0, 1, 30 and 31 days in many ways.
+fn random_post(edit rng: Rng, start: Date) -> List<Event> {
+  var events = List<Event>(), sent_on = start
+  for _ in 0..12 {
+    sent_on = shift(sent_on, pick(edit rng, [0, 0, 1, 1, 29, 30, 31]))
+    named = pick<Text?>(edit rng, ["P1", "S1", none])
+    action = pick<Action>(edit rng, [
+      :mailing(named),
+      :mailing(named),
+      :mailing(named),
+      :returned_mail(named),
+      :returned_mail(named),
+      :final_letter("P1"),
+      :address_on_file(:within("South")),
+    ])
+    events.push(Event { date: sent_on, owner: pick<Text>(edit rng, ["ann", "ann", "bo"]), action })
+  }
+
+  events
+}
+
+test "mail that's days apart is judged as the model does, and moves no clock" (seed: u64) {
+  var rng = random.new(seed)
+  items = [ann_and_bos("P1", "payroll"), ann_and_bos("S1", "savings"), anns("S2", "savings")]
+  addresses = ["ann", "bo"].map(name => by(name, "2020-01-15", :address_on_file(:within("South"))))
+  events = addresses + random_post(edit rng, date("2021-09-01"))
+  unmailed = book_of(items, events.filter(event => event.action is not :mailing(_)))
+  for event in events {
+    for wait in [30, 31] {
+      today = shift(event.date, wait)
+      entries = review_both_ways(example_policy(), items, events, today)
+      expect entries.map(entry => entry.timeline?.clock)
+        == review(unmailed, today).map(entry => entry.timeline?.clock)
     }
   }
 }

@@ -46,6 +46,14 @@ fn main() {
   for letter in letters_of(review(book, today)) {
     Console.print("write to {letter.owner} about {letter.item} by {letter.write_by}")
   }
+
+  address = unclaimed.Address.within("North")
+  book.add_event(Event { date: opened_on, owner: "ann", action: :address_on_file(address) })
+  book.add_event(Event { date: sent_on, owner: "ann", action: :returned_mail(none) })
+  book.add_event(Event { date: date("2026-07-15"), owner: "ann", action: :mailing(none) })
+  for day in [date("2026-08-14"), today] {
+    Console.print("reachable on {day}: {review(book, day)[0].is_reachable}")
+  }
 }
 END
 
@@ -55,6 +63,8 @@ North: 812.40
 letter: company_action
 there's no item P2
 write to bo about J1 by 2026-09-01
+reachable on 2026-08-14: false
+reachable on 2026-08-15: true
 END
 
 stet run src/main.stet > output
