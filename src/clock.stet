@@ -1,7 +1,9 @@
 // When an item becomes dormant, if nothing else happens.
 import time { Date }
 import ./calendar { later, months_after }
-import ./history { last_death_among, last_interest_among, survivors_among }
+import ./history {
+  all_reachable, last_death_among, last_interest_among, rules_ignore_reachability, survivors_among,
+}
 import ./holders { Holder, last_death_of, last_interest_of, survivors_of }
 import ./policy { Dormancy, Months }
 import ./records { Item }
@@ -87,6 +89,21 @@ pub proof fn death_never_delays(item: Item, holders: [Holder], rule: Dormancy) {
   ) and clock_of(item, holders, rule) returns found {
     found is some(clock) and clock.dormant_on <= usual.dormant_on
   }
+}
+
+pub proof fn clock_ignores_reachability(item: Item, rule: Dormancy, holders: [Holder]) {
+  claim earliest_clock(item, rule, all_reachable(holders)) == earliest_clock(item, rule, holders)
+
+  rules_ignore_reachability(holders, "")
+  prove addressed_survivors(all_reachable(holders)) == all_reachable(addressed_survivors(holders))
+  shown_on = last_interest_among(holders)
+  quiet_since = max(item.payable_on, shown_on else item.payable_on)
+  returns_ignore_reachability(addressed_survivors(holders), item, shown_on, quiet_since)
+}
+
+proof fn returns_ignore_reachability(holders: [Holder], item: Item, shown_on: Date?, start: Date) {
+  claim returned_from_all(all_reachable(holders), item, shown_on, start)
+    == returned_from_all(holders, item, shown_on, start)
 }
 
 // Of the usual clock and the one that a death starts, the first to run out.

@@ -40,7 +40,7 @@ pub spec fn holder_of(name: Text, item: Item, book: Book, today: Date) -> Holder
   Holder {
     name,
     address: last_known_address(history),
-    is_reachable: not is_unreachable(history),
+    is_reachable: not is_unreachable(history, today),
     mail_returned_on: return_dates(history),
     died_on: death_date(history),
     last_interest: last_interest_in(item.id, book, history),
@@ -81,6 +81,52 @@ pub spec fn rightful_jurisdiction(holders: [Holder], home: Text) -> Text {
   if followed?.address is some(:within(name)) { name } else { home }
 }
 
+// The same owners, but for all having a working address.
+pub spec fn all_reachable(holders: [Holder]) -> [Holder] {
+  holders.map(holder => Holder { ..holder, is_reachable: true })
+}
+
+pub proof fn rules_ignore_reachability(holders: [Holder], home: Text) {
+  spec others = all_reachable(holders)
+  claim survivors_among(others) == all_reachable(survivors_among(holders))
+  claim last_death_among(others) == last_death_among(holders)
+  claim last_interest_among(others) == last_interest_among(holders)
+  claim rightful_jurisdiction(others, home) == rightful_jurisdiction(holders, home)
+
+  prove every holder in holders {
+    is_survivor(Holder { ..holder, is_reachable: true }, others) == is_survivor(holder, holders)
+  }
+
+  filter_ignores_reachability(
+    holders,
+    holder => is_survivor(holder, others),
+    holder => is_survivor(holder, holders),
+  )
+  first_address_ignores_reachability(holders)
+  first_address_ignores_reachability(survivors_among(holders))
+}
+
+pub proof fn filter_ignores_reachability(
+  holders: [Holder],
+  keep: fn(Holder) -> Bool,
+  kept: fn(Holder) -> Bool,
+) {
+  require every holder in holders {
+    keep(Holder { ..holder, is_reachable: true }) == kept(holder)
+  }
+
+  claim all_reachable(holders).filter(keep) == all_reachable(holders.filter(kept))
+
+  if holders.size > 0 {
+    filter_ignores_reachability(holders[..holders.size - 1], keep, kept)
+  }
+}
+
+proof fn first_address_ignores_reachability(holders: [Holder]) {
+  claim all_reachable(holders).first_where(holder => holder.address is not none)?.address
+    == holders.first_where(holder => holder.address is not none)?.address
+}
+
 pub spec fn gives_address(action: Action) -> Bool {
   action is :address_change(_) | :address_on_file(_)
 }
@@ -105,11 +151,31 @@ pub spec fn return_dates(history: [Event]) -> [Date] {
   history.filter(event => event.action is :returned_mail(_)).map(event => event.date)
 }
 
-pub spec fn is_unreachable(history: [Event]) -> Bool {
+pub spec fn is_unreachable(history: [Event], today: Date) -> Bool {
   address = last_address(history) else return true
   any event in history {
-    event.action is :returned_mail(_) and days_between(address.date, event.date) > 30
+    event.action is :returned_mail(_)
+      and days_between(address.date, event.date) > 30
+      and not is_slip(event.date, history, today)
   }
+}
+
+// A later mailing has been out for more than 30 days, and nothing came back in them.
+pub spec fn is_slip(returned_on: Date, history: [Event], today: Date) -> Bool {
+  any mailing in history {
+    mailing.action is :mailing(_)
+      and returned_on < mailing.date
+      and days_between(mailing.date, today) > 30
+      and every event in history {
+        not (event.action is :returned_mail(_)
+          and 0 <= days_between(mailing.date, event.date) <= 30)
+      }
+  }
+}
+
+pub spec fn first_mailing_after(returned_on: Date?, history: [Event]) -> Date? {
+  day = try returned_on
+  history.first_where(event => event.action is :mailing(_) and day < event.date)?.date
 }
 
 pub spec fn is_letter_to(owner: Str, item_id: Str, event: Event) -> Bool {

@@ -6,7 +6,7 @@ import ./chronology { is_in_order }
 import ./history {
   casts_doubt_on_death, death_date, is_unreachable, kind_in, last_activity_after, last_address,
   last_interest_given, last_interest_in, shows_interest, return_dates, holder_of, history_of,
-  last_known_address,
+  last_known_address, first_mailing_after, is_slip,
 }
 import ./holders { Holder }
 import ./interest { Interest, is_company_action, judge }
@@ -30,10 +30,12 @@ pub fn Owner.of(book: Book, events: [Event]) -> Owner {
   claim result.has_addresses_of(events)
   claim if is_in_order(events) { result.has_interest_of(events, book) }
   claim if is_in_order(events) { result.has_activity_of(events, book) }
+  claim if is_in_order(events) { result.has_mailings_of(events) }
 
   var owner = Owner { interest: Interest.new(), after_death: Interest.new() }
   for done, event in events {
     invariant owner.died_on == death_date(events[..done])
+    invariant if is_in_order(events) { owner.has_mailings_of(events[..done]) }
     invariant if is_in_order(events) {
       every id: Text {
         if kind_in(book, id) is some(kind) {
@@ -151,7 +153,10 @@ fn Owner.has_activity_after_death(self, item: Item, kind: Kind) -> Bool {
 
 pub spec fn Owner.sums_up(self, history: [Event], book: Book) -> Bool {
   opaque
-  @has_addresses_of(history) and @has_interest_of(history, book) and @has_activity_of(history, book)
+  @has_addresses_of(history)
+    and @has_mailings_of(history)
+    and @has_interest_of(history, book)
+    and @has_activity_of(history, book)
 }
 
 pub spec fn Owner.has_addresses_of(self, history: [Event]) -> Bool {
@@ -160,6 +165,10 @@ pub spec fn Owner.has_addresses_of(self, history: [Event]) -> Bool {
     some(event) => event.action is :address_change(address) | :address_on_file(address)
       and @residence == Residence { address, since: event.date }
   }
+}
+
+pub spec fn Owner.has_mailings_of(self, history: [Event]) -> Bool {
+  @mailed_again_on == first_mailing_after(@mail_returned_on.last(), history)
 }
 
 pub spec fn Owner.has_interest_of(self, history: [Event], book: Book) -> Bool {
@@ -198,9 +207,42 @@ pub proof fn holder_is_read_rightly(
 }
 
 proof fn address_is_read_rightly(owner: Owner, history: [Event], today: Date) {
-  require is_in_order(history), owner.has_addresses_of(history)
+  require is_in_order(history), owner.has_addresses_of(history), owner.has_mailings_of(history)
   claim owner.residence?.address == last_known_address(history)
-  claim owner.is_reachable(today) == not is_unreachable(history)
+  claim owner.is_reachable(today) == not is_unreachable(history, today)
+
+  if return_dates(history).last() is some(returned_on) {
+    last_return_is_latest(returned_on, history)
+    first_mailing_decides(returned_on, history, today)
+    prove if is_slip(returned_on, history, today) {
+      every event in history {
+        if event.action is :returned_mail(_) { is_slip(event.date, history, today) }
+      }
+    }
+  }
+}
+
+proof fn last_return_is_latest(returned_on: Date, history: [Event]) {
+  require is_in_order(history), return_dates(history).last() == returned_on
+  claim any event in history {
+    event.action is :returned_mail(_) and event.date == returned_on
+  }
+
+  claim every event in history {
+    event.action is not :returned_mail(_) or event.date <= returned_on
+  }
+}
+
+// Nothing came back after the last return, so the first mailing since is the first to show a slip.
+proof fn first_mailing_decides(returned_on: Date, history: [Event], today: Date) {
+  require is_in_order(history)
+  require every event in history {
+    event.action is not :returned_mail(_) or event.date <= returned_on
+  }
+
+  claim is_slip(returned_on, history, today)
+    == (first_mailing_after(returned_on, history) is some(mailed_on)
+      and days_between(mailed_on, today) > 30)
 }
 
 proof fn activity_is_read_rightly(

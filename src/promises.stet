@@ -30,6 +30,30 @@ spec fn has_lost_every_address(history: [Event]) -> Bool {
   }
 }
 
+// Nobody is called unreachable, or goes without a letter as such, if mail is getting through to
+// them. Without a mailing, no return is forgiven.
+spec fn forgives_slips(entry: Entry, book: Book, today: Date) -> Bool {
+  opaque
+  every own in entry.notices {
+    history = history_of(own.owner, book, today)
+    (not is_getting_mail(history, today)
+        or (own.is_reachable and own.notice is not :waived(:unreachable_owner)))
+      and (history.any(event => event.action is :mailing(_))
+        or own.is_reachable == not has_lost_every_address(history))
+  }
+}
+
+// They have an address, and nothing has come back since a mailing that's more than 30 days old.
+spec fn is_getting_mail(history: [Event], today: Date) -> Bool {
+  (any event in history { gives_address(event.action) }) and any mailing in history {
+    mailing.action is :mailing(_)
+      and days_between(mailing.date, today) > 30
+      and every event in history {
+        event.action is not :returned_mail(_) or event.date < mailing.date
+      }
+  }
+}
+
 // An item that holds money has just the clock that its owners' histories give it, and belongs in
 // the first report whose cutoff it makes.
 spec fn has_right_dates(entry: Entry, book: Book, today: Date) -> Bool {
@@ -70,7 +94,8 @@ spec fn has_had_notice(entry: Entry, book: Book, today: Date) -> Bool {
   timeline = entry.timeline else return false
   entry.balance.held < law.notice.waived_below
     or every survivor in survivors_among(holders_of(entry.item, book, today)) {
-      (law.notice.waived_if_unreachable and is_unreachable(history_of(survivor.name, book, today)))
+      (law.notice.waived_if_unreachable
+          and is_unreachable(history_of(survivor.name, book, today), today))
         or has_had_letter(survivor.name, entry.item, law.notice, timeline.report_due, book, today)
     }
 }
@@ -141,7 +166,7 @@ spec fn is_rightful(
 ) -> Bool {
   opaque
   letters = letters_that_count(own.owner, item, book, today, due, rule.window_days)
-  own.is_reachable == not is_unreachable(history_of(own.owner, book, today))
+  own.is_reachable == not is_unreachable(history_of(own.owner, book, today), today)
     and own.notice.follows(rule, letters, held, own.is_reachable, due)
 }
 

@@ -8,12 +8,14 @@ import ./calendar { OutsideCalendar, later }
 import ./chronology { filter_keeps_order, in_order, is_in_order }
 import ./clock {
   DormancyClock, addressed_survivors, are_months_apart, clock_of, earliest_clock, follows_silence,
+  clock_ignores_reachability,
 }
 import ./history {
   casts_doubt_on_death, death_date, history_of, is_open_letter, is_unanswered, is_unreachable,
   kind_in, gives_address, last_address, last_interest_given, last_interest_in, standing_letters,
   letters_that_count, return_dates, rightful_jurisdiction, shows_interest, holders_of, holder_of,
-  owners_of, past_of, survivors_among, last_interest_among, last_death_among,
+  owners_of, past_of, survivors_among, last_interest_among, last_death_among, all_reachable,
+  rules_ignore_reachability,
 }
 import ./holders { Holder, jurisdiction_of, last_interest_of, survivors_of }
 import ./interest { is_company_action }
@@ -85,6 +87,10 @@ pub fn review(book: Book, today: Date) -> List<Entry> {
 
   claim if succeeds {
     every entry in result { spares_new_addresses(entry, book, today) }
+  }
+
+  claim if succeeds {
+    every entry in result { forgives_slips(entry, book, today) }
   }
 
   claim if succeeds {
@@ -191,6 +197,7 @@ fn review_item(
 
   claim if succeeds { follows_address(result, book, today) }
   claim if succeeds { spares_new_addresses(result, book, today) }
+  claim if succeeds { forgives_slips(result, book, today) }
   claim if succeeds { is_not_stranded(result, book, today) }
   claim if succeeds { has_right_warning(result, book, today) }
   claim if succeeds { has_right_dates(result, book, today) }
@@ -255,5 +262,6 @@ fn review_item(
   timed = Entry { ..entry, status, timeline, notices }
   proof listing_follows_notice(timed, book, today)
   proof waiver_spares_new_addresses(timed, book, today)
+  proof notices_forgive_slips(timed, book, today)
   timed
 }

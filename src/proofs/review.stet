@@ -32,7 +32,7 @@ proof fn holders_are_the_owners(item: Item, book: Book, today: Date) {
   claim every holder in holders {
     history = history_of(holder.name, book, today)
     owners_of(item).has(holder.name)
-      and holder.is_reachable == not is_unreachable(history)
+      and holder.is_reachable == not is_unreachable(history, today)
       and holder.mail_returned_on.is_sorted()
       and (holder.address is none or any event in history { gives_address(event.action) })
   }
@@ -69,7 +69,7 @@ proof fn listing_follows_notice(entry: Entry, book: Book, today: Date) {
     prove every i, survivor in survivors_among(holders_of(entry.item, book, today)) {
       entry.balance.held < law.notice.waived_below
         or (law.notice.waived_if_unreachable
-          and is_unreachable(history_of(survivor.name, book, today)))
+          and is_unreachable(history_of(survivor.name, book, today), today))
         or has_had_letter(survivor.name, entry.item, law.notice, timeline.report_due, book, today)
     } by {
       letter_has_run(
@@ -111,12 +111,12 @@ proof fn waiver_spares_new_addresses(entry: Entry, book: Book, today: Date) {
       has_lost_every_address(history_of(own.owner, book, today))
     }
   } by {
-    latest_address_is_lost_last(history_of(own.owner, book, today))
+    latest_address_is_lost_last(history_of(own.owner, book, today), today)
   }
 }
 
-proof fn latest_address_is_lost_last(history: [Event]) {
-  require is_in_order(history), is_unreachable(history)
+proof fn latest_address_is_lost_last(history: [Event], today: Date) {
+  require is_in_order(history), is_unreachable(history, today)
   claim has_lost_every_address(history)
 
   prove every event in history {
@@ -124,6 +124,29 @@ proof fn latest_address_is_lost_last(history: [Event]) {
       last_address(history) is some(latest) and event.date <= latest.date
     }
   }
+}
+
+proof fn notices_forgive_slips(entry: Entry, book: Book, today: Date) {
+  require has_right_notice(entry, book, today)
+  claim forgives_slips(entry, book, today)
+
+  prove every own in entry.notices {
+    history = history_of(own.owner, book, today)
+    (not is_getting_mail(history, today) or not is_unreachable(history, today))
+      and (history.any(event => event.action is :mailing(_))
+        or is_unreachable(history, today) == has_lost_every_address(history))
+  } by {
+    mailings_decide_slips(history_of(own.owner, book, today), today)
+  }
+}
+
+proof fn mailings_decide_slips(history: [Event], today: Date) {
+  require is_in_order(history)
+  claim if is_getting_mail(history, today) { not is_unreachable(history, today) }
+  claim history.any(event => event.action is :mailing(_))
+    or is_unreachable(history, today) == has_lost_every_address(history)
+
+  if is_unreachable(history, today) { latest_address_is_lost_last(history, today) }
 }
 
 proof fn letter_is_in_history(sent_on: Date, owner: Text, item: Item, book: Book, today: Date) {
@@ -250,7 +273,8 @@ proof fn dates_agree(entry: Entry, book: Book, other: Entry, other_book: Book, t
 
   item = entry.item
   prove every owner in owners_of(item) {
-    holder_of(owner, item, book, today) == holder_of(owner, item, other_book, today)
+    Holder { ..holder_of(owner, item, book, today), is_reachable: true }
+      == Holder { ..holder_of(owner, item, other_book, today), is_reachable: true }
   } by {
     history_without_company_actions(owner, book, today)
     history_without_company_actions(owner, other_book, today)
@@ -258,7 +282,24 @@ proof fn dates_agree(entry: Entry, book: Book, other: Entry, other_book: Book, t
     holder_ignores_company_actions(item, other_book, book, history_of(owner, other_book, today))
   }
 
-  prove holders_of(item, book, today) == holders_of(item, other_book, today)
+  // A mailing can make an owner reachable, but neither a jurisdiction nor a clock goes by that.
+  (holders, others) = (holders_of(item, book, today), holders_of(item, other_book, today))
+  prove all_reachable(holders) == all_reachable(others)
+  dates_ignore_reachability(item, book.policy, holders)
+  dates_ignore_reachability(item, book.policy, others)
+}
+
+proof fn dates_ignore_reachability(item: Item, policy: Policy, holders: [Holder]) {
+  claim rightful_jurisdiction(all_reachable(holders), policy.home)
+    == rightful_jurisdiction(holders, policy.home)
+  claim rightful_clock(item, policy, all_reachable(holders))
+    == rightful_clock(item, policy, holders)
+
+  rules_ignore_reachability(holders, policy.home)
+  if policy.jurisdictions.get(rightful_jurisdiction(holders, policy.home)) is some(law)
+      and law.dormancy.get(item.property_type) is some(rule) {
+    clock_ignores_reachability(item, rule, holders)
+  }
 }
 
 proof fn history_without_company_actions(owner: Text, book: Book, today: Date) {
@@ -282,7 +323,6 @@ proof fn holder_ignores_company_actions(
 
   spec rest = without_company_actions(history)
   claim last_address(history) == last_address(rest)
-  claim is_unreachable(history) == is_unreachable(rest)
   claim return_dates(history) == return_dates(rest)
   claim death_date(history) == death_date(rest)
   claim last_interest_in(item.id, book, history) == last_interest_in(item.id, other_book, rest)
