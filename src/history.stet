@@ -93,10 +93,6 @@ pub proof fn rules_ignore_reachability(holders: [Holder], home: Text) {
   claim last_interest_among(others) == last_interest_among(holders)
   claim rightful_jurisdiction(others, home) == rightful_jurisdiction(holders, home)
 
-  prove every holder in holders {
-    is_survivor(Holder { ..holder, is_reachable: true }, others) == is_survivor(holder, holders)
-  }
-
   filter_ignores_reachability(
     holders,
     holder => is_survivor(holder, others),
