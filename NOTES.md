@@ -44,10 +44,8 @@
   was already listed. Mail that came back before that address can still start it.
 - An unreachable owner becomes reachable again only by a new address, or when their returns are shown
   to be slips. A call or a deposit doesn't do it.
-- A return is a slip once its owner has a `mailing` on a later day, none of their mail came back on that
-  day or in the 30 after it, and those 30 days are over. It doesn't matter which items they name.
-- A slip voids no letter, and an owner whose letter was waived is owed one again, even if the item was
-  already listed. A mailing shows a slip even after its owner's death.
+- A slip takes an item off the handover list if it was there only because its owner was unreachable. A
+  mailing shows a slip even after its owner's death.
 - Every item needs a final letter, even with no address to send it to, unless the policy says that its
   jurisdiction waives the letter.
 - A final letter counts if it went out once the window had opened, after the day of any owner's last

@@ -76,8 +76,16 @@ ends with `(activity after death)`, unless it's exempt or closed. No status or d
 that was recorded by mistake is mended by removing its row.
 
 An owner is unreachable if they have no address, or if mail came back more than 30 days after their
-latest address was recorded. Day 30 doesn't count, and day 31 does. An earlier return still starts a
-returned-mail clock.
+latest address was recorded, and wasn't a slip. Day 30 doesn't count, and day 31 does. An earlier return
+still starts a returned-mail clock.
+
+A return is a postal *slip* once the same owner has a `mailing` on a later day, none of their mail came
+back on that day or in the 30 after it, and the as-of day is past those 30. So a mailing on 2 November
+that hasn't come back by 2 December forgives all of that owner's earlier returns, from 3 December. It
+doesn't matter which items they name, but a `final_letter` shows no slip. An owner with an address is
+then reachable again, and owed any letter that was waived for that reason. Letters that they've had
+still stand. **A slip still starts a returned-mail clock,** since the company's own mailings never
+move one.
 
 A handover uses up the final letters about its item that came before it, even earlier on the same
 day, and even if it's for only part of the balance. What the item holds afterwards needs a new letter
@@ -89,13 +97,15 @@ If the address is foreign or unknown, it goes to the company's home.
 Mind these limits:
 - Each address row counts as a new address, so don't import an unchanged one again.
 - A repeated row in events.csv counts twice.
+- A mailing with no return on record is taken to have arrived, so record every return, and not just
+  an owner's first.
 - An answer to a letter about a check has to name that check.
 - Mail that came back before an item was opened starts no clock for it.
 - A spreadsheet should import ids as text, or it may drop the zeros of 007, or round a long number.
 
 ## Joint items
-An event about a joint item may be under any of its owners. Addresses, returned mail and deaths stay
-personal. The item's *survivors* are its owners with no death so far, or if all have died, whoever
+An event about a joint item may be under any of its owners. Addresses, mailings, returns and deaths
+stay personal. The item's *survivors* are its owners with no death so far, or if all have died, whoever
 died last, which may be several on one day.
 
 - **Interest.** Each owner's events refresh the item, or mark it for activity after death, as if it
@@ -141,6 +151,10 @@ Proved of every review that succeeds, for any policy, book and day, in terms of 
   none of the item handed over since. The only exceptions are the policy's waivers, for a small balance
   or for a survivor whose own events show that they're unreachable. Mail that came back within 30 days
   after their latest address never waives a letter. An item's only owner is always its survivor.
+- **Slips.** A survivor counts as unreachable just when they have no address, or had a return more than
+  30 days after their latest that isn't a slip. So one who has an address, and has had nothing come back
+  on or since the day of a mailing that's more than 30 days old, is never called unreachable, and has no
+  letter waived as such. No return is forgiven for an owner with no `mailing`.
 - **Dormancy.** An item is listed only if a whole dormancy period has passed since it became payable,
   and since each event of any owner's that refreshes it by the rules above. The period after a death
   will only do if all its owners have been dead for that long, and having such a period never puts
@@ -172,7 +186,8 @@ Where the proofs stop:
   printing, including the sum in the `total` row, are only tested, by examples and with damaged files.
   The reason that `explain` gives when an event doesn't refresh an item is only tested too.
 - That the mailing list has no row twice, and keeps one owner's rows in the items' order, is only tested.
-  So is that the rules for joint items change no answer for a book that has none.
+  So is that the rules for joint items change no answer for a book that has none, and that the rule for
+  slips changes nothing else for a book with no `mailing`.
 - Notice and dormancy are proved of an item, and not of each cent in it. Money that was posted
   yesterday can be listed today, on a letter that's years old, if no handover has used that letter up.
   Nor do the proofs protect an owner who is wrongly recorded as dead or unreachable.
