@@ -146,36 +146,35 @@ Proved of every review that succeeds, for any policy, book and day, in terms of 
 - **Company actions.** Adding or removing mailings, final letters and automatic postings changes no
   item's dormancy clock or report date, as long as the item holds money both with and without them.
 - **Notice.** An item is listed for handover only if each survivor has had a final letter about it,
-  under their own name, that's at least the notice period old. It went out once the window had opened,
-  after every owner's last interest in the item, and with no address recorded for that survivor and
-  none of the item handed over since. The only exceptions are the policy's waivers, for a small balance
-  or for a survivor whose own events show that they're unreachable. Mail that came back within 30 days
-  after their latest address never waives a letter. An item's only owner is always its survivor.
-- **Slips.** A survivor counts as unreachable just when they have no address, or had a return more than
-  30 days after their latest that isn't a slip. So one who has an address, and has had nothing come back
-  on or since the day of a mailing that's more than 30 days old, is never called unreachable, and has no
-  letter waived as such. No return is forgiven for an owner with no `mailing`.
+  under their own name, that's at least the notice period old. A sole owner counts as a survivor, even
+  if dead. The letter went out once the window had opened, and after every owner's last interest in the
+  item. Since then, no address has been recorded for that survivor, and none of the item handed over.
+  The only exceptions are the policy's waivers, for a small balance or an unreachable survivor.
+- **Who is unreachable.** A survivor is unreachable just when they have no address, or their mail came
+  back more than 30 days after their latest address was recorded, and that return wasn't a slip. So an
+  owner with an address is reachable if a mailing to them is more than 30 days old, and nothing has come
+  back on or since its day. No return is forgiven for an owner with no `mailing`.
 - **Dormancy.** An item is listed only if a whole dormancy period has passed since it became payable,
-  and since each event of any owner's that refreshes it by the rules above. The period after a death
-  will only do if all its owners have been dead for that long, and having such a period never puts
-  dormancy off.
+  and since any of its owners last refreshed it. The period after a death is used only if all its owners
+  have been dead for that long. Having such a period in the policy never makes an item dormant later.
 - **Jurisdiction.** An item is under the jurisdiction of its owner's last known address, or the
   company's home if that's foreign or unknown. Of two addresses on one day, the one given last counts.
-  A joint item follows the owner that the rule above names, who's a living one if any has an address.
+  A joint item follows the rule under "Joint items", so a dead owner's address never wins over a living
+  owner's.
 - **Money.** There's one entry for each item opened so far. In each entry, and in the totals, what's
   held, returned and handed over adds up to what came in. The amounts returned, and handed over to each
   jurisdiction, are just what the events say. A jurisdiction is due just what's listed for it.
-- **Nothing is missed.** Each entry's clock, report date, notice dates and status are exactly what the
-  rules give, so everything that's due is listed, and so is every letter that can go out. No clock
-  waits for returned mail from an owner who has no address.
-- **The mailing list.** An item is `needs_letter` just when the list has a row for it. The rows are in
-  order of owner, and are for just the survivors who are still owed a letter about such an item, with
-  its balance, jurisdiction and date, and whether they're reachable.
-- **Activity after death.** An entry is marked just when it's neither exempt nor closed, and an event
-  since its item was opened would have refreshed it but for the death of that event's owner.
+- **Dates and statuses.** Each entry's clock, report date, notice dates and status are exactly what the
+  rules give. So everything that those rules make due is listed, and so is every letter that can go
+  out. No clock waits for returned mail from an owner who has no address.
+- **The mailing list.** An item is `needs_letter` just when the list has a row for it. There are rows
+  for the survivors who are still owed a letter about such an item, and for nobody else. They're in order
+  of owner, and each has the right balance, jurisdiction and date, and says whether its owner is reachable.
+- **Activity after death.** An entry is marked just when an event since its item was opened would have
+  refreshed it, had that event's owner been alive. An exempt or closed entry is never marked.
 
-It's also proved that `explain` gives all of an item's owners' events so far, in order, and marks as
-refreshing just those that a review takes for interest in the item, from the day that it was opened.
+It's also proved that `explain` gives all of an item's owners' events so far, in order. It marks one as
+refreshing just when a review takes it for interest in the item, and the item was open by that day.
 
 The claims are in src/, on or beside the `review`, `totals_of`, `letters_of` and `explain` that
 unclaimed.stet passes each call to. Their terms are mostly defined in src/promises.stet and
@@ -183,14 +182,18 @@ src/history.stet, and most of their lemmas are in src/proofs/.
 
 Where the proofs stop:
 - They begin with a `Book`, and end with entries, totals, letters and findings. Reading the files and
-  printing, including the sum in the `total` row, are only tested, by examples and with damaged files.
-  The reason that `explain` gives when an event doesn't refresh an item is only tested too.
+  printing are only tested, by examples and with damaged files. That includes the printed notes, the sum
+  in the `total` row, and the reason that `explain` gives when an event doesn't refresh an item.
 - That the mailing list has no row twice, and keeps one owner's rows in the items' order, is only tested.
   So is that the rules for joint items change no answer for a book that has none, and that the rule for
   slips changes nothing else for a book with no `mailing`.
 - Notice and dormancy are proved of an item, and not of each cent in it. Money that was posted
   yesterday can be listed today, on a letter that's years old, if no handover has used that letter up.
   Nor do the proofs protect an owner who is wrongly recorded as dead or unreachable.
+- Not all forgotten money becomes due. An item with a returned-mail clock can stay `active` for good, if
+  its owner has an address and no mail comes back.
+- A slip is forgiven only in deciding who is unreachable, and can still make an item dormant. If mail
+  comes back again years later, that item can be listed at once, with its letter waived.
 - They don't say when a book or a review is refused. That a sound book gets its review is only tested,
   on random books and policies, where every field of every entry is compared with a slow model's. The
   refusals are tested by examples.
