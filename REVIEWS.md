@@ -53,3 +53,75 @@ here because the risk remains.
    60-day notice would never end.
 8. **One far date stops the whole report.** A `payable` of 9999-12-31, which ledgers often use for "no
    maturity", makes `list` refuse the book. It names the item. Should that item just be `active`?
+
+## 2027-01-08, second review, at 0a0f089
+**Three bugs,** two in the library and a small one in the command. None gives a wrong status, date or
+amount for a sound book. Everything was run with example/policy.json, as of 2026-08-15.
+
+### What was tried
+This review looked where the first didn't, and didn't repeat its model of the rules.
+- **The library,** from another program: books that the command would refuse, many calls on one book, a
+  copied book, and a policy written to JSON and read back.
+- **Output.** `list --csv` and `letters --csv` for 49,000 items with hostile names, read back by another
+  CSV reader. No row or name was lost, `letters` was in order, and no owner in `list` began with = or @.
+- **Files.** Each example file cut at every byte, the program's output fed back in, links, odd folder
+  names, repeated and blank headings, no-break spaces, and other separators in `joint`. Nothing panicked.
+- **Policies.** A cutoff on or just after the report day, a notice of 0 days, and a window of two years.
+- **Size.** One owner with 200,000 items and 1.2 million letters, moves, returns and the like took 2 s.
+  One item with 20,000 owners took 9 s with 400,000 mailings that name it, and 14 s with 20,000
+  handovers. One item with 1,000 owners pads a table of 200,000 rows from 24 MB to 2.2 GB. Those three
+  books are too unlikely to count as bugs.
+
+### Bugs, worst first
+1. **The library accepts an item whose sole owner has an empty name, and takes all such items for one
+   person's.**
+   - Input: `add_item` for A and B, each 900.00 of savings from 2015-01-01, with `owner: ""` and no
+     `joint`. Then, under `""`, a South `address_on_file` on 2015-01-01, and a `returned_mail` about A on
+     2016-01-01.
+   - Right answer: `add_item` fails with `empty_name`. README.md calls an empty name a mistake in the
+     book, and the ticket on joint items adds "counting the first owner's". The command refuses a blank
+     owner, and so does the library once the item has a joint owner. Rule 10 in NOTES.md could be read as
+     keeping the library's old answer, but then the command and the library differ.
+   - What it did: it accepted both. Before the events, `letters_of` gave a letter to `""` about each, under
+     North. After them, both were `handover` to South. An empty item id is accepted too.
+2. **Explaining the items of a report takes minutes through the library.**
+   - Input: 100,000 savings items, each with its own owner and five mailings. Call `explain` for 2,000
+     of them, as a caller would to keep an audit trail for what it hands over.
+   - Right answer: the same 10,000 findings, in seconds. Filling and reviewing that whole book takes
+     0.5 s, each item has only five events, and the tickets say that large books must stay fast.
+   - What it did: it took 196 s. Each call takes 0.1 s, and twice that in a book twice the size, so all
+     100,000 would take nearly three hours. The library has no other way to get findings.
+3. **Two ignored columns with the same heading stop every command.**
+   - Input: events.csv headed `date,owner,event,item,amount,jurisdiction,memo,memo`, with the row
+     `2026-01-01,ann,contact,,,,a,b`, where Ann has savings from 2015-01-01. items.csv does the same.
+   - Right answer: the item is `active`, as it is with the headings `memo, memo`. NOTES.md says that
+     columns which README.md doesn't name are ignored.
+   - What it did: it exited with 1, and `two columns have the same name, on line 1`. That's loud, and
+     easy to work around.
+
+### For the owner to decide
+These are new, and are numbered on from the first review's. Each follows a written rule, or breaks none.
+
+9. **A comma in `joint` loses the joint owners, without a word.** Ann shares 900.00 of savings from
+   2015-01-01 with Bo and Cy. Ann and Bo have South addresses from then, and her mail came back on
+   2016-01-01. Bo paid into savings of his own on 2026-08-01, and Cy has an item too. With `bo; cy` the
+   shared item is `active`. With `"bo, cy"` it's `handover`, with `no letter: no working address`, since
+   that is one unknown person, who has no address. A line break between the names, or a no-break space
+   before `bo`, does the same. Should a joint owner who appears nowhere else in the book be flagged?
+10. **One slip is enough to hand over small savings.** This adds to 1, and needs no second return. Give
+    Dee 49.99 there, and leave out the return of 2026. The item is `handover`, with `no letter: small
+    balance`, though seven yearly mailings have reached her since the slip. Without the slip it's `active`.
+    NOTES.md's open question says that she "is then owed a letter", and she never is.
+11. **A death can hand over a living owner's savings the next day, with no letter to anyone.** This is
+    worse than 6. Ann and Bo share 900.00 of savings from 2015-01-01. Only Ann has an address, in South,
+    and no mail has come back, so it's `active` with no clock. She dies on 2026-08-14, and it's `handover`,
+    dormant since 2018-01-01 and overdue. Her sole savings would have waited 24 months. Should Bo be
+    written to at her address, or the clock start at her death?
+12. **An owner who is in touch can still lose her letter.** Dee's mail came back in 2016, ten years ago,
+    and she has had no mailing since. She paid into her savings on 2026-08-01. Her South paycheck of
+    2025-06-02 is `handover`, with `no letter: no working address`. Should recent contact be flagged?
+13. **Ditto marks in an ignored column swallow rows.** If the `memo` of two rows in events.csv is a lone
+    `"`, everything between them is one cell, which is valid CSV. When Ann's `contact` was the second
+    row, it was dropped, and her savings were `handover`. Should a cell that spans lines be flagged?
+14. **`--csv` writes no byte-order mark.** The CSV library's page says that Excel then shows letters such
+    as the é of José wrongly, which would reach the names on final letters. This wasn't tried in Excel.
