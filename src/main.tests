@@ -777,3 +777,33 @@ test "savings go dormant from a slip, but their owner is owed a letter" with sce
       == CommandResult { stdout: "{listed}\n" }
   })
 }
+
+const line_break = "a cell has a line break in it, perhaps from a stray quote"
+
+test "ditto marks among the items are refused, and swallow no money" with scenarios {
+  items = """
+    item,owner,type,amount,opened,payable,memo
+    S1,ann,savings,900.00,2015-01-01,,from the old ledger
+    S2,bo,savings,500.00,2015-01-01,,"
+    S3,cy,savings,70.00,2015-01-01,,"
+    """
+  with_book(policy_json, "{items}\n", "date,owner,event,item,amount,jurisdiction\n", () => {
+    expect run_command("totals book --as-of 2026-08-15 --csv")
+      == CommandResult { exit_code: 1, stderr: "unclaimed: items.csv: line 3: {line_break}\n" }
+  })
+}
+
+test "ditto marks among the events are refused, and swallow no contact" with scenarios {
+  items = "item,owner,type,amount,opened,payable\nS1,ann,savings,900.00,2015-01-01,\n"
+  events = """
+    date,owner,event,item,amount,jurisdiction,memo
+    2015-01-01,ann,address_on_file,,,North,by post
+    2020-01-01,ann,mailing,,,,by post
+    2026-06-01,ann,final_letter,S1,,,"
+    2026-06-10,ann,contact,,,,"
+    """
+  with_book(policy_json, items, "{events}\n", () => {
+    expect run_command("list book --as-of 2026-08-15 --csv")
+      == CommandResult { exit_code: 1, stderr: "unclaimed: events.csv: line 4: {line_break}\n" }
+  })
+}
