@@ -79,3 +79,66 @@ test owners_with {
   "bo; bo"         => "items.csv: line 2: one of the item's owners is named twice"
   "bo; ann"        => "items.csv: line 2: one of the item's owners is named twice"
 }
+
+// What a person might type in a column that's ignored.
+table Memo     | cell: Str            | is_sound: Bool {
+  empty        | ""                   | true
+  plain        | "by post"            | true
+  quoted       | `"shared, she says"` | true
+  one_quote    | `""""`               | true
+  ditto        | `"`                  | false
+  left_open    | `"see below`         | false
+  inches       | `5"`                 | false
+  with_lf      | "\"a\nb\""           | false
+  with_crlf    | "\"a\r\nb\""         | false
+  with_cr      | "\"a\rb\""           | false
+  only_a_break | "\"\n\""             | false
+}
+
+// A line of a file. Only a `filled` one says anything.
+type Line = filled(Memo) | commas | blank
+
+test "each filled line is read as one record, or the first unsound one is named" (
+  are_items: Bool,
+  has_crlf: Bool,
+  blanks_on_top: Bool,
+  heading: Memo,
+  body: List<Line>,
+) {
+  var lines: List<Text> = if blanks_on_top { ["", ""] } else { [] }
+  columns = if are_items { items } else { event_header }
+  lines.push("{columns.lines()[0]},{heading.cell}")
+  var first_unsound: Int? = if heading.is_sound { none } else { lines.size }
+  var filled = List<Text>()
+  for line in body {
+    number = lines.size + 1
+    match line {
+      :blank => lines.push("")
+      :commas => lines.push(",,,,,,")
+      :filled(memo) => {
+        cells = if are_items {
+          "S{number},ann,savings,{number},2020-01-15,"
+        } else {
+          "2021-01-01,ann,deposit,S1,{number},"
+        }
+
+        lines.push("{cells},{memo.cell}")
+        filled.push("{number}.00")
+        if not memo.is_sound and first_unsound is none { first_unsound = number }
+      }
+    }
+  }
+
+  text = lines.join(if has_crlf { "\r\n" } else { "\n" })
+  (items_csv, events_csv) = if are_items { (text, event_header) } else { (items, text) }
+  if first_unsound is some(number) {
+    problem = problem_with(policy_json, items_csv, events_csv)
+    expect problem.starts_with(if are_items { "items.csv: " } else { "events.csv: " })
+    expect problem.contains("line {number}:") or problem.ends_with("line {number}")
+  } else {
+    book = read_book(policy_json, items_csv, events_csv)
+    amounts = book.items.values().filter(_ => are_items).map(item => item.amount)
+      + book.events.map(event => event.action.inflow())
+    expect amounts.map(amount => "{amount}") == filled
+  }
+}
