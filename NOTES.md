@@ -26,6 +26,7 @@
 10. The rules for joint items change no answer for a book that has none.
 11. No letter is waived, and no note says `no working address`, because of a slip.
 12. The rule for slips changes no answer for a book with no `mailing`.
+13. Every line after the headings that has a filled cell gives one item or event, or the book is refused.
 
 ## Other rules
 - One day's events happen in the order given. Items and events after the as-of day are left out.
@@ -72,6 +73,7 @@
 - An exempt item stays with the company, and doesn't go to its home jurisdiction.
 - Names have to match exactly, so Ann and ann are two owners. Columns that README.md doesn't name are
   ignored, and so is a period or an exemption for a property type that the policy doesn't list.
+- A line break in a cell is an LF or a CR, even in a row that's otherwise blank.
 - Only the `joint` cell is split at `;`. An `owner` cell of `ann;bo` is one owner with that name.
 - A repeated event isn't refused, since two equal postings on a day can be real.
 - `--csv` only marks cells that could run as formulas, and leaves an id such as 007 as it is. It

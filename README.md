@@ -95,6 +95,9 @@ Money goes to the jurisdiction of the owner's last known address, even if mail t
 If the address is foreign or unknown, it goes to the company's home.
 
 Mind these limits:
+- A row is one line. A line break in any cell of items.csv or events.csv, even a heading or an ignored
+  one, is a mistake in the book. A lone `"`, such as a ditto mark, opens a quoted cell, so write `""""`.
+- No two columns may have the same heading, even ignored ones.
 - Each address row counts as a new address, so don't import an unchanged one again.
 - A repeated row in events.csv counts twice.
 - A mailing with no return on record is taken to have arrived, so record every return, and not just

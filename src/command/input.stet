@@ -44,6 +44,7 @@ fn for_each_row<Row: csv.Csv + Owned>(
   optional_columns: [Str],
   add: fn(take Row) fails Refusal | BadCell,
 ) {
+  check_headings(file, text)
   var rows = csv.named_reader(text, ',') catch e { fail BadInput { file, problem: "{e}" } }
 
   // The header is checked even if there are no rows, or an empty file would pass for silence.
@@ -54,13 +55,14 @@ fn for_each_row<Row: csv.Csv + Owned>(
   }
 
   {
-    while rows.next() {
+    while next_row(edit rows) {
       if rows.row.all(cell => cell.is_blank()) { continue }
       add(rows.decode<Row>(csv.RecordOptions { allow_missing: optional_columns, trim_cells: true }))
     }
   } catch e {
     problem = match e {
       csv.ParseError(error) => "line {error.line}: {error.kind.message()}"
+      LineBreak(error) => "{error}"
       csv.RecordError(error) => "line {error.line}: {describe_misfit(error)}"
       Refusal(refusal) => "line {rows.line}: {refusal.message}"
       BadCell(:missing(column)) => "line {rows.line}: this event needs its {column}"
@@ -70,6 +72,38 @@ fn for_each_row<Row: csv.Csv + Owned>(
     fail BadInput { file, problem }
   }
 }
+
+// They're read as a plain row here, since a named reader doesn't say which line they began on.
+fn check_headings(file: File, text: Str) {
+  var headings = csv.reader(text, ',')
+  _ = next_row(edit headings) catch e { fail BadInput { file, problem: "{e}" } }
+}
+
+data LineBreak { line: Int }  // where its row begins
+
+LineBreak is Shown {
+  fn text(self) -> Text {
+    "line {@line}: a cell has a line break in it, perhaps from a stray quote"
+  }
+}
+
+// A row is one line. CSV lets a quoted cell go on, but then two ditto marks swallow the rows
+// between.
+fn next_row(edit rows: csv.Reader) -> Bool {
+  has_row = rows.next() catch e {
+    // A row that went wrong on a later line had already run past its own.
+    if e.line > rows.line { fail LineBreak { line: rows.line } }
+    fail e
+  }
+
+  if has_row and rows.row.any(cell => cell.bytes.find_in(line_breaks) is not none) {
+    fail LineBreak { line: rows.line }
+  }
+
+  has_row
+}
+
+const line_breaks = ascii_set("\r\n")
 
 fn describe_misfit(error: csv.RecordError) -> Text {
   hint = if error.hint.is_empty() { "" } else { " ({error.hint})" }

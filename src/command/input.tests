@@ -1,3 +1,4 @@
+import unicode
 import ../fixtures { anns, on, policy_json }
 
 const items = "item,owner,type,amount,opened,payable\nS1,ann,savings,100,2020-01-15,\n"
@@ -98,6 +99,11 @@ table Memo     | cell: Str            | is_sound: Bool {
 // A line of a file. Only a `filled` one says anything.
 type Line = filled(Memo) | commas | blank
 
+fn line_named_in(problem: Str) -> Int? {
+  rest = try problem.cut_text("line ").1
+  unicode.split_prefix_where(rest, c => c.is_digit()).0.to_int()
+}
+
 test "each filled line is read as one record, or the first unsound one is named" (
   are_items: Bool,
   has_crlf: Bool,
@@ -134,11 +140,22 @@ test "each filled line is read as one record, or the first unsound one is named"
   if first_unsound is some(number) {
     problem = problem_with(policy_json, items_csv, events_csv)
     expect problem.starts_with(if are_items { "items.csv: " } else { "events.csv: " })
-    expect problem.contains("line {number}:") or problem.ends_with("line {number}")
+    expect line_named_in(problem) == number
   } else {
     book = read_book(policy_json, items_csv, events_csv)
     amounts = book.items.values().filter(_ => are_items).map(item => item.amount)
       + book.events.map(event => event.action.inflow())
     expect amounts.map(amount => "{amount}") == filled
   }
+}
+
+test "a row that runs on is named by its first line, even if it goes wrong on a later one" {
+  rows = each(
+    "2021-01-01,ann,contact,,,\"\n2021-01-02,ann,contact,\"S1\",,\n",
+    "2021-01-01,ann,contact,\"S1\n\",,\"\n",
+    "2021-01-01,ann,contact,,,\"\r\"\n2021-01-02,ann,contact,,,\"\n",
+    ",,,,,\"\n\"\n",
+  )
+  expect event_problem("\n{rows}")
+    == "events.csv: line 3: a cell has a line break in it, perhaps from a stray quote"
 }
