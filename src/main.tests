@@ -807,3 +807,61 @@ test "ditto marks among the events are refused, and swallow no contact" with sce
       == CommandResult { exit_code: 1, stderr: "unclaimed: events.csv: line 4: {line_break}\n" }
   })
 }
+
+// Ann shares savings with Bo, who has just made a deposit. The items have these last headings.
+fn with_shared_savings(headings: Str, cells: Str, scene: fn()) {
+  items = """
+    item,owner,type,amount,opened,payable,{headings}
+    J1,ann,savings,900.00,2015-01-01,,{cells}
+    S1,bo,savings,10.00,2015-01-01,,{",".repeat(headings.count(","))}
+    """
+  events = """
+    date,owner,event,item,amount,jurisdiction
+    2015-01-01,ann,address_on_file,,,North
+    2026-06-01,ann,final_letter,J1,,
+    2026-08-01,bo,deposit,S1,5.00,
+    """
+  with_book(policy_json, "{items}\n", "{events}\n", scene)
+}
+
+test "a heading that's nearly joint is refused, even beside the real one" with scenarios {
+  (headings, cells, wrong) = each(
+    ("Joint", "bo", "Joint"),
+    ("joint_owners", "bo", "joint_owners"),
+    ("joint,second_joint_owner", "bo,cy", "second_joint_owner"),
+  )
+  with_shared_savings(headings, cells, () => {
+    stderr = "unclaimed: items.csv: the heading \"{wrong}\" has to be exactly joint, or not contain that word\n"
+    expect run_command("{each("list book", "explain book J1")} --as-of 2026-08-15 --csv")
+      == CommandResult { exit_code: 1, stderr }
+  })
+}
+
+test "spaces around joint, quoted cells and a heading Joint among the events are all read"
+    with scenarios {
+  items = """
+    item,owner,type,amount,opened,payable, joint ,memo
+    J1,ann,savings,900.00,2015-01-01,,bo,"shared, she says"
+    S1,bo,savings,10.00,2015-01-01,,,{`""""`}
+    """
+  events = """
+    date,owner,event,item,amount,jurisdiction,Joint
+    2015-01-01,ann,address_on_file,,,North,yes
+    2026-06-01,ann,final_letter,J1,,,yes
+    2026-08-01,bo,deposit,S1,5.00,,yes
+    """
+  listed = """
+    status,item,owner,held,jurisdiction,dormant,report,note
+    active,J1,ann;bo,900.00,North,2029-08-01,2030-10-31,write from 2030-05-04
+    active,S1,bo,15.00,North,2029-08-01,2030-10-31,write from 2030-05-04
+    """
+  with_book(
+    policy_json,
+    "{items}\n".replace("\n", "\r\n"),
+    "{events}\n".replace("\n", "\r\n"),
+    () => {
+      expect run_command("list book --as-of 2026-08-15 --csv")
+        == CommandResult { stdout: "{listed}\n" }
+    },
+  )
+}
