@@ -159,3 +159,45 @@ test "a row that runs on is named by its first line, even if it goes wrong on a 
   expect event_problem("\n{rows}")
     == "events.csv: line 3: a cell has a line break in it, perhaps from a stray quote"
 }
+
+// What might stand before or after the word in a heading.
+table Affix      | text: Str | is_space: Bool {
+  nothing        | ""        | true
+  spaces         | "  "      | true
+  tab            | "\t"      | true
+  form_feed      | "\u{c}"   | false
+  no_break_space | "\u{a0}"  | false
+  letter         | "s"       | false
+  word           | " owner " | false
+  number         | "_2"      | false
+}
+
+test "a column that speaks of joint owners is read, or refused by its heading" (
+  capitals: [Bool; 5],
+) {
+  (before, after) = (each(Affix.all), each(Affix.all))
+  var word = copy "joint".bytes
+  if each(false, true) {
+    for at, is_capital in capitals {
+      if is_capital { word[at] -= 'a' - 'A' }
+    }
+  }
+
+  heading = "{before.text}{word.utf8_lossy()}{after.text}"
+  columns = "item,owner,type,amount,opened,payable,{heading}"
+  row = "S1,ann,savings,1,2020-01-15,,bo"
+  if word == "joint".bytes and before.is_space and after.is_space {
+    book = read_book(policy_json, "{columns}\n{row}", event_header)
+    expect book.items["S1"].joint == ["bo"]
+  } else {
+    for items_csv in [
+      columns,
+      "{columns}\n{row}",
+      "{columns},joint\n{row},cy",
+      "{columns},{heading}",
+    ] {
+      expect problem_with(policy_json, items_csv, event_header)
+        .starts_with("items.csv: the heading \"{heading}\" ")
+    }
+  }
+}
