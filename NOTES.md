@@ -71,8 +71,10 @@
 - Money that's posted to an empty item gets no dormancy period of its own.
 - A company can't deduct fees, so there's no event for one.
 - An exempt item stays with the company, and doesn't go to its home jurisdiction.
-- Names have to match exactly, so Ann and ann are two owners. Columns that README.md doesn't name are
-  ignored, and so is a period or an exemption for a property type that the policy doesn't list.
+- Names have to match exactly, so Ann and ann are two owners. Columns that README.md neither names nor
+  refuses are ignored, and so is a period or an exemption for a property type that the policy doesn't list.
+- The spaces that are dropped around a heading are plain spaces and tabs, so `joint` with a no-break
+  space is refused. Empty headings may repeat, and so may ignored ones that differ in their spaces.
 - A line break in a cell is an LF or a CR, even in a row that's otherwise blank.
 - Only the `joint` cell is split at `;`. An `owner` cell of `ann;bo` is one owner with that name.
 - A repeated event isn't refused, since two equal postings on a day can be real.

@@ -98,6 +98,11 @@ Mind these limits:
 - A row is one line. A line break in any cell of items.csv or events.csv, even a heading or an ignored
   one, is a mistake in the book. A lone `"`, such as a ditto mark, opens a quoted cell, so write `""""`.
 - No two columns may have the same heading, even ignored ones.
+- A heading in items.csv that contains `joint` in any letter case, such as `Joint` or `joint_owners`, is
+  a mistake in the book unless it's exactly `joint`, apart from spaces around it. That holds even beside
+  a proper `joint` column.
+- Only `;` separates joint owners. `bo, cy` or a misspelled name is taken for one more person, with no
+  address.
 - Each address row counts as a new address, so don't import an unchanged one again.
 - A repeated row in events.csv counts twice.
 - A mailing with no return on record is taken to have arrived, so record every return, and not just

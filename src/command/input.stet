@@ -44,7 +44,7 @@ fn for_each_row<Row: csv.Csv + Owned>(
   optional_columns: [Str],
   add: fn(take Row) fails Refusal | BadCell,
 ) {
-  check_headings(file, text)
+  check_headings(file, text, optional_columns)
   var rows = csv.named_reader(text, ',') catch e { fail BadInput { file, problem: "{e}" } }
 
   // The header is checked even if there are no rows, or an empty file would pass for silence.
@@ -74,10 +74,23 @@ fn for_each_row<Row: csv.Csv + Owned>(
 }
 
 // They're read as a plain row here, since a named reader doesn't say which line they began on.
-fn check_headings(file: File, text: Str) {
+fn check_headings(file: File, text: Str, optional_columns: [Str]) {
   var headings = csv.reader(text, ',')
   _ = next_row(edit headings) catch e { fail BadInput { file, problem: "{e}" } }
+
+  // A column that may be left out wouldn't be missed if its heading were a little off.
+  for column in optional_columns {
+    for heading in headings.row {
+      if heading.lower_ascii().contains(column) and heading.trim_chars(cell_padding) != column {
+        problem = "the heading \"{heading}\" has to be exactly {column}, or not contain that word"
+        fail BadInput { file, problem }
+      }
+    }
+  }
 }
+
+// Just what `trim_cells` drops. `trim` drops more, and would pass a heading that's then ignored.
+const cell_padding = ascii_set(" \t")
 
 data LineBreak { line: Int }  // where its row begins
 
