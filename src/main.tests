@@ -507,7 +507,7 @@ test "deaths decide whose address a joint item follows, and who needs a letter" 
     handover,D2,ida;jo,2000.00,North,2026-03-09,2026-10-31,notice ended 2026-07-31
     needs_letter,D6,quin;ray,6000.00,North,2026-03-09,2026-10-31,write by 2026-09-01
     active,D1,gil;hal,960.00,North,2027-01-10,2027-10-31,write from 2027-05-04 (activity after death)
-    active,D3,kit;lee,3000.00,South,2027-02-20,2028-03-01,no letter: no working address
+    active,D3,kit;lee,3000.00,South,2027-05-01,2028-03-01,no letter: no working address
     active,D4,max;ned,4000.00,North,2027-02-20,2027-10-31,write from 2027-05-04
     active,D5,ola;pat,5000.00,South,,,no clock until mail comes back
     """
@@ -864,4 +864,85 @@ test "spaces around joint, quoted cells and a heading Joint among the events are
         == CommandResult { stdout: "{listed}\n" }
     },
   )
+}
+
+test "a death starts a joint item's returned-mail clock, and doesn't run it out" with scenarios {
+  items = """
+    J1,ann,savings,900.00,2015-01-01,,bo
+    J2,cy,savings,900.00,2015-01-01,,dee
+    J3,eli,savings,900.00,2015-01-01,,fay
+    J4,gus,savings,900.00,2015-01-01,,hal
+    J5,ida,savings,900.00,2015-01-01,,jo
+    S1,ann,savings,900.00,2015-01-01,,
+    """
+  events = """
+    2015-01-01,ann,address_on_file,,,South
+    2026-08-14,ann,death,,,
+    2015-01-01,cy,address_on_file,,,South
+    2016-01-01,cy,returned_mail,,,
+    2026-08-14,cy,death,,,
+    2015-01-01,eli,address_on_file,,,South
+    2015-01-01,fay,address_on_file,,,South
+    2016-01-01,fay,returned_mail,,,
+    2026-08-14,eli,death,,,
+    2015-01-01,hal,address_on_file,,,South
+    2016-01-01,hal,returned_mail,,,
+    2026-08-14,gus,death,,,
+    2015-01-01,ida,address_on_file,,,North
+    2026-08-14,ida,death,,,
+    """
+  listed = """
+    status,item,owner,held,jurisdiction,dormant,report,note
+    handover,J2,cy;dee,900.00,South,2019-01-01,2020-03-01,no letter: no working address (overdue)
+    handover,J4,gus;hal,900.00,South,2019-01-01,2020-03-01,no letter: no working address (overdue)
+    needs_letter,J5,ida;jo,900.00,North,2018-01-01,2018-10-31,write now (no working address) (overdue)
+    active,J1,ann;bo,900.00,South,2029-08-14,2030-03-01,no letter: no working address
+    active,J3,eli;fay,900.00,South,2029-08-14,2030-03-01,no letter: no working address
+    active,S1,ann,900.00,South,2028-08-14,2029-03-01,write from 2028-11-01
+    """
+  with_joint_rows(items, events, () => {
+    expect run_command("list book --as-of 2026-08-15 --csv")
+      == CommandResult { stdout: "{listed}\n" }
+  })
+}
+
+test "the wait for an owner who has died ends at their death, or at an earlier return"
+    with scenarios {
+  items = """
+    J1,ann,savings,900.00,2015-01-01,,bo
+    J2,cy,savings,900.00,2015-01-01,,dee
+    J3,eli,savings,900.00,2015-01-01,,fay
+    J4,gus,savings,900.00,2015-01-01,,hal
+    J5,ida,savings,900.00,2015-01-01,,jo
+    """
+  events = """
+    2015-01-01,ann,address_on_file,,,South
+    2022-12-31,ann,death,,,
+    2024-05-01,ann,returned_mail,,,
+    2015-01-01,cy,address_on_file,,,South
+    2016-01-01,cy,returned_mail,,,
+    2017-01-01,dee,contact,,,
+    2023-01-01,cy,death,,,
+    2015-01-01,eli,address_on_file,,,South
+    2020-01-01,eli,death,,,
+    2024-02-01,fay,contact,,,
+    2015-01-01,gus,address_on_file,,,South
+    2015-01-01,hal,address_on_file,,,South
+    2020-01-01,gus,death,,,
+    2015-01-01,ida,address_on_file,,,South
+    2024-03-01,ida,death,,,
+    2024-06-01,jo,death,,,
+    """
+  listed = """
+    status,item,owner,held,jurisdiction,dormant,report,note
+    handover,J1,ann;bo,900.00,South,2025-12-31,2026-03-01,no letter: no working address
+    waiting,J2,cy;dee,900.00,South,2026-01-01,2027-03-01,no letter: no working address
+    active,J3,eli;fay,900.00,South,2027-02-01,2028-03-01,no letter: no working address
+    active,J4,gus;hal,900.00,South,,,no clock until mail comes back
+    active,J5,ida;jo,900.00,South,2026-06-01,2027-03-01,no letter: no working address
+    """
+  with_joint_rows(items, events, () => {
+    expect run_command("list book --as-of 2026-01-15 --csv")
+      == CommandResult { stdout: "{listed}\n" }
+  })
 }
