@@ -172,19 +172,20 @@ fn World.interest_dates(self, item: Item) -> List<Date> {
 // Every trigger sets a deadline, and the earliest one wins. A slip is a trigger like any return.
 fn World.clock(self, item: Item, rule: Dormancy) -> DormancyClock? {
   interest = @interest_dates(item)
-  addressed = @survivors(item).filter(owner => not @address_dates(owner).is_empty())
+  addressed = owners(item).filter(owner => not @address_dates(owner).is_empty())
   var triggers = List<(Date, Int)>()
   if rule.trigger is :silence or addressed.is_empty() {
     triggers.push((item.payable_on, rule.months))
   }
 
-  first_returns = addressed.filter_map(owner => {
-    @dates(owner, action => action is :returned_mail(_))
+  ends_of_waits = addressed.filter_map(owner => {
+    returns = @dates(owner, action => action is :returned_mail(_))
       .filter(day => day >= item.opened_on and interest.all(shown => shown < day))
-      .min()
+    if @survivors(item).has(owner) { return returns.min() }
+    (returns + @dates(owner, action => action is :death)).min()
   })
 
-  if first_returns.size == addressed.size and first_returns.max() is some(day) {
+  if ends_of_waits.size == addressed.size and ends_of_waits.max() is some(day) {
     triggers.push((day, rule.months))
   }
 

@@ -87,6 +87,26 @@ spec fn has_addressed_survivor(item: Item, book: Book, today: Date) -> Bool {
   }
 }
 
+// No returned-mail clock starts while any owner, survivor or not, could still be getting mail.
+spec fn waits_for_every_address(entry: Entry, book: Book, today: Date) -> Bool {
+  opaque
+  timeline = entry.timeline else return true
+  law = book.policy.jurisdictions.get(entry.jurisdiction) else return false
+  rule = law.dormancy.get(entry.item.property_type) else return false
+  rule.trigger is :silence or every owner in owners_of(entry.item) {
+    is_past_mail_by(timeline.clock.started_on, entry.item, history_of(owner, book, today))
+  }
+}
+
+// They have no address, or by that day had died, or had mail come back since the item was opened.
+spec fn is_past_mail_by(day: Date, item: Item, history: [Event]) -> Bool {
+  (every event in history { not gives_address(event.action) }) or any event in history {
+    event.date <= day
+      and (event.action is :death
+        or (event.action is :returned_mail(_) and event.date >= item.opened_on))
+  }
+}
+
 // Each survivor's own notice has run, or is waived.
 spec fn has_had_notice(entry: Entry, book: Book, today: Date) -> Bool {
   opaque

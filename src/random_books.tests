@@ -263,3 +263,25 @@ test "mail that's days apart is judged as the model does, and moves no clock" (s
     }
   }
 }
+
+test "three owners' addresses, returns and deaths start a clock as the model says" (seed: u64) {
+  var rng = random.new(seed)
+  item = Item { ..anns("S1", "savings"), joint: ["bo", "cy"] }
+  events = List.filled_by(10, _ => Event {
+    date: day(rng.below(10) - 2),
+    owner: pick(edit rng, item.owners()),
+    action: pick<Action>(edit rng, [
+      :address_on_file(:within("South")),
+      :address_on_file(:within("South")),
+      :returned_mail(none),
+      :returned_mail(none),
+      :death,
+      :death,
+      :contact(none),
+    ]),
+  })
+
+  for step in 0..8 {
+    _ = review_both_ways(example_policy(), [item], events, day(step))
+  }
+}

@@ -98,6 +98,10 @@ pub fn review(book: Book, today: Date) -> List<Entry> {
   }
 
   claim if succeeds {
+    every entry in result { waits_for_every_address(entry, book, today) }
+  }
+
+  claim if succeeds {
     every entry in result { has_right_warning(entry, book, today) }
   }
 
@@ -199,6 +203,7 @@ fn review_item(
   claim if succeeds { spares_new_addresses(result, book, today) }
   claim if succeeds { forgives_slips(result, book, today) }
   claim if succeeds { is_not_stranded(result, book, today) }
+  claim if succeeds { waits_for_every_address(result, book, today) }
   claim if succeeds { has_right_warning(result, book, today) }
   claim if succeeds { has_right_dates(result, book, today) }
   claim if succeeds { has_right_notice(result, book, today) }
