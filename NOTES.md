@@ -27,6 +27,7 @@
 11. No letter is waived, and no note says `no working address`, because of a slip.
 12. The rule for slips changes no answer for a book with no `mailing`.
 13. Every line after the headings that has a filled cell gives one item or event, or the book is refused.
+14. No returned-mail clock starts until each owner who has an address has had mail come back, or has died.
 
 ## Other rules
 - One day's events happen in the order given. Items and events after the as-of day are left out.
@@ -56,8 +57,8 @@
 - An `address_change` is also interest in its owner's deposits and credits, so on those it voids every
   owner's letters. On a check it voids only that owner's, as an `address_on_file` does on any item.
 - A letter to an owner who isn't a survivor is accepted, and counts for nobody.
-- Survivors are those of the as-of day. So a death can move a joint item to another jurisdiction, end
-  its wait for that owner's mail or letter, and have it listed at once.
+- Survivors are those of the as-of day. So a death can move a joint item to another jurisdiction, or
+  end its wait for that owner's letter, and have it listed at once.
 - The estate of an owner who has died still refreshes a joint item, even while another owner lives.
 - A letter doesn't go stale with age alone. One that counted for a report that the company missed still
   counts for the next.

@@ -120,8 +120,10 @@ died last, which may be several on one day.
   were theirs alone. So Bo's deposit in savings that he shares with Ann refreshes all his deposits, but
   none that she holds without him.
 - **Clock.** The item's last interest is the latest from any owner. A returned-mail clock waits for
-  mail from every survivor who has an address, and starts at the latest of their first returns. If none
-  has an address, it runs on silence. The period after a death runs from the last, once all have died.
+  every owner who has an address. The wait for a survivor ends at their first return since that interest.
+  For anyone else it ends at their death, or at such a return if that's earlier. The clock starts once
+  every wait has ended, and never before the last interest or the day that the item is payable. If no
+  owner has an address, it runs on silence. The period after a death runs from the last, once all have died.
 - **Jurisdiction.** The whole item follows the first owner who has an address, taking the survivors in
   the order named, and then the others. If that address is foreign, or nobody has one, it goes home.
 - **Notice.** Each survivor is owed a final letter under their own name. Any owner's interest in the
@@ -165,6 +167,8 @@ Proved of every review that succeeds, for any policy, book and day, in terms of 
 - **Dormancy.** An item is listed only if a whole dormancy period has passed since it became payable,
   and since any of its owners last refreshed it. The period after a death is used only if all its owners
   have been dead for that long. Having such a period in the policy never makes an item dormant later.
+- **Returned mail.** No returned-mail clock starts until each of the item's owners who has an address
+  has died, or has had mail come back since the item was opened.
 - **Jurisdiction.** An item is under the jurisdiction of its owner's last known address, or the
   company's home if that's foreign or unknown. Of two addresses on one day, the one given last counts.
   A joint item follows the rule under "Joint items", so a dead owner's address never wins over a living

@@ -2,9 +2,10 @@
 import time { Date }
 import ./calendar { later, months_after }
 import ./history {
-  all_reachable, last_death_among, last_interest_among, rules_ignore_reachability, survivors_among,
+  all_reachable, is_survivor, last_death_among, last_interest_among, rules_ignore_reachability,
+  survivors_among,
 }
-import ./holders { Holder, last_death_of, last_interest_of, survivors_of }
+import ./holders { Holder, last_death_of, last_interest_of }
 import ./policy { Dormancy, Months }
 import ./records { Item }
 
@@ -28,10 +29,7 @@ pub fn clock_of(item: Item, holders: [Holder], rule: Dormancy) -> DormancyClock?
   quiet_since = later(item.payable_on, last_interest)
   triggered_on: Date? = match rule.trigger {
     :silence => quiet_since
-    :returned_mail => {
-      addressed = survivors_of(holders).into_filtered(survivor => survivor.address is not none)
-      last_to_come_back(addressed, item, last_interest, quiet_since)
-    }
+    :returned_mail => end_of_waits(holders, item, last_interest, quiet_since)
   }
 
   usual = run_from(triggered_on, quiet_since, rule.months)
@@ -49,21 +47,25 @@ fn run_from(trigger: Date?, quiet_since: Date, months: Months?) -> DormancyClock
   DormancyClock { started_on, dormant_on: months_after(started_on, try months) }
 }
 
-// When mail had come back from each of these owners, or `quiet_since` if that's later. With nobody
-// to send any to, there's nothing to wait for.
-fn last_to_come_back(
-  addressed: [Holder],
-  item: Item,
-  last_interest: Date?,
-  quiet_since: Date,
-) -> Date? {
-  claim if every holder in addressed { holder.mail_returned_on.is_sorted() } {
-    result == returned_from_all(addressed, item, last_interest, quiet_since)
+// When the wait for each owner with an address had ended, or `quiet_since` if that's later. With
+// nobody to send mail to, there's nothing to wait for.
+fn end_of_waits(holders: [Holder], item: Item, last_interest: Date?, quiet_since: Date) -> Date? {
+  claim if every holder in holders { holder.mail_returned_on.is_sorted() } {
+    result == last_wait_among(holders, holders, item, last_interest, quiet_since)
   }
 
+  last_death = last_death_of(holders)
   var latest = quiet_since
-  for holder in addressed {
-    latest = later(try first_unanswered_return(holder, item, last_interest), latest)
+  for holder in holders {
+    if holder.address is none { continue }
+    var ended_on = first_unanswered_return(holder, item, last_interest)
+
+    // A survivor is waited for even if they have died, as a sole owner is.
+    if holder.died_on != last_death and holder.died_on is some(death) {
+      ended_on = min(death, ended_on else death)
+    }
+
+    latest = later(try ended_on, latest)
   }
 
   latest
@@ -95,15 +97,49 @@ pub proof fn clock_ignores_reachability(item: Item, rule: Dormancy, holders: [Ho
   claim earliest_clock(item, rule, all_reachable(holders)) == earliest_clock(item, rule, holders)
 
   rules_ignore_reachability(holders, "")
-  prove addressed_survivors(all_reachable(holders)) == all_reachable(addressed_survivors(holders))
   shown_on = last_interest_among(holders)
   quiet_since = max(item.payable_on, shown_on else item.payable_on)
-  returns_ignore_reachability(addressed_survivors(holders), item, shown_on, quiet_since)
+  waits_ignore_reachability(holders, holders, item, shown_on, quiet_since)
 }
 
-proof fn returns_ignore_reachability(holders: [Holder], item: Item, shown_on: Date?, start: Date) {
-  claim returned_from_all(all_reachable(holders), item, shown_on, start)
-    == returned_from_all(holders, item, shown_on, start)
+proof fn waits_ignore_reachability(
+  some_of: [Holder],
+  holders: [Holder],
+  item: Item,
+  shown_on: Date?,
+  start: Date,
+) {
+  claim last_wait_among(all_reachable(some_of), all_reachable(holders), item, shown_on, start)
+    == last_wait_among(some_of, holders, item, shown_on, start)
+}
+
+// Whichever clock decides, each owner with an address had died or had mail come back by its start.
+pub proof fn clock_outwaits(holder: Holder, item: Item, rule: Dormancy, holders: [Holder]) {
+  require holders.has(holder), holder.address is not none, rule.trigger is :returned_mail
+  claim if earliest_clock(item, rule, holders) is some(clock) {
+    is_waited_out(holder, item, clock.started_on)
+  }
+
+  shown_on = last_interest_among(holders)
+  quiet_since = max(item.payable_on, shown_on else item.payable_on)
+  no_wait_is_skipped(holders, holders, item, shown_on, quiet_since)
+}
+
+proof fn no_wait_is_skipped(
+  some_of: [Holder],
+  holders: [Holder],
+  item: Item,
+  shown_on: Date?,
+  start: Date,
+) {
+  claim if last_wait_among(some_of, holders, item, shown_on, start) is some(day) {
+    every holder in some_of { holder.address is none or is_waited_out(holder, item, day) }
+  }
+}
+
+pub spec fn is_waited_out(holder: Holder, item: Item, day: Date) -> Bool {
+  (holder.died_on is some(death) and death <= day)
+    or any returned_on in holder.mail_returned_on { item.opened_on <= returned_on <= day }
 }
 
 // Of the usual clock and the one that a death starts, the first to run out.
@@ -114,7 +150,7 @@ pub spec fn earliest_clock(item: Item, rule: Dormancy, holders: [Holder]) -> Dor
   trigger: Date? = if rule.trigger is :silence {
     quiet_since
   } else {
-    returned_from_all(addressed_survivors(holders), item, shown_on, quiet_since)
+    last_wait_among(holders, holders, item, shown_on, quiet_since)
   }
 
   usual = period_from(trigger, quiet_since, rule.months)
@@ -130,11 +166,30 @@ pub spec fn addressed_survivors(holders: [Holder]) -> [Holder] {
   survivors_among(holders).filter(survivor => survivor.address is not none)
 }
 
-// The latest of `start` and each owner's first return, or none if one of them has had no return.
-spec fn returned_from_all(holders: [Holder], item: Item, shown_on: Date?, start: Date) -> Date? {
-  last = holders.last() else return start
-  others = try returned_from_all(holders[..holders.size - 1], item, shown_on, start)
-  max(others, try first_return_since(item, shown_on, last.mail_returned_on))
+// The latest of `start` and the ends of the waits for some of an item's holders, or none if one of
+// those goes on.
+spec fn last_wait_among(
+  some_of: [Holder],
+  holders: [Holder],
+  item: Item,
+  shown_on: Date?,
+  start: Date,
+) -> Date? {
+  last = some_of.last() else return start
+  others = try last_wait_among(some_of[..some_of.size - 1], holders, item, shown_on, start)
+  if last.address is none { return others }
+  max(others, try end_of_wait_for(last, holders, item, shown_on))
+}
+
+// A survivor's first return. For anyone else it's their death, unless that return was earlier.
+spec fn end_of_wait_for(holder: Holder, holders: [Holder], item: Item, shown_on: Date?) -> Date? {
+  returned_on = first_return_since(item, shown_on, holder.mail_returned_on)
+  if is_survivor(holder, holders) { return returned_on }
+  if returned_on is some(day) and holder.died_on is some(death) and day < death {
+    day
+  } else {
+    holder.died_on
+  }
 }
 
 spec fn first_return_since(item: Item, shown_on: Date?, returned_on: [Date]) -> Date? {

@@ -95,12 +95,30 @@ test "a joint clock waits for mail from each survivor who has an address" {
   expect jointly_dormant_on(by_returned_mail, [anns_mail, bos_mail]) == "2025-01-01"
   expect jointly_dormant_on(by_returned_mail, [anns_mail], addressed: ["ann"]) == "2024-01-01"
   expect jointly_dormant_on(by_returned_mail, [anns_mail, by("bo", "2022-01-01", :death)])
-    == "2024-01-01"
+    == "2025-01-01"
   expect jointly_dormant_on(by_returned_mail, [anns_mail], addressed: []) == "2023-01-15"
 
   // Bo's call answers Ann's mail too.
   call = by("bo", "2021-01-01", :contact(none))
   expect jointly_dormant_on(by_returned_mail, [anns_mail, call, bos_mail]) == "never"
+}
+
+test "a joint clock waits for an owner with an address who has died, until then at the latest" {
+  death = on("2022-06-01", :death)
+  ann: [Str] = ["ann"]
+  expect jointly_dormant_on(by_returned_mail, [death], ann) == "2025-06-01"
+  expect jointly_dormant_on(by_returned_mail, [death], addressed: []) == "2023-01-15"
+  expect jointly_dormant_on(by_returned_mail, [death]) == "never"
+
+  (early, late) = (on("2021-01-01", :returned_mail(none)), on("2023-01-01", :returned_mail(none)))
+  expect jointly_dormant_on(by_returned_mail, [early, death], ann) == "2024-01-01"
+  expect jointly_dormant_on(by_returned_mail, [death, late], ann) == "2025-06-01"
+  expect jointly_dormant_on(by_returned_mail, [on("2019-06-01", :death)], ann) == "2023-01-15"
+
+  // If they die on one day, both are survivors, and her mail is still awaited.
+  rule = Dormancy { ..by_returned_mail, months_after_death: none }
+  expect jointly_dormant_on(rule, [death, by("bo", "2022-06-01", :death)], ann) == "never"
+  expect jointly_dormant_on(rule, [death, by("bo", "2022-06-02", :death)], ann) == "2025-06-01"
 }
 
 test "the period after a death runs from the last owner's" {

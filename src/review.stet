@@ -8,7 +8,7 @@ import ./calendar { OutsideCalendar, later }
 import ./chronology { filter_keeps_order, in_order, is_in_order }
 import ./clock {
   DormancyClock, addressed_survivors, are_months_apart, clock_of, earliest_clock, follows_silence,
-  clock_ignores_reachability,
+  clock_ignores_reachability, clock_outwaits, is_waited_out,
 }
 import ./history {
   casts_doubt_on_death, death_date, history_of, is_open_letter, is_unanswered, is_unreachable,
@@ -268,5 +268,6 @@ fn review_item(
   proof listing_follows_notice(timed, book, today)
   proof waiver_spares_new_addresses(timed, book, today)
   proof notices_forgive_slips(timed, book, today)
+  proof clock_waits_for_every_address(timed, dormancy, book, today)
   timed
 }

@@ -59,6 +59,32 @@ proof fn mail_is_awaited(item: Item, book: Book, today: Date) {
   }
 }
 
+proof fn clock_waits_for_every_address(entry: Entry, rule: Dormancy, book: Book, today: Date) {
+  spec holders = holders_of(entry.item, book, today)
+
+  require book.policy.jurisdictions.get(entry.jurisdiction) is some(law)
+    and law.dormancy.get(entry.item.property_type) == rule
+  require entry.timeline?.clock == earliest_clock(entry.item, rule, holders)
+
+  claim waits_for_every_address(entry, book, today)
+
+  if rule.trigger is :returned_mail and entry.timeline is some(timeline) {
+    prove every i, owner in owners_of(entry.item) {
+      is_past_mail_by(timeline.clock.started_on, entry.item, history_of(owner, book, today))
+    } by {
+      if holders[i].address is not none { clock_outwaits(holders[i], entry.item, rule, holders) }
+      wait_is_in_history(owner, timeline.clock.started_on, entry.item, book, today)
+    }
+  }
+}
+
+proof fn wait_is_in_history(owner: Text, day: Date, item: Item, book: Book, today: Date) {
+  spec holder = holder_of(owner, item, book, today)
+  claim if holder.address is none or is_waited_out(holder, item, day) {
+    is_past_mail_by(day, item, history_of(owner, book, today))
+  }
+}
+
 proof fn listing_follows_notice(entry: Entry, book: Book, today: Date) {
   require has_right_notice(entry, book, today), has_right_status(entry, book, today)
   claim if entry.status is :handover { has_had_notice(entry, book, today) }
