@@ -36,6 +36,16 @@ test "a joint item with an empty or repeated name is refused, and adds no owner"
   expect book.add_event(by("cy", "2021-01-01", :death)) fails :unknown_owner
 }
 
+test "items with no owner's name are refused, and so aren't taken for one person's" {
+  var book = two_owners()
+  for id in ["A", "B"] {
+    expect book.add_item(Item { ..anns(id, "savings"), owner: "" }) fails :empty_name
+  }
+
+  expect book.add_event(by("", "2021-01-01", :returned_mail("A"))) fails :unknown_owner
+  expect book.items.keys() == ["S1", "S2"]
+}
+
 test "an event about a joint item may be under any of its owners, and nobody else" {
   var book = two_owners()
   book.add_item(Item { ..anns("J1", "savings"), joint: ["cy", "dee"] })
