@@ -23,6 +23,12 @@ pub type Book {
         and item.opened_on <= event.date
     }
   }
+  // No id or name is blank, so strangers whose names are missing are never taken for one person.
+  claim every _, item in @items {
+    not item.id.is_blank()
+      and not item.owner.is_blank()
+      and every name in item.joint { not name.is_blank() }
+  }
 
 pub table Refusal        | message: Str {
   duplicate_item         | "another item has that id"
