@@ -76,6 +76,7 @@
   refuses are ignored, and so is a period or an exemption for a property type that the policy doesn't list.
 - The spaces that are dropped around a heading are plain spaces and tabs, so `joint` with a no-break
   space is refused. Empty headings may repeat, and so may ignored ones that differ in their spaces.
+- An id or a name is blank if it has only spaces of any kind, such as tabs, no-break or zero-width ones.
 - A line break in a cell is an LF or a CR, even in a row that's otherwise blank.
 - Only the `joint` cell is split at `;`. An `owner` cell of `ann;bo` is one owner with that name.
 - A repeated event isn't refused, since two equal postings on a day can be real.

@@ -142,7 +142,8 @@ of your choice. The library reads no files and no clock, and unclaimed.stet list
 Fill a `Book`, and pass it to `review` or `explain`. `totals_of` adds up a review, and `letters_of`
 gives its mailing list. An item's `joint` lists its other owners. An entry's `notices` has each
 survivor's own notice, and its `is_reachable` is true if they all have a working address. Its
-`has_activity_after_death` is true just when `list` would give it that note.
+`has_activity_after_death` is true just when `list` would give it that note. `add_item` refuses an item
+whose id, or any of whose owners' names, is empty or only spaces, and leaves the book as it was.
 
     import acme/unclaimed { Book, Event, Item, review }
 
@@ -184,6 +185,9 @@ Proved of every review that succeeds, for any policy, book and day, in terms of 
   of owner, and each has the right balance, jurisdiction and date, and says whether its owner is reachable.
 - **Activity after death.** An entry is marked just when an event since its item was opened would have
   refreshed it, had that event's owner been alive. An exempt or closed entry is never marked.
+
+No book holds an item with a blank id or owner's name, and a refused item or event leaves its book as
+it was. Both are proved.
 
 It's also proved that `explain` gives all of an item's owners' events so far, in order. It marks one as
 refreshing just when a review takes it for interest in the item, and the item was open by that day.

@@ -34,6 +34,7 @@ pub table Refusal        | message: Str {
   duplicate_item         | "another item has that id"
   unknown_property_type  | "the policy doesn't list that property type"
   payable_before_opening | "the item is payable before it was opened"
+  empty_id               | "the item has an empty id"
   empty_name             | "one of the item's owners has an empty name"
   repeated_name          | "one of the item's owners is named twice"
   unknown_owner          | "no item has that owner"
@@ -53,7 +54,8 @@ pub fn Book.add_item(edit self, item: Item) fails Refusal {
   if @items.has(item.id) { fail Refusal.duplicate_item }
   if not @policy.property_types.has(item.property_type) { fail Refusal.unknown_property_type }
   if item.payable_on < item.opened_on { fail Refusal.payable_before_opening }
-  if item.is_joint() { check_names(item.owners()) }
+  if item.id.is_blank() { fail Refusal.empty_id }
+  check_names(item)
   @receive(item.amount)
   _ = @owners.add(item.owner)
   @owners.extend(item.joint)
@@ -93,9 +95,11 @@ internal fn Book.kind_of(self, item_id: Str) -> Kind {
   @policy.property_types[@items[item_id].property_type]
 }
 
-fn check_names(owners: [Text]) {
-  if owners.any(name => name.is_empty()) { fail Refusal.empty_name }
-  if Set.of(owners).size < owners.size { fail Refusal.repeated_name }
+fn check_names(item: Item) {
+  if item.owner.is_blank() or item.joint.any(name => name.is_blank()) { fail Refusal.empty_name }
+  if item.is_joint() and Set.of(item.owners()).size <= item.joint.size {
+    fail Refusal.repeated_name
+  }
 }
 
 fn Book.check_jurisdiction(self, name: Str) {

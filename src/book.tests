@@ -46,6 +46,17 @@ test "items with no owner's name are refused, and so aren't taken for one person
   expect book.items.keys() == ["S1", "S2"]
 }
 
+test "an id or a name of only spaces is refused, and leaves the book as it was" {
+  var book = two_owners()
+  blank: Text = each("", " ", "   ", "\t", "\u{a0}")
+  item = Item { ..anns("S3", "savings"), joint: each<List<Text>>([], ["cy"]) }
+  expect book.add_item(Item { ..item, id: blank }) fails :empty_id
+  expect book.add_item(Item { ..item, owner: blank }) fails :empty_name
+  expect book.add_item(Item { ..item, joint: item.joint + [blank] }) fails :empty_name
+  expect book == two_owners()
+  expect book.add_item(Item { ..item, id: " S 3 ", owner: " mary lou " }) succeeds
+}
+
 test "an event about a joint item may be under any of its owners, and nobody else" {
   var book = two_owners()
   book.add_item(Item { ..anns("J1", "savings"), joint: ["cy", "dee"] })
