@@ -216,4 +216,6 @@ Where the proofs stop:
 - Overflow and lookups are checked at run time.
 
 A book is held in memory. Listing 2 million items with 8 million events took 12 s and 4.4 GB. A
-million joint items that all share one owner, with 6.5 million events, took 10 s and 3.7 GB.
+million joint items that all share one owner, with 6.5 million events, took 10 s and 3.7 GB. A call of
+`explain` reads only the events of its item's owners, so explaining all of 100,000 items, with five
+events each, takes under a second. Speed is only tested.

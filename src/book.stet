@@ -1,6 +1,8 @@
 // A company's policy, items and events, checked against each other as they're added.
+part proofs/book
+
 import time { Date }
-import ./chronology { in_order, put_in_order }
+import ./chronology { filter_keeps_order, in_order, put_in_order }
 import ./money { Amount }
 import ./policy { Kind, Policy }
 import ./records { Event, Item }
@@ -9,7 +11,7 @@ pub type Book {
   pub readonly policy: Policy,
   pub readonly items: Map<Text, Item> = Map(),  // by id
   pub readonly events: List<Event> = [],
-  owners: Set<Text> = Set(),
+  positions_by_owner: Map<Text, List<Size>> = Map(),  // where every owner's events are in `events`
   // All the money that ever came in. As this fits in an Amount, so does any balance or total.
   received: Amount = 0,
 }
@@ -29,6 +31,11 @@ pub type Book {
       and not item.owner.is_blank()
       and every name in item.joint { not name.is_blank() }
   }
+  // The positions that are kept for an owner are just those of their events.
+  claim every name: Text {
+    every at in positions_in(@positions_by_owner, name) { @events.get(at)?.owner == name }
+  }
+  claim every at, event in @events { positions_in(@positions_by_owner, event.owner).has(at) }
 
 pub table Refusal        | message: Str {
   duplicate_item         | "another item has that id"
@@ -57,8 +64,8 @@ pub fn Book.add_item(edit self, item: Item) fails Refusal {
   if item.id.is_blank() { fail Refusal.empty_id }
   check_names(item)
   @receive(item.amount)
-  _ = @owners.add(item.owner)
-  @owners.extend(item.joint)
+  _ = @positions_by_owner.get_or_insert(item.owner, [])
+  for name in item.joint { _ = @positions_by_owner.get_or_insert(name, []) }
   @items[item.id] = item
 }
 
@@ -68,7 +75,7 @@ pub fn Book.add_event(edit self, event: Event) fails Refusal {
   claim if fails { identical(self, old self) } else { @events == old @events + [event] }
 
   // A misspelled name would lose a contact or an address, and so misdirect someone's money.
-  if not @owners.has(event.owner) { fail Refusal.unknown_owner }
+  if not @positions_by_owner.has(event.owner) { fail Refusal.unknown_owner }
   if event.action.item() is some(id) {
     item = @items.get(id) else fail Refusal.unknown_item
     if not item.has_owner(event.owner) { fail Refusal.wrong_owner }
@@ -78,6 +85,7 @@ pub fn Book.add_event(edit self, event: Event) fails Refusal {
   if event.action.address() is some(:within(name)) { @check_jurisdiction(name) }
   if event.action is :handover(_, _, name) { @check_jurisdiction(name) }
   @receive(event.action.inflow())
+  @positions_by_owner[event.owner].push(@events.size)
   @events.push(event)
 }
 
@@ -89,6 +97,43 @@ internal fn Book.events_through(self, today: Date) -> List<Event> {
   var past = @events.filter(event => event.date <= today)
   put_in_order(edit past)
   past
+}
+
+// The same for just these owners, without reading anyone else's events.
+internal fn Book.events_of(self, owners: [Text], today: Date) -> List<Event> {
+  claim result == in_order(@events.filter(event => event.date <= today))
+    .filter(event => owners.has(event.owner))
+
+  positions = @positions_of(owners)
+  var past = positions.map(at => @events[at])
+  proof picking_is_filtering(@events, positions, event => owners.has(event.owner))
+  prove past == @events.filter(event => owners.has(event.owner))
+
+  past.retain(event => event.date <= today)
+  put_in_order(edit past)
+  proof narrowing_keeps_order(@events, event => owners.has(event.owner), today)
+  past
+}
+
+// They rise, so that one day's events stay in the order given, whoever's they are.
+fn Book.positions_of(self, owners: [Text]) -> List<Size> {
+  claim result.strictly_sorted((a, b) => a < b)
+  claim every at in result { at < @events.size and owners.has(@events[at].owner) }
+  claim every at, event in @events { not owners.has(event.owner) or result.has(at) }
+
+  var positions = List<Size>()
+  for done, name in owners {
+    invariant every at in positions { at < @events.size and owners.has(@events[at].owner) }
+    invariant every at, event in @events {
+      not owners[..done].has(event.owner) or positions.has(at)
+    }
+
+    positions.extend(@positions_by_owner.get(name) else [])
+  }
+
+  positions.sort()
+  positions.dedup()
+  positions
 }
 
 internal fn Book.kind_of(self, item_id: Str) -> Kind {

@@ -31,8 +31,7 @@ pub fn explain(book: Book, item_id: Str, today: Date) -> List<Finding> {
 
   item = book.items.get(item_id) else fail NoSuchItem { id: item_id }
   kind = book.kind_of(item_id)
-  names = Set.of(item.owners())
-  events = book.events_through(today).filter(event => names.has(event.owner))
+  events = book.events_of(item.owners(), today)
   owners = owners_by_name(book, events)
 
   prove events == past_of(book, today).filter(event => owners_of(item).has(event.owner))
