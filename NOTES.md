@@ -1,11 +1,7 @@
 # Notes
 
 ## Open questions
-- **Should a slip still start a returned-mail clock?** The ticket on slips says that one "no longer
-  counts as returned mail". For a clock, that would let the company's own mailing stop it or start it
-  again from a later return, which rule 1 and SPEC.md forbid. So a slip still starts the clock, and is
-  forgiven only in deciding whether its owner has a working address. Savings can thus go dormant on a
-  slip, though their owner is then owed a letter. To change that, the owner has to relax rule 1.
+None.
 
 ## Rules that must always hold
 1. The company's own mailings and automatic postings never restart a clock. That includes a mailing

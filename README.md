@@ -85,7 +85,7 @@ that hasn't come back by 2 December forgives all of that owner's earlier returns
 doesn't matter which items they name, but a `final_letter` shows no slip. An owner with an address is
 then reachable again, and owed any letter that was waived for that reason. Letters that they've had
 still stand. **A slip still starts a returned-mail clock,** since the company's own mailings never
-move one.
+move one. So savings can go dormant on a slip, and be handed over with no letter if a waiver applies.
 
 A handover uses up the final letters about its item that came before it, even earlier on the same
 day, and even if it's for only part of the balance. What the item holds afterwards needs a new letter

@@ -1,4 +1,6 @@
 # Reviews
+The owner has settled every finding below. The second review's bugs 1 and 2 are fixed, and so are risks
+2, 11 and 13. The rest stay as the program behaves.
 
 ## 2027-01-08, at 94a0931
 **No bug found.** Nothing that was tried went against SPEC.md, README.md or NOTES.md.

@@ -762,7 +762,8 @@ test "a slip leaves letters standing, and explain as it was" with scenarios {
   })
 }
 
-test "savings go dormant from a slip, but their owner is owed a letter" with scenarios {
+test "savings go dormant from a slip, and their owner is owed a letter unless it's waived"
+    with scenarios {
   events = """
     2015-07-07,dee,address_on_file,,,South
     2023-09-18,dee,returned_mail,,,
@@ -770,9 +771,10 @@ test "savings go dormant from a slip, but their owner is owed a letter" with sce
     """
   listed = """
     status,item,owner,held,jurisdiction,dormant,report,note
+    handover,S2,dee,49.99,South,2026-09-18,2027-03-01,no letter: small balance
     needs_letter,S1,dee,400.00,South,2026-09-18,2027-03-01,write by 2027-01-30
     """
-  with_rows("S1,dee,savings,400.00,2015-07-07,", events, () => {
+  with_rows("S1,dee,savings,400.00,2015-07-07,\nS2,dee,savings,49.99,2015-07-07,", events, () => {
     expect run_command("list book --as-of 2026-12-15 --csv")
       == CommandResult { stdout: "{listed}\n" }
   })
