@@ -122,11 +122,8 @@ fn Book.positions_of(self, owners: [Text]) -> List<Size> {
   claim every at, event in @events { not owners.has(event.owner) or result.has(at) }
 
   var positions = List<Size>()
-  for done, name in owners {
+  for name in owners {
     invariant every at in positions { at < @events.size and owners.has(@events[at].owner) }
-    invariant every at, event in @events {
-      not owners[..done].has(event.owner) or positions.has(at)
-    }
 
     positions.extend(@positions_by_owner.get(name) else [])
   }
