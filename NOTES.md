@@ -69,7 +69,8 @@ None.
 - A company can't deduct fees, so there's no event for one.
 - An exempt item stays with the company, and doesn't go to its home jurisdiction.
 - Names have to match exactly, so Ann and ann are two owners. Columns that README.md neither names nor
-  refuses are ignored, and so is a period or an exemption for a property type that the policy doesn't list.
+  refuses are ignored, and so is a period or an exemption for a property type that the policy doesn't
+  list.
 - The spaces that are dropped around a heading are plain spaces and tabs, so `joint` with a no-break
   space is refused. Empty headings may repeat, and so may ignored ones that differ in their spaces.
 - An id or a name is blank if it has only spaces of any kind, such as tabs, no-break or zero-width ones.

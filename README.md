@@ -123,7 +123,8 @@ died last, which may be several on one day.
   every owner who has an address. The wait for a survivor ends at their first return since that interest.
   For anyone else it ends at their death, or at such a return if that's earlier. The clock starts once
   every wait has ended, and never before the last interest or the day that the item is payable. If no
-  owner has an address, it runs on silence. The period after a death runs from the last, once all have died.
+  owner has an address, it runs on silence. The period after a death runs from the last, once all have
+  died.
 - **Jurisdiction.** The whole item follows the first owner who has an address, taking the survivors in
   the order named, and then the others. If that address is foreign, or nobody has one, it goes home.
 - **Notice.** Each survivor is owed a final letter under their own name. Any owner's interest in the
@@ -186,8 +187,8 @@ Proved of every review that succeeds, for any policy, book and day, in terms of 
 - **Activity after death.** An entry is marked just when an event since its item was opened would have
   refreshed it, had that event's owner been alive. An exempt or closed entry is never marked.
 
-No book holds an item with a blank id or owner's name, and a refused item or event leaves its book as
-it was. Both are proved.
+It's proved that no book holds an item with a blank id or owner's name, and that a refused item or
+event leaves its book as it was.
 
 It's also proved that `explain` gives all of an item's owners' events so far, in order. It marks one as
 refreshing just when a review takes it for interest in the item, and the item was open by that day.
@@ -198,8 +199,9 @@ src/history.stet, and most of their lemmas are in src/proofs/.
 
 Where the proofs stop:
 - They begin with a `Book`, and end with entries, totals, letters and findings. Reading the files and
-  printing are only tested, by examples and with damaged files. That includes the printed notes, the sum
-  in the `total` row, and the reason that `explain` gives when an event doesn't refresh an item.
+  printing are only tested, by examples and with drawn and damaged files. That includes that no filled
+  line or column of joint owners is lost, the printed notes, the sum in the `total` row, and the reason
+  that `explain` gives when an event doesn't refresh an item.
 - That the mailing list has no row twice, and keeps one owner's rows in the items' order, is only tested.
   So is that the rules for joint items change no answer for a book that has none, and that the rule for
   slips changes nothing else for a book with no `mailing`.
