@@ -4,46 +4,39 @@
 None.
 
 ## Rules that must always hold
-1. The company's own mailings and automatic postings never restart a clock. That includes a mailing
-   which shows a return to be a slip.
-2. Nothing is listed for handover until its required notice period has run. On a joint item, each
-   survivor's own notice has to have run, or be waived.
-3. Every cent is held, returned to its owner or assigned to exactly one jurisdiction.
-4. Nothing is listed for handover until all of its owners have shown no interest in it for a whole
-   dormancy period.
-5. Money goes to the jurisdiction of its owner's last known address. It goes to the company's home
-   only if that address is there, is foreign or was never known. A joint item is never split. It
-   follows the first owner with an address, taking the survivors in the order named, then the others.
-6. No money is listed for handover on a letter that went out before that item's last handover, under
-   any owner's name.
-7. No letter is waived because of mail that came back within 30 days after the owner's latest address.
-8. No clock waits for returned mail from an owner who has no address.
-9. An item is `needs_letter` just when `letters` has a row for it.
-10. The rules for joint items change no answer for a book that has none.
-11. No letter is waived, and no note says `no working address`, because of a slip.
-12. The rule for slips changes no answer for a book with no `mailing`.
-13. Every line after the headings that has a filled cell gives one item or event, or the book is refused.
-14. No returned-mail clock starts until each owner who has an address has had mail come back, or has died.
+The claims in src/ cite these rules by their names.
+1. **Company actions.** The company's own mailings and automatic postings never restart a clock. That
+   includes a mailing which shows a return to be a slip.
+2. **Notice.** Nothing is listed for handover until its required notice period has run. On a joint
+   item, each survivor's own notice has to have run, or be waived. A letter that went out before the
+   item's last handover, under any owner's name, is no notice.
+3. **Money.** Every cent is held, returned to its owner or assigned to exactly one jurisdiction.
+4. **Dormancy.** Nothing is listed for handover until all of its owners have shown no interest in it
+   for a whole dormancy period.
+5. **Jurisdiction.** Money goes to the jurisdiction of its owner's last known address. It goes to the
+   company's home only if that address is there, is foreign or was never known. A joint item is never
+   split. It follows the first owner with an address, taking the survivors in the order named, then the
+   others.
+6. **Unreachable owners.** No letter is waived, and no note says `no working address`, because of a slip,
+   or because of mail that came back within 30 days after the owner's latest address.
+7. **Returned mail.** No returned-mail clock starts until each owner who has an address has had mail
+   come back, or has died. No clock waits for mail from an owner who has no address.
+8. **The mailing list.** An item is `needs_letter` just when `letters` has a row for it.
+9. **No lost lines.** Every line after the headings that has a filled cell gives one item or event, or
+   the book is refused.
 
 ## Other rules
 - One day's events happen in the order given. Items and events after the as-of day are left out.
-- Interest doesn't cross from one kind of item to another. Cashing a paycheck, or calling about it,
-  doesn't refresh its owner's savings, though a call that names no item does.
-- Contact that doesn't name an uncashed check doesn't refresh it, however often it comes.
 - Opening an item isn't interest in the owner's others. Record a contact or a deposit for that.
 - A period that starts on a day which its last month lacks ends on that month's last day.
 - If two deaths are recorded for an owner, the earlier one counts.
 - An address change after a death still redirects the money.
-- Activity after a death puts no warning on an item that was opened on a later day. A warning stays
-  even if the estate gets in touch afterwards.
+- A warning of activity after a death stays even if the estate gets in touch afterwards.
 - Returned mail is about the owner, whichever item it names. It starts no clock if it came back on a
   day when any owner refreshed the item.
 - An owner's first address stops a returned-mail clock that was running on silence, even if the item
   was already listed. Mail that came back before that address can still start it.
-- An unreachable owner becomes reachable again only by a new address, or when their returns are shown
-  to be slips. A call or a deposit doesn't do it.
-- A slip takes an item off the handover list if it was there only because its owner was unreachable. A
-  mailing shows a slip even after its owner's death.
+- A mailing shows a slip even after its owner's death.
 - Every item needs a final letter, even with no address to send it to, unless the policy says that its
   jurisdiction waives the letter.
 - A final letter counts if it went out once the window had opened, after the day of any owner's last
@@ -58,8 +51,6 @@ None.
 - The estate of an owner who has died still refreshes a joint item, even while another owner lives.
 - A letter doesn't go stale with age alone. One that counted for a report that the company missed still
   counts for the next.
-- An address that's recorded again is a move, even within one jurisdiction. It voids earlier letters,
-  and starts the 30 days for returned mail again.
 - `waived_below` is compared with each item's balance, and not with its owner's total.
 - A report is still the next one on the day that it's due. An item that missed its report keeps that
   date, is marked overdue, and is listed as soon as its notice has run.
@@ -76,7 +67,6 @@ None.
 - An id or a name is blank if it has only spaces of any kind, such as tabs, no-break or zero-width ones.
 - A line break in a cell is an LF or a CR, even in a row that's otherwise blank.
 - Only the `joint` cell is split at `;`. An `owner` cell of `ann;bo` is one owner with that name.
-- A repeated event isn't refused, since two equal postings on a day can be real.
 - `--csv` only marks cells that could run as formulas, and leaves an id such as 007 as it is. It
   writes joint owners as `ann;bo` with no quotes, unless a name or another cell of that row needs them.
 - Nothing is reported for a book with an unknown name, or a cell that its event doesn't use.

@@ -203,8 +203,6 @@ Where the proofs stop:
   line or column of joint owners is lost, the printed notes, the sum in the `total` row, and the reason
   that `explain` gives when an event doesn't refresh an item.
 - That the mailing list has no row twice, and keeps one owner's rows in the items' order, is only tested.
-  So is that the rules for joint items change no answer for a book that has none, and that the rule for
-  slips changes nothing else for a book with no `mailing`.
 - Notice and dormancy are proved of an item, and not of each cent in it. Money that was posted
   yesterday can be listed today, on a letter that's years old, if no handover has used that letter up.
   Nor do the proofs protect an owner who is wrongly recorded as dead or unreachable.
