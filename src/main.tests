@@ -6,7 +6,7 @@ const items_csv: Str = embed "../example/items.csv"
 const events_csv: Str = embed "../example/events.csv"
 
 // The company's home waives letters, and waits for returned mail on savings.
-const southern_policy: Str = `
+pub const southern_policy: Str = `
   {
     "home": "South",
     "property_types": { "payroll": "check", "savings": "deposit" },
@@ -35,7 +35,11 @@ const southern_policy: Str = `
   }
   `
 
-fn with_book(policy: Str, items: Str, events: Str, scene: fn()) {
+pub const item_headings = "item,owner,type,amount,opened,payable"
+pub const event_headings = "date,owner,event,item,amount,jurisdiction"
+
+// Each of these plays the scene on a machine that has a folder named book.
+pub fn with_files(policy: Str, items: Str, events: Str, scene: fn()) {
   files = [
     ("book/policy.json", policy.bytes),
     ("book/items.csv", items.bytes),
@@ -44,31 +48,41 @@ fn with_book(policy: Str, items: Str, events: Str, scene: fn()) {
   scenarios.run(main, autostart: false, files: files, scene)
 }
 
-fn with_example(scene: fn()) { with_book(policy_json, items_csv, events_csv, scene) }
+pub fn with_example(scene: fn()) { with_files(policy_json, items_csv, events_csv, scene) }
 
-// A book of these rows, under the southern policy.
-fn with_rows(items: Str, events: Str, scene: fn()) {
-  with_book(
-    southern_policy,
-    "item,owner,type,amount,opened,payable\n{items}\n",
-    "date,owner,event,item,amount,jurisdiction\n{events}\n",
-    scene,
-  )
+// This adds the headings. The items get the column `joint` if their rows have a cell for it.
+pub fn with_rows(policy: Str, items: Str, events: Str, scene: fn()) {
+  joint = if items.lines()[0].count(",") > item_headings.count(",") { ",joint" } else { "" }
+  with_files(policy, "{item_headings}{joint}\n{items}\n", "{event_headings}\n{events}\n", scene)
 }
 
-// A book of these rows, whose items end with a `joint` cell, under the example's policy.
-fn with_joint_rows(items: Str, events: Str, scene: fn()) {
-  with_book(
-    policy_json,
-    "item,owner,type,amount,opened,payable,joint\n{items}\n",
-    "date,owner,event,item,amount,jurisdiction\n{events}\n",
-    scene,
-  )
+// The command succeeds, and prints just these lines.
+pub fn expect_output(command: Str, lines: Str) {
+  expect run_command(command) == CommandResult { stdout: "{lines}\n" }
+}
+
+// The command prints nothing but this error.
+pub fn expect_error(command: Str, exit_code: Int, message: Str) {
+  expect run_command(command) == CommandResult { exit_code, stderr: "unclaimed: {message}\n" }
+}
+
+// With --csv, each of these commands prints its headings and then just these rows.
+pub fn expect_list(as_of: Str, rows: Str) {
+  headings = "status,item,owner,held,jurisdiction,dormant,report,note"
+  expect_output("list book --as-of {as_of} --csv", "{headings}\n{rows}")
+}
+
+pub fn expect_letters(as_of: Str, rows: Str) {
+  headings = "owner,item,held,jurisdiction,write_by,note"
+  expect_output("letters book --as-of {as_of} --csv", "{headings}\n{rows}")
+}
+
+pub fn expect_totals(as_of: Str, rows: Str) {
+  expect_output("totals book --as-of {as_of} --csv", "money,jurisdiction,amount\n{rows}")
 }
 
 test "list shows what's to be done, most urgent first" with scenarios {
   expected = """
-    status,item,owner,held,jurisdiction,dormant,report,note
     handover,PAY-1,ann,812.40,North,2026-03-14,2026-10-31,notice ended 2026-07-31
     needs_letter,VEN-1,corex,4100.00,North,2026-05-02,2026-10-31,write by 2026-09-01
     in_notice,SAV-3,bo,900.00,North,2026-03-09,2026-10-31,notice ends 2026-09-18 (activity after death)
@@ -80,10 +94,7 @@ test "list shows what's to be done, most urgent first" with scenarios {
     closed,VEN-2,corex,0.00,,,,
     closed,PAY-3,eli,0.00,,,,
     """
-  with_example(() => {
-    expect run_command("list book --as-of 2026-08-15 --csv")
-      == CommandResult { stdout: "{expected}\n" }
-  })
+  with_example(() => expect_list("2026-08-15", expected))
 }
 
 test "list says what has missed its report, and who can't be written to" with scenarios {
@@ -106,14 +117,11 @@ test "totals adds up to all that came in" with scenarios {
     handed_over   North           640.00
     total                       15982.27
     """
-  with_example(() => {
-    expect run_command("totals book --as-of 2026-08-15") == CommandResult { stdout: "{expected}\n" }
-  })
+  with_example(() => { expect_output("totals book --as-of 2026-08-15", expected) })
 }
 
 test "totals shows a handover under the jurisdiction that received it" with scenarios {
   expected = """
-    money,jurisdiction,amount
     kept,,8196.12
     returned,,315.00
     to_hand_over,North,800.00
@@ -130,8 +138,7 @@ test "totals shows a handover under the jurisdiction that received it" with scen
     """
   with_example(() => {
     write_file("book/events.csv", "{events_csv}{handovers}\n")
-    expect run_command("totals book --as-of 2026-08-15 --csv")
-      == CommandResult { stdout: "{expected}\n" }
+    expect_totals("2026-08-15", expected)
   })
 }
 
@@ -145,25 +152,23 @@ test "explain gives a reason for each of the owner's events" with scenarios {
     2026-07-20  final_letter     SAV-3  no: the company did it
     """
   with_example(() => {
-    expect run_command("explain book SAV-3 --as-of 2026-08-15")
-      == CommandResult { stdout: "{expected}\n" }
-    expect run_command("explain book SAV-9 --as-of 2026-08-15")
-      == CommandResult { exit_code: 1, stderr: "unclaimed: there's no item SAV-9\n" }
+    expect_output("explain book SAV-3 --as-of 2026-08-15", expected)
+    expect_error("explain book SAV-9 --as-of 2026-08-15", 1, "there's no item SAV-9")
   })
 }
 
 test "a mistake in the book prints no report, and exits with 1" with scenarios {
   with_example(() => {
     write_file("book/events.csv", "{events_csv}2026-01-05,eli,withdrawal,PAY-3,640.00,\n")
-    stderr = "unclaimed: item PAY-3: 640.00 was taken on 2026-01-05, when it held 0.00\n"
-    expect run_command("list book --as-of 2026-08-15") == CommandResult { exit_code: 1, stderr }
+    message = "item PAY-3: 640.00 was taken on 2026-01-05, when it held 0.00"
+    expect_error("list book --as-of 2026-08-15", 1, message)
   })
 }
 
 test "a missing file or a wrong option exits with 2" with scenarios {
   with_example(() => {
-    stderr = "unclaimed: \"x/policy.json\": no such file or folder\n"
-    expect run_command("list x --as-of 2026-08-15") == CommandResult { exit_code: 2, stderr }
+    message = "\"x/policy.json\": no such file or folder"
+    expect_error("list x --as-of 2026-08-15", 2, message)
     expect run_command("list book --as-of 2026-02-30").exit_code == 2
   })
 }
@@ -185,31 +190,23 @@ test "a damaged file is read or refused, with no panic" (
 }
 
 test "money that's credited after a handover needs a new letter" with scenarios {
-  items = """
-    S1,ann,savings,100.00,2015-03-01,
-    """
+  items = "S1,ann,savings,100.00,2015-03-01,"
   events = """
     2015-03-01,ann,address_on_file,,,North
     2018-06-01,ann,final_letter,S1,,
     2018-10-30,ann,handover,S1,100.00,North
     2026-08-14,ann,automatic_credit,S1,9000.00,
     """
-  listed = """
-    status,item,owner,held,jurisdiction,dormant,report,note
-    needs_letter,S1,ann,9000.00,North,2018-03-01,2018-10-31,write now (overdue)
-    """
+  listed = "needs_letter,S1,ann,9000.00,North,2018-03-01,2018-10-31,write now (overdue)"
   totals = """
-    money,jurisdiction,amount
     kept,,9000.00
     returned,,0.00
     handed_over,North,100.00
     total,,9100.00
     """
-  with_rows(items, events, () => {
-    expect run_command("list book --as-of 2026-08-15 --csv")
-      == CommandResult { stdout: "{listed}\n" }
-    expect run_command("totals book --as-of 2026-08-15 --csv")
-      == CommandResult { stdout: "{totals}\n" }
+  with_rows(southern_policy, items, events, () => {
+    expect_list("2026-08-15", listed)
+    expect_totals("2026-08-15", totals)
   })
 }
 
@@ -237,17 +234,13 @@ test "a handover of any part uses up the earlier letters about its own item" wit
     2026-02-27,bo,handover,P5,499.00,South
     """
   listed = """
-    status,item,owner,held,jurisdiction,dormant,report,note
     handover,S1,ann,9000.00,North,2018-03-01,2018-10-31,notice ended 2026-10-19 (overdue)
     handover,S2,ann,200.00,North,2018-03-01,2018-10-31,notice ended 2018-07-31 (overdue)
     handover,P5,bo,1.00,South,2025-06-01,2026-03-01,no letter: small balance (overdue)
     needs_letter,S3,ann,50.00,North,2018-03-01,2018-10-31,write now (overdue)
     in_notice,S4,ann,150.00,North,2018-03-01,2018-10-31,notice ends 2026-10-20 (overdue)
     """
-  with_rows(items, events, () => {
-    expect run_command("list book --as-of 2026-10-19 --csv")
-      == CommandResult { stdout: "{listed}\n" }
-  })
+  with_rows(southern_policy, items, events, () => expect_list("2026-10-19", listed))
 }
 
 test "mail that comes back within 30 days of an address waives no letter" with scenarios {
@@ -270,35 +263,23 @@ test "mail that comes back within 30 days of an address waives no letter" with s
     2025-11-20,dee,returned_mail,,,
     """
   listed = """
-    status,item,owner,held,jurisdiction,dormant,report,note
     handover,P3,cy,800.00,South,2025-06-01,2026-03-01,no letter: no working address
     handover,P4,dee,800.00,South,2025-06-01,2026-03-01,no letter: no working address
     needs_letter,P1,ann,800.00,South,2025-06-01,2026-03-01,write by 2026-01-30
     needs_letter,P2,bo,800.00,South,2025-06-01,2026-03-01,write by 2026-01-30
     """
-  with_rows(items, events, () => {
-    expect run_command("list book --as-of 2025-12-01 --csv")
-      == CommandResult { stdout: "{listed}\n" }
-  })
+  with_rows(southern_policy, items, events, () => expect_list("2025-12-01", listed))
 }
 
 test "mail that comes back just after a move still starts a clock" with scenarios {
-  items = """
-    S1,ann,savings,700.00,2020-03-01,
-    """
+  items = "S1,ann,savings,700.00,2020-03-01,"
   events = """
     2020-03-01,ann,address_on_file,,,North
     2022-09-01,ann,address_change,,,South
     2022-09-03,ann,returned_mail,,,
     """
-  listed = """
-    status,item,owner,held,jurisdiction,dormant,report,note
-    needs_letter,S1,ann,700.00,South,2025-09-03,2026-03-01,write by 2026-01-30
-    """
-  with_rows(items, events, () => {
-    expect run_command("list book --as-of 2025-12-01 --csv")
-      == CommandResult { stdout: "{listed}\n" }
-  })
+  listed = "needs_letter,S1,ann,700.00,South,2025-09-03,2026-03-01,write by 2026-01-30"
+  with_rows(southern_policy, items, events, () => expect_list("2025-12-01", listed))
 }
 
 test "silence runs a returned-mail clock while there's no address" with scenarios {
@@ -317,17 +298,13 @@ test "silence runs a returned-mail clock while there's no address" with scenario
     2024-04-01,eli,deposit,S5,10.00,
     """
   listed = """
-    status,item,owner,held,jurisdiction,dormant,report,note
     handover,S1,ann,5000.00,South,2003-03-01,2004-03-01,no letter: no working address (overdue)
     handover,S2,bo,600.00,South,2025-05-10,2026-03-01,no letter: no working address
     active,S3,cy,700.00,South,,,no clock until mail comes back
     active,S4,dee,800.00,South,,,no clock until mail comes back
     active,S5,eli,910.00,South,2027-04-01,2028-03-01,no letter: no working address
     """
-  with_rows(items, events, () => {
-    expect run_command("list book --as-of 2026-01-15 --csv")
-      == CommandResult { stdout: "{listed}\n" }
-  })
+  with_rows(southern_policy, items, events, () => expect_list("2026-01-15", listed))
 }
 
 test "list warns of activity after a death, on each item that it would have refreshed"
@@ -355,17 +332,13 @@ test "list warns of activity after a death, on each item that it would have refr
     2024-02-02,cy,withdrawal,S5,20.00,
     """
   listed = """
-    status,item,owner,held,jurisdiction,dormant,report,note
     handover,S1,ann,5200.00,North,2023-03-01,2023-10-31,notice ended 2026-07-31 (overdue) (activity after death)
     needs_letter,S2,ann,300.00,North,2023-03-01,2023-10-31,write now (overdue) (activity after death)
     needs_letter,P3,ann,80.00,North,2026-03-01,2026-10-31,write by 2026-09-01
     needs_letter,S4,bo,401.00,North,2026-03-01,2026-10-31,write by 2026-09-01
     active,S5,cy,480.00,South,,,no clock until mail comes back (activity after death)
     """
-  with_rows(items, events, () => {
-    expect run_command("list book --as-of 2026-08-15 --csv")
-      == CommandResult { stdout: "{listed}\n" }
-  })
+  with_rows(southern_policy, items, events, () => expect_list("2026-08-15", listed))
 }
 
 test "an owner's interest refreshes the items that they share, and none that others hold without them"
@@ -386,7 +359,6 @@ test "an owner's interest refreshes the items that they share, and none that oth
     2026-01-05,bo,deposit,J1,100.00,
     """
   listed = """
-    status,item,owner,held,jurisdiction,dormant,report,note
     needs_letter,A1,ann,300.00,North,2026-04-01,2026-10-31,write by 2026-09-01
     needs_letter,K1,ann;bo,900.00,North,2026-04-01,2026-10-31,write by 2026-09-01
     active,J1,ann;bo,5100.00,North,2029-01-05,2029-10-31,write from 2029-05-04
@@ -394,10 +366,7 @@ test "an owner's interest refreshes the items that they share, and none that oth
     active,J2,cy;dee;bo,700.00,North,2029-01-05,2029-10-31,write from 2029-05-04
     active,K2,ann;dee,800.00,North,2027-02-01,2027-10-31,write from 2027-05-04
     """
-  with_joint_rows(items, events, () => {
-    expect run_command("list book --as-of 2026-08-15 --csv")
-      == CommandResult { stdout: "{listed}\n" }
-  })
+  with_rows(policy_json, items, events, () => expect_list("2026-08-15", listed))
 }
 
 test "each survivor needs a letter of their own, and the money is counted once" with scenarios {
@@ -432,7 +401,6 @@ test "each survivor needs a letter of their own, and the money is counted once" 
     2026-06-01,Zed,final_letter,N7,,
     """
   listed = """
-    status,item,owner,held,jurisdiction,dormant,report,note
     handover,N3,ann;bo,300.00,North,2026-04-01,2026-10-31,notice ended 2026-08-15
     needs_letter,N1,bo;ann,100.00,North,2026-04-01,2026-10-31,write by 2026-09-01
     needs_letter,N4,cy;dee,400.00,North,2026-04-01,2026-10-31,write by 2026-09-01
@@ -443,7 +411,6 @@ test "each survivor needs a letter of their own, and the money is counted once" 
     in_notice,N2,ann;bo,200.00,North,2026-04-01,2026-10-31,notice ends 2026-08-16
     """
   totals = """
-    money,jurisdiction,amount
     kept,,2530.00
     returned,,0.00
     to_hand_over,North,300.00
@@ -451,7 +418,6 @@ test "each survivor needs a letter of their own, and the money is counted once" 
     total,,2880.00
     """
   letters = """
-    owner,item,held,jurisdiction,write_by,note
     Zed,N6,600.00,North,2026-09-01,no working address
     ann,N1,100.00,North,2026-09-01,
     ann,M1,80.00,North,2025-09-01,
@@ -459,13 +425,10 @@ test "each survivor needs a letter of their own, and the money is counted once" 
     bo,N7,700.00,North,2026-09-01,
     dee,N4,400.00,North,2026-09-01,
     """
-  with_joint_rows(items, events, () => {
-    expect run_command("list book --as-of 2026-08-15 --csv")
-      == CommandResult { stdout: "{listed}\n" }
-    expect run_command("totals book --as-of 2026-08-15 --csv")
-      == CommandResult { stdout: "{totals}\n" }
-    expect run_command("letters book --as-of 2026-08-15 --csv")
-      == CommandResult { stdout: "{letters}\n" }
+  with_rows(policy_json, items, events, () => {
+    expect_list("2026-08-15", listed)
+    expect_totals("2026-08-15", totals)
+    expect_letters("2026-08-15", letters)
   })
 }
 
@@ -503,7 +466,6 @@ test "deaths decide whose address a joint item follows, and who needs a letter" 
     2026-06-01,ray,final_letter,D6,,
     """
   listed = """
-    status,item,owner,held,jurisdiction,dormant,report,note
     handover,D2,ida;jo,2000.00,North,2026-03-09,2026-10-31,notice ended 2026-07-31
     needs_letter,D6,quin;ray,6000.00,North,2026-03-09,2026-10-31,write by 2026-09-01
     active,D1,gil;hal,960.00,North,2027-01-10,2027-10-31,write from 2027-05-04 (activity after death)
@@ -520,11 +482,9 @@ test "deaths decide whose address a joint item follows, and who needs a letter" 
     2024-03-09,gil,death,,no: it didn't come from the owner
     2024-04-01,gil,withdrawal,D1,no: the owner had died
     """
-  with_joint_rows(items, events, () => {
-    expect run_command("list book --as-of 2026-08-15 --csv")
-      == CommandResult { stdout: "{listed}\n" }
-    expect run_command("explain book D1 --as-of 2026-08-15 --csv")
-      == CommandResult { stdout: "{explained}\n" }
+  with_rows(policy_json, items, events, () => {
+    expect_list("2026-08-15", listed)
+    expect_output("explain book D1 --as-of 2026-08-15 --csv", explained)
   })
 }
 
@@ -551,7 +511,6 @@ test "a joint item waits for everyone's mail, and is waived owner by owner" with
     2025-12-01,bo,final_letter,R3,,
     """
   listed = """
-    status,item,owner,held,jurisdiction,dormant,report,note
     handover,R2,cy;dee,200.00,South,2025-09-18,2026-03-01,no letter: no working address
     handover,R3,ann;bo,300.00,South,2025-08-29,2026-03-01,notice ended 2025-12-31
     handover,R5,ann;bo,49.99,South,2025-08-29,2026-03-01,no letter: small balance
@@ -559,10 +518,7 @@ test "a joint item waits for everyone's mail, and is waived owner by owner" with
     needs_letter,R4,ann;bo,400.00,South,2025-08-29,2026-03-01,write by 2026-01-30
     active,R1,ann;bo,100.00,South,,,no clock until mail comes back
     """
-  with_joint_rows(items, events, () => {
-    expect run_command("list book --as-of 2026-01-15 --csv")
-      == CommandResult { stdout: "{listed}\n" }
-  })
+  with_rows(policy_json, items, events, () => expect_list("2026-01-15", listed))
 }
 
 test "explain has a column of owners just for a joint item, even if it has no events"
@@ -571,11 +527,9 @@ test "explain has a column of owners just for a joint item, even if it has no ev
     J1,ann,savings,100.00,2023-04-01,,bo
     A1,ann,savings,100.00,2023-04-01,,
     """
-  with_joint_rows(items, "2026-01-05,bo,deposit,J1,5.00,", () => {
-    expect run_command("explain book J1 --as-of 2026-01-04 --csv").stdout
-      == "date,owner,event,item,refreshes\n"
-    expect run_command("explain book A1 --as-of 2026-08-15 --csv").stdout
-      == "date,event,item,refreshes\n"
+  with_rows(policy_json, items, "2026-01-05,bo,deposit,J1,5.00,", () => {
+    expect_output("explain book J1 --as-of 2026-01-04 --csv", "date,owner,event,item,refreshes")
+    expect_output("explain book A1 --as-of 2026-08-15 --csv", "date,event,item,refreshes")
   })
 }
 
@@ -585,66 +539,59 @@ test "letters prints its headings, even with nobody to write to" with scenarios 
     corex  VEN-1  4100.00  North         2026-09-01
     """
   with_example(() => {
-    expect run_command("letters book --as-of 2026-08-15")
-      == CommandResult { stdout: "{expected}\n" }
-    expect run_command("letters book --as-of 2010-01-01")
-      == CommandResult { stdout: "owner  item  held  jurisdiction  write_by  note\n" }
-    expect run_command("letters book --as-of 2010-01-01 --csv")
-      == CommandResult { stdout: "owner,item,held,jurisdiction,write_by,note\n" }
+    expect_output("letters book --as-of 2026-08-15", expected)
+    expect_output(
+      "letters book --as-of 2010-01-01",
+      "owner  item  held  jurisdiction  write_by  note",
+    )
+    expect_output(
+      "letters book --as-of 2010-01-01 --csv",
+      "owner,item,held,jurisdiction,write_by,note",
+    )
   })
 }
 
 test "letters refuses a mistake in the items" with scenarios {
-  with_joint_rows("J1,ann,savings,5000.00,2023-04-01,,bo; ann", "", () => {
-    stderr = "unclaimed: items.csv: line 2: one of the item's owners is named twice\n"
-    expect run_command("letters book --as-of 2026-08-15 --csv")
-      == CommandResult { exit_code: 1, stderr }
+  with_rows(policy_json, "J1,ann,savings,5000.00,2023-04-01,,bo; ann", "", () => {
+    message = "items.csv: line 2: one of the item's owners is named twice"
+    expect_error("letters book --as-of 2026-08-15 --csv", 1, message)
   })
 }
 
 test "letters refuses a review that fails, and a missing file" with scenarios {
-  with_joint_rows("J1,ann,savings,5.00,2023-04-01,,bo", "2024-01-01,bo,withdrawal,J1,6.00,", () => {
-    stderr = "unclaimed: item J1: 6.00 was taken on 2024-01-01, when it held 5.00\n"
-    expect run_command("letters book --as-of 2026-08-15") == CommandResult { exit_code: 1, stderr }
+  items = "J1,ann,savings,5.00,2023-04-01,,bo"
+  with_rows(policy_json, items, "2024-01-01,bo,withdrawal,J1,6.00,", () => {
+    message = "item J1: 6.00 was taken on 2024-01-01, when it held 5.00"
+    expect_error("letters book --as-of 2026-08-15", 1, message)
     expect run_command("letters x --as-of 2026-08-15").exit_code == 2
   })
 }
 
 test "an owner is owed her letter again once a return is shown to be a slip" with scenarios {
-  items = """
-    P1,dee,payroll,400.00,2025-06-02,,
-    """
+  items = "P1,dee,payroll,400.00,2025-06-02,"
   events = """
     2024-01-10,dee,address_on_file,,,South
     2026-10-12,dee,returned_mail,,,
     2026-11-02,dee,mailing,,,
     """
-  on_day_30 = """
-    status,item,owner,held,jurisdiction,dormant,report,note
-    handover,P1,dee,400.00,South,2026-06-02,2027-03-01,no letter: no working address
-    """
-  on_day_31 = """
-    status,item,owner,held,jurisdiction,dormant,report,note
-    needs_letter,P1,dee,400.00,South,2026-06-02,2027-03-01,write by 2027-01-30
-    """
-  with_joint_rows(items, events, () => {
-    expect run_command("list book --as-of 2026-12-02 --csv")
-      == CommandResult { stdout: "{on_day_30}\n" }
-    expect run_command("list book --as-of 2026-12-03 --csv")
-      == CommandResult { stdout: "{on_day_31}\n" }
+  on_day_30 = "handover,P1,dee,400.00,South,2026-06-02,2027-03-01,no letter: no working address"
+  on_day_31 = "needs_letter,P1,dee,400.00,South,2026-06-02,2027-03-01,write by 2027-01-30"
+  with_rows(policy_json, items, events, () => {
+    expect_list("2026-12-02", on_day_30)
+    expect_list("2026-12-03", on_day_31)
   })
 }
 
 test "only a later mailing that doesn't come back shows a slip" with scenarios {
   items = """
-    P1,ann,payroll,100.00,2025-06-02,,
-    P2,bo,payroll,100.00,2025-06-02,,
-    P3,cy,payroll,100.00,2025-06-02,,
-    P4,dee,payroll,100.00,2025-06-02,,
-    P5,eli,payroll,100.00,2025-06-02,,
-    P6,fay,payroll,100.00,2025-06-02,,
-    P7,gus,payroll,100.00,2025-06-02,,
-    V1,eli,vendor_check,700.00,2025-06-02,,
+    P1,ann,payroll,100.00,2025-06-02,
+    P2,bo,payroll,100.00,2025-06-02,
+    P3,cy,payroll,100.00,2025-06-02,
+    P4,dee,payroll,100.00,2025-06-02,
+    P5,eli,payroll,100.00,2025-06-02,
+    P6,fay,payroll,100.00,2025-06-02,
+    P7,gus,payroll,100.00,2025-06-02,
+    V1,eli,vendor_check,700.00,2025-06-02,
     """
   events = """
     2024-01-10,ann,address_on_file,,,South
@@ -676,7 +623,6 @@ test "only a later mailing that doesn't come back shows a slip" with scenarios {
     2026-12-01,gus,mailing,,,
     """
   listed = """
-    status,item,owner,held,jurisdiction,dormant,report,note
     handover,P1,ann,100.00,South,2026-06-02,2027-03-01,no letter: no working address
     handover,P3,cy,100.00,South,2026-06-02,2027-03-01,no letter: no working address
     handover,P4,dee,100.00,South,2026-06-02,2027-03-01,no letter: no working address
@@ -687,17 +633,14 @@ test "only a later mailing that doesn't come back shows a slip" with scenarios {
     active,V1,eli,700.00,South,2030-06-02,2031-03-01,write from 2030-11-01
     """
   totals = """
-    money,jurisdiction,amount
     kept,,1000.00
     returned,,0.00
     to_hand_over,South,400.00
     total,,1400.00
     """
-  with_joint_rows(items, events, () => {
-    expect run_command("list book --as-of 2026-12-15 --csv")
-      == CommandResult { stdout: "{listed}\n" }
-    expect run_command("totals book --as-of 2026-12-15 --csv")
-      == CommandResult { stdout: "{totals}\n" }
+  with_rows(policy_json, items, events, () => {
+    expect_list("2026-12-15", listed)
+    expect_totals("2026-12-15", totals)
   })
 }
 
@@ -716,15 +659,11 @@ test "a slip is one owner's alone, and gives no address to an owner with none" w
     2025-07-01,cy,mailing,,,
     """
   letters = """
-    owner,item,held,jurisdiction,write_by,note
     ann,S1,900.00,North,2026-09-01,
     bo,S1,900.00,North,2026-09-01,no working address
     cy,P1,250.00,North,2026-09-01,no working address
     """
-  with_joint_rows(items, events, () => {
-    expect run_command("letters book --as-of 2026-08-15 --csv")
-      == CommandResult { stdout: "{letters}\n" }
-  })
+  with_rows(policy_json, items, events, () => expect_letters("2026-08-15", letters))
 }
 
 test "a slip leaves letters standing, and explain as it was" with scenarios {
@@ -742,7 +681,6 @@ test "a slip leaves letters standing, and explain as it was" with scenarios {
     2026-11-10,bo,mailing,,,
     """
   listed = """
-    status,item,owner,held,jurisdiction,dormant,report,note
     handover,P2,bo,80.00,South,2026-06-02,2027-03-01,notice ended 2026-12-02
     handover,P3,bo,20.00,South,2026-06-02,2027-03-01,no letter: small balance
     needs_letter,P1,ann;bo,300.00,South,2026-06-02,2027-03-01,write by 2027-01-30
@@ -754,76 +692,72 @@ test "a slip leaves letters standing, and explain as it was" with scenarios {
     2026-11-09,returned_mail,,no: it didn't come from the owner
     2026-11-10,mailing,,no: the company did it
     """
-  with_joint_rows(items, events, () => {
-    expect run_command("list book --as-of 2026-12-15 --csv")
-      == CommandResult { stdout: "{listed}\n" }
-    expect run_command("explain book P2 --as-of 2026-12-15 --csv")
-      == CommandResult { stdout: "{explained}\n" }
+  with_rows(policy_json, items, events, () => {
+    expect_list("2026-12-15", listed)
+    expect_output("explain book P2 --as-of 2026-12-15 --csv", explained)
   })
 }
 
 test "savings go dormant from a slip, and their owner is owed a letter unless it's waived"
     with scenarios {
+  items = """
+    S1,dee,savings,400.00,2015-07-07,
+    S2,dee,savings,49.99,2015-07-07,
+    """
   events = """
     2015-07-07,dee,address_on_file,,,South
     2023-09-18,dee,returned_mail,,,
     2023-10-02,dee,mailing,,,
     """
   listed = """
-    status,item,owner,held,jurisdiction,dormant,report,note
     handover,S2,dee,49.99,South,2026-09-18,2027-03-01,no letter: small balance
     needs_letter,S1,dee,400.00,South,2026-09-18,2027-03-01,write by 2027-01-30
     """
-  with_rows("S1,dee,savings,400.00,2015-07-07,\nS2,dee,savings,49.99,2015-07-07,", events, () => {
-    expect run_command("list book --as-of 2026-12-15 --csv")
-      == CommandResult { stdout: "{listed}\n" }
-  })
+  with_rows(southern_policy, items, events, () => expect_list("2026-12-15", listed))
 }
 
 const line_break = "a cell has a line break in it, perhaps from a stray quote"
 
 test "ditto marks among the items are refused, and swallow no money" with scenarios {
   items = """
-    item,owner,type,amount,opened,payable,memo
+    {item_headings},memo
     S1,ann,savings,900.00,2015-01-01,,from the old ledger
     S2,bo,savings,500.00,2015-01-01,,"
     S3,cy,savings,70.00,2015-01-01,,"
     """
-  with_book(policy_json, "{items}\n", "date,owner,event,item,amount,jurisdiction\n", () => {
-    expect run_command("totals book --as-of 2026-08-15 --csv")
-      == CommandResult { exit_code: 1, stderr: "unclaimed: items.csv: line 3: {line_break}\n" }
+  with_files(policy_json, "{items}\n", "{event_headings}\n", () => {
+    expect_error("totals book --as-of 2026-08-15 --csv", 1, "items.csv: line 3: {line_break}")
   })
 }
 
 test "ditto marks among the events are refused, and swallow no contact" with scenarios {
-  items = "item,owner,type,amount,opened,payable\nS1,ann,savings,900.00,2015-01-01,\n"
+  items = "{item_headings}\nS1,ann,savings,900.00,2015-01-01,\n"
   events = """
-    date,owner,event,item,amount,jurisdiction,memo
+    {event_headings},memo
     2015-01-01,ann,address_on_file,,,North,by post
     2020-01-01,ann,mailing,,,,by post
     2026-06-01,ann,final_letter,S1,,,"
     2026-06-10,ann,contact,,,,"
     """
-  with_book(policy_json, items, "{events}\n", () => {
-    expect run_command("list book --as-of 2026-08-15 --csv")
-      == CommandResult { exit_code: 1, stderr: "unclaimed: events.csv: line 4: {line_break}\n" }
+  with_files(policy_json, items, "{events}\n", () => {
+    expect_error("list book --as-of 2026-08-15 --csv", 1, "events.csv: line 4: {line_break}")
   })
 }
 
 // Ann shares savings with Bo, who has just made a deposit. The items have these last headings.
 fn with_shared_savings(headings: Str, cells: Str, scene: fn()) {
   items = """
-    item,owner,type,amount,opened,payable,{headings}
+    {item_headings},{headings}
     J1,ann,savings,900.00,2015-01-01,,{cells}
     S1,bo,savings,10.00,2015-01-01,,{",".repeat(headings.count(","))}
     """
   events = """
-    date,owner,event,item,amount,jurisdiction
+    {event_headings}
     2015-01-01,ann,address_on_file,,,North
     2026-06-01,ann,final_letter,J1,,
     2026-08-01,bo,deposit,S1,5.00,
     """
-  with_book(policy_json, "{items}\n", "{events}\n", scene)
+  with_files(policy_json, "{items}\n", "{events}\n", scene)
 }
 
 test "a heading that's nearly joint is refused, even beside the real one" with scenarios {
@@ -833,39 +767,33 @@ test "a heading that's nearly joint is refused, even beside the real one" with s
     ("joint,second_joint_owner", "bo,cy", "second_joint_owner"),
   )
   with_shared_savings(headings, cells, () => {
-    stderr = "unclaimed: items.csv: the heading \"{wrong}\" has to be exactly joint, or not contain that word\n"
-    expect run_command("{each("list book", "explain book J1")} --as-of 2026-08-15 --csv")
-      == CommandResult { exit_code: 1, stderr }
+    message = "items.csv: the heading \"{wrong}\" has to be exactly joint, or not contain that word"
+    expect_error("{each("list book", "explain book J1")} --as-of 2026-08-15 --csv", 1, message)
   })
 }
+
+fn with_crlf(lines: Str) -> Text { "{lines}\n".replace("\n", "\r\n") }
 
 test "spaces around joint, quoted cells and a heading Joint among the events are all read"
     with scenarios {
   items = """
-    item,owner,type,amount,opened,payable, joint ,memo
+    {item_headings}, joint ,memo
     J1,ann,savings,900.00,2015-01-01,,bo,"shared, she says"
     S1,bo,savings,10.00,2015-01-01,,,{`""""`}
     """
   events = """
-    date,owner,event,item,amount,jurisdiction,Joint
+    {event_headings},Joint
     2015-01-01,ann,address_on_file,,,North,yes
     2026-06-01,ann,final_letter,J1,,,yes
     2026-08-01,bo,deposit,S1,5.00,,yes
     """
   listed = """
-    status,item,owner,held,jurisdiction,dormant,report,note
     active,J1,ann;bo,900.00,North,2029-08-01,2030-10-31,write from 2030-05-04
     active,S1,bo,15.00,North,2029-08-01,2030-10-31,write from 2030-05-04
     """
-  with_book(
-    policy_json,
-    "{items}\n".replace("\n", "\r\n"),
-    "{events}\n".replace("\n", "\r\n"),
-    () => {
-      expect run_command("list book --as-of 2026-08-15 --csv")
-        == CommandResult { stdout: "{listed}\n" }
-    },
-  )
+  with_files(policy_json, with_crlf(items), with_crlf(events), () => {
+    expect_list("2026-08-15", listed)
+  })
 }
 
 test "a death starts a joint item's returned-mail clock, and doesn't run it out" with scenarios {
@@ -894,7 +822,6 @@ test "a death starts a joint item's returned-mail clock, and doesn't run it out"
     2026-08-14,ida,death,,,
     """
   listed = """
-    status,item,owner,held,jurisdiction,dormant,report,note
     handover,J2,cy;dee,900.00,South,2019-01-01,2020-03-01,no letter: no working address (overdue)
     handover,J4,gus;hal,900.00,South,2019-01-01,2020-03-01,no letter: no working address (overdue)
     needs_letter,J5,ida;jo,900.00,North,2018-01-01,2018-10-31,write now (no working address) (overdue)
@@ -902,10 +829,7 @@ test "a death starts a joint item's returned-mail clock, and doesn't run it out"
     active,J3,eli;fay,900.00,South,2029-08-14,2030-03-01,no letter: no working address
     active,S1,ann,900.00,South,2028-08-14,2029-03-01,write from 2028-11-01
     """
-  with_joint_rows(items, events, () => {
-    expect run_command("list book --as-of 2026-08-15 --csv")
-      == CommandResult { stdout: "{listed}\n" }
-  })
+  with_rows(policy_json, items, events, () => expect_list("2026-08-15", listed))
 }
 
 test "the wait for an owner who has died ends at their death, or at an earlier return"
@@ -936,15 +860,11 @@ test "the wait for an owner who has died ends at their death, or at an earlier r
     2024-06-01,jo,death,,,
     """
   listed = """
-    status,item,owner,held,jurisdiction,dormant,report,note
     handover,J1,ann;bo,900.00,South,2025-12-31,2026-03-01,no letter: no working address
     waiting,J2,cy;dee,900.00,South,2026-01-01,2027-03-01,no letter: no working address
     active,J3,eli;fay,900.00,South,2027-02-01,2028-03-01,no letter: no working address
     active,J4,gus;hal,900.00,South,,,no clock until mail comes back
     active,J5,ida;jo,900.00,South,2026-06-01,2027-03-01,no letter: no working address
     """
-  with_joint_rows(items, events, () => {
-    expect run_command("list book --as-of 2026-01-15 --csv")
-      == CommandResult { stdout: "{listed}\n" }
-  })
+  with_rows(policy_json, items, events, () => expect_list("2026-01-15", listed))
 }
