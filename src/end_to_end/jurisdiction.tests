@@ -1,6 +1,6 @@
 // Which jurisdiction receives an item.
 import server/scenarios { write_file }
-import ../fixtures { date, policy_json }
+import ../fixtures { policy_json }
 import ../main { events_csv, expect_list, expect_output, expect_totals, with_example, with_rows }
 
 test "deaths decide whose address a joint item follows, and who needs a letter" with scenarios {

@@ -1,6 +1,6 @@
 // Which returns leave an owner with no working address, and which are old mail or slips.
 import server/scenarios
-import ../fixtures { date, policy_json }
+import ../fixtures { policy_json }
 import ../main {
   expect_letters, expect_list, expect_output, expect_totals, southern_policy, with_rows,
 }
