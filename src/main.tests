@@ -36,6 +36,23 @@ pub const southern_policy: Str = `
   }
   `
 
+// One jurisdiction, whose cutoff is a day that most years lack.
+pub const western_policy: Str = `
+  {
+    "home": "West",
+    "property_types": { "wages": "check", "savings": "deposit", "gift_card": "credit" },
+    "jurisdictions": {
+      "West": {
+        "cutoff": "02-29",
+        "report_due": "05-31",
+        "notice": { "days": 45, "window_days": 90, "waived_below": 25 },
+        "dormancy": { "wages": { "months": 12 }, "savings": { "months": 24 } },
+        "exempt": ["gift_card"]
+      }
+    }
+  }
+  `
+
 pub const item_headings = "item,owner,type,amount,opened,payable"
 pub const event_headings = "date,owner,event,item,amount,jurisdiction"
 
@@ -53,7 +70,8 @@ pub fn with_example(scene: fn()) { with_files(policy_json, items_csv, events_csv
 
 // This adds the headings. The items get the column `joint` if their rows have a cell for it.
 pub fn with_rows(policy: Str, items: Str, events: Str, scene: fn()) {
-  joint = if items.lines()[0].count(",") > item_headings.count(",") { ",joint" } else { "" }
+  (first_row, _) = items.cut('\n')
+  joint = if first_row.count(",") > item_headings.count(",") { ",joint" } else { "" }
   with_files(policy, "{item_headings}{joint}\n{items}\n", "{event_headings}\n{events}\n", scene)
 }
 

@@ -1,7 +1,39 @@
 // How the files' headings and lines are read.
 import server/scenarios
 import ../fixtures { policy_json }
-import ../main { event_headings, expect_error, expect_list, item_headings, with_files }
+import ../main {
+  event_headings, expect_error, expect_list, expect_output, item_headings, with_files,
+}
+
+fn with_crlf(lines: Str) -> Text { "{lines}\n".replace("\n", "\r\n") }
+
+test "columns may come in any order, among blank headings, blank rows and spaces" with scenarios {
+  items = """
+    \u{feff}joint\t, payable,opened,amount,type,owner,item,,
+
+     bo ; Cy ,,2025-03-14,812.4,payroll, ann ,P1,,
+    ,,,,,,,,
+    """
+  events = """
+    owner,date,jurisdiction,amount,item,event
+    ann,2020-01-01,North,,,address_on_file
+    bo,2026-06-01,,,P1,final_letter
+    """
+  letters = """
+    owner  item    held  jurisdiction  write_by    note
+    Cy     P1    812.40  North         2026-09-01  no working address
+    ann    P1    812.40  North         2026-09-01
+    """
+  with_files(policy_json, with_crlf(items), events, () => {
+    expect_output("letters book --as-of 2026-08-15", letters)
+  })
+}
+
+test "a missing column is refused, even in a file with no rows" with scenarios {
+  with_files(policy_json, "item,owner,type,amount,opened,joint\n", "{event_headings}\n", () => {
+    expect_error("list book --as-of 2026-08-15", 1, "items.csv: there's no column named payable")
+  })
+}
 
 // Ann shares savings with Bo, who has just made a deposit. The items have these last headings.
 fn with_shared_savings(headings: Str, cells: Str, scene: fn()) {
@@ -30,8 +62,6 @@ test "a heading that's nearly joint is refused, even beside the real one" with s
     expect_error("{each("list book", "explain book J1")} --as-of 2026-08-15 --csv", 1, message)
   })
 }
-
-fn with_crlf(lines: Str) -> Text { "{lines}\n".replace("\n", "\r\n") }
 
 test "spaces around joint, quoted cells and a heading Joint among the events are all read"
     with scenarios {

@@ -1,7 +1,7 @@
 // What each command prints.
 import server/scenarios { run_command }
 import ../fixtures { policy_json }
-import ../main { expect_error, expect_list, expect_output, with_example, with_rows }
+import ../main { expect_error, expect_list, expect_output, western_policy, with_example, with_rows }
 
 test "list shows what's to be done, most urgent first" with scenarios {
   expected = """
@@ -17,6 +17,58 @@ test "list shows what's to be done, most urgent first" with scenarios {
     closed,PAY-3,eli,0.00,,,,
     """
   with_example(() => expect_list("2026-08-15", expected))
+}
+
+test "list has a table of every status, under a cutoff of 02-29" with scenarios {
+  items = """
+    W5,cy,wages,60.00,2026-09-01,
+    G1,cy,gift_card,40.00,2019-12-24,
+    S1,cy,savings,5000.00,2020-01-10,2026-01-31
+    W4,bo,wages,1200.00,2026-03-01,
+    W1,ann,wages,300.00,2026-02-28,
+    W3,bo,wages,25.00,2026-02-28,
+    W2,ann,wages,24.99,2024-02-29,
+    """
+  events = """
+    2020-01-01,ann,address_on_file,,,West
+    2020-01-01,bo,address_on_file,,,foreign
+    2027-03-02,ann,final_letter,W1,,
+    2027-03-01,bo,final_letter,W3,,
+    2026-09-03,cy,withdrawal,W5,60.00,
+    """
+  listed = """
+    status        item  owner     held  jurisdiction  dormant     report      note
+    handover      W2    ann      24.99  West          2025-02-28  2025-05-31  no letter: small balance (overdue)
+    needs_letter  W3    bo       25.00  West          2027-02-28  2027-05-31  write by 2027-04-16
+    in_notice     W1    ann     300.00  West          2027-02-28  2027-05-31  notice ends 2027-04-16
+    waiting       W4    bo     1200.00  West          2027-03-01  2028-05-31  write from 2028-03-02
+    active        S1    cy     5000.00  West          2028-01-31  2028-05-31  write from 2028-03-02
+    exempt        G1    cy       40.00  West
+    closed        W5    cy        0.00
+    """
+  with_rows(western_policy, items, events, () => {
+    expect_output("list book --as-of 2027-04-15", listed)
+  })
+}
+
+test "list --csv leaves joint owners unquoted, unless their row needs quotes" with scenarios {
+  items = """
+    007,ann,savings,10.00,2026-01-05,,bo
+    S2,ann;bo,savings,10.00,2026-01-05,,
+    S3,ann,savings,10.00,2026-01-05,,"Lee, Bo"
+    S4,ann,savings,10.00,2026-01-05,,=bo
+    =S5,ann,savings,10.00,2026-01-05,,bo
+    S6,cy,savings,10.00,2026-01-05,,
+    """
+  listed = """
+    active,007,ann;bo,10.00,North,2029-01-05,2029-10-31,write from 2029-05-04
+    "active","S2","ann;bo","10.00","North","2029-01-05","2029-10-31","write from 2029-05-04"
+    "active","S3","ann;Lee, Bo","10.00","North","2029-01-05","2029-10-31","write from 2029-05-04"
+    "active","S4","ann;'=bo","10.00","North","2029-01-05","2029-10-31","write from 2029-05-04"
+    "active","'=S5","ann;bo","10.00","North","2029-01-05","2029-10-31","write from 2029-05-04"
+    active,S6,cy,10.00,North,2029-01-05,2029-10-31,write from 2029-05-04
+    """
+  with_rows(policy_json, items, "", () => expect_list("2026-08-15", listed))
 }
 
 test "list says what has missed its report, and who can't be written to" with scenarios {
