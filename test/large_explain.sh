@@ -3,15 +3,7 @@
 # takes about a second, and would take hours if each call read the whole book.
 set -eu
 
-library=$(cd "$(dirname "$0")/.." && pwd)
-caller=$(mktemp -d)
-trap 'rm -rf "$caller"' EXIT
-cd "$caller"
-
-stet new . tool empty
-stet add "$library" acme/unclaimed
-cp "$library/example/policy.json" src/
-rm -f src/main.tests
+. "$(dirname "$0")/new_caller.sh"
 
 cat > src/main.stet <<'END'
 import acme/unclaimed { Book, Event, Finding, Item, Policy, explain, review }

@@ -2,15 +2,7 @@
 # Adds the library to another program, as its users would, and calls it from there.
 set -eu
 
-library=$(cd "$(dirname "$0")/.." && pwd)
-caller=$(mktemp -d)
-trap 'rm -rf "$caller"' EXIT
-cd "$caller"
-
-stet new . tool empty
-stet add "$library" acme/unclaimed
-cp "$library/example/policy.json" src/
-rm -f src/main.tests
+. "$(dirname "$0")/new_caller.sh"
 
 cat > src/main.stet <<'END'
 import acme/unclaimed { Book, Event, Item, Policy, explain, letters_of, review, totals_of }
