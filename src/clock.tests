@@ -23,8 +23,9 @@ fn dormant_on(item: Item, rule: Dormancy, events: [Event], unaddressed: [Str] = 
     Owner.of(book, history)
   })
 
-  holders = List.filled_by(names.size, at => owners[at].as_holder(names[at], item, :deposit, today))
-  clock = clock_of(item, holders, rule) else return "never"
+  item_owners =
+    List.filled_by(names.size, at => owners[at].as_item_owner(names[at], item, :deposit, today))
+  clock = clock_of(item, item_owners, rule) else return "never"
   "{clock.dormant_on}"
 }
 

@@ -3,7 +3,7 @@
 import time { Date, days_between }
 import ./book { Book }
 import ./chronology { in_order, is_in_order }
-import ./holders { Holder }
+import ./item_owners { ItemOwner }
 import ./policy { Kind }
 import ./records { Action, Address, Event, Item }
 
@@ -30,14 +30,14 @@ pub spec fn is_owner(name: Text, item_id: Str, book: Book) -> Bool {
 }
 
 // Each of the item's owners, in the order named, as their own history alone shows them.
-pub spec fn holders_of(item: Item, book: Book, today: Date) -> [Holder] {
-  owners_of(item).map(name => holder_of(name, item, book, today))
+pub spec fn item_owners_of(item: Item, book: Book, today: Date) -> [ItemOwner] {
+  owners_of(item).map(name => item_owner_of(name, item, book, today))
 }
 
-pub spec fn holder_of(name: Text, item: Item, book: Book, today: Date) -> Holder {
+pub spec fn item_owner_of(name: Text, item: Item, book: Book, today: Date) -> ItemOwner {
   opaque
   history = history_of(name, book, today)
-  Holder {
+  ItemOwner {
     name,
     address: last_known_address(history),
     is_reachable: not is_unreachable(history, today),
@@ -48,79 +48,79 @@ pub spec fn holder_of(name: Text, item: Item, book: Book, today: Date) -> Holder
   }
 }
 
-pub spec fn survivors_among(holders: [Holder]) -> [Holder] {
-  holders.filter(holder => is_survivor(holder, holders))
+pub spec fn survivors_among(owners: [ItemOwner]) -> [ItemOwner] {
+  owners.filter(owner => is_survivor(owner, owners))
 }
 
 // This owner lives, or nobody outlived them.
-pub spec fn is_survivor(holder: Holder, holders: [Holder]) -> Bool {
-  died_on = holder.died_on else return true
-  every other in holders { other.died_on is some(death) and death <= died_on }
+pub spec fn is_survivor(owner: ItemOwner, owners: [ItemOwner]) -> Bool {
+  died_on = owner.died_on else return true
+  every other in owners { other.died_on is some(death) and death <= died_on }
 }
 
-pub spec fn last_death_among(holders: [Holder]) -> Date? {
-  survivors_among(holders).first()?.died_on
+pub spec fn last_death_among(owners: [ItemOwner]) -> Date? {
+  survivors_among(owners).first()?.died_on
 }
 
-pub spec fn last_interest_among(holders: [Holder]) -> Date? {
-  claim every holder in holders {
-    if holder.last_interest is some(shown_on) { result is some(latest) and shown_on <= latest }
+pub spec fn last_interest_among(owners: [ItemOwner]) -> Date? {
+  claim every owner in owners {
+    if owner.last_interest is some(shown_on) { result is some(latest) and shown_on <= latest }
   }
 
-  claim result is none or any holder in holders { holder.last_interest == result }
+  claim result is none or any owner in owners { owner.last_interest == result }
 
-  last = try holders.last()
-  earlier = last_interest_among(holders[..holders.size - 1])
+  last = try owners.last()
+  earlier = last_interest_among(owners[..owners.size - 1])
   shown_on = last.last_interest else return earlier
   max(shown_on, earlier else shown_on)
 }
 
-pub spec fn rightful_jurisdiction(holders: [Holder], home: Text) -> Text {
-  followed = survivors_among(holders).first_where(holder => holder.address is not none)
-    else holders.first_where(holder => holder.address is not none)
+pub spec fn rightful_jurisdiction(owners: [ItemOwner], home: Text) -> Text {
+  followed = survivors_among(owners).first_where(owner => owner.address is not none)
+    else owners.first_where(owner => owner.address is not none)
   if followed?.address is some(:within(name)) { name } else { home }
 }
 
 // The same owners, but for all having a working address.
-pub spec fn all_reachable(holders: [Holder]) -> [Holder] {
-  holders.map(holder => Holder { ..holder, is_reachable: true })
+pub spec fn all_reachable(owners: [ItemOwner]) -> [ItemOwner] {
+  owners.map(owner => ItemOwner { ..owner, is_reachable: true })
 }
 
-pub proof fn rules_ignore_reachability(holders: [Holder], home: Text) {
-  spec others = all_reachable(holders)
-  claim survivors_among(others) == all_reachable(survivors_among(holders))
-  claim last_death_among(others) == last_death_among(holders)
-  claim last_interest_among(others) == last_interest_among(holders)
-  claim rightful_jurisdiction(others, home) == rightful_jurisdiction(holders, home)
+pub proof fn rules_ignore_reachability(owners: [ItemOwner], home: Text) {
+  spec others = all_reachable(owners)
+  claim survivors_among(others) == all_reachable(survivors_among(owners))
+  claim last_death_among(others) == last_death_among(owners)
+  claim last_interest_among(others) == last_interest_among(owners)
+  claim rightful_jurisdiction(others, home) == rightful_jurisdiction(owners, home)
 
   filter_ignores_reachability(
-    holders,
-    holder => is_survivor(holder, others),
-    holder => is_survivor(holder, holders),
+    owners,
+    owner => is_survivor(owner, others),
+    owner => is_survivor(owner, owners),
   )
-  first_address_ignores_reachability(holders)
-  first_address_ignores_reachability(survivors_among(holders))
+  first_address_ignores_reachability(owners)
+  first_address_ignores_reachability(survivors_among(owners))
 }
 
 pub proof fn filter_ignores_reachability(
-  holders: [Holder],
-  keep: fn(Holder) -> Bool,
-  kept: fn(Holder) -> Bool,
+  owners: [ItemOwner],
+  keep: fn(ItemOwner) -> Bool,
+  kept: fn(ItemOwner) -> Bool,
 ) {
-  require every holder in holders {
-    keep(Holder { ..holder, is_reachable: true }) == kept(holder)
+  require every owner in owners {
+    keep(ItemOwner { ..owner, is_reachable: true }) == kept(owner)
   }
 
-  claim all_reachable(holders).filter(keep) == all_reachable(holders.filter(kept))
+  claim all_reachable(owners).filter(keep) == all_reachable(owners.filter(kept))
 
-  if holders.size > 0 {
-    filter_ignores_reachability(holders[..holders.size - 1], keep, kept)
+  if owners.size > 0 {
+    filter_ignores_reachability(owners[..owners.size - 1], keep, kept)
   }
 }
 
-proof fn first_address_ignores_reachability(holders: [Holder]) {
-  claim all_reachable(holders).first_where(holder => holder.address is not none)?.address
-    == holders.first_where(holder => holder.address is not none)?.address
+proof fn first_address_ignores_reachability(owners: [ItemOwner]) {
+  claim all_reachable(owners).first_where(owner => owner.address is not none)?.address
+    == owners.first_where(owner => owner.address is not none)?.address
 }
 
 pub spec fn gives_address(action: Action) -> Bool {

@@ -5,10 +5,10 @@ import ./calendar { later }
 import ./chronology { is_in_order }
 import ./history {
   casts_doubt_on_death, death_date, is_unreachable, kind_in, last_activity_after, last_address,
-  last_interest_given, last_interest_in, shows_interest, return_dates, holder_of, history_of,
+  last_interest_given, last_interest_in, shows_interest, return_dates, item_owner_of, history_of,
   last_known_address, first_mailing_after, is_slip,
 }
-import ./holders { Holder }
+import ./item_owners { ItemOwner }
 import ./interest { Interest, is_company_action, judge }
 import ./records { Address, Event, Item }
 import ./policy { Kind }
@@ -119,8 +119,8 @@ fn Owner.record(edit self, book: Book, event: Event) {
   if event.action is :death and @died_on is none { @died_on = event.date }
 }
 
-pub fn Owner.as_holder(self, name: Str, item: Item, kind: Kind, today: Date) -> Holder {
-  Holder {
+pub fn Owner.as_item_owner(self, name: Str, item: Item, kind: Kind, today: Date) -> ItemOwner {
+  ItemOwner {
     name,
     address: @residence?.address,
     is_reachable: @is_reachable(today),
@@ -188,7 +188,7 @@ pub spec fn Owner.has_activity_of(self, history: [Event], book: Book) -> Bool {
   }
 }
 
-pub proof fn holder_is_read_rightly(
+pub proof fn item_owner_is_read_rightly(
   owner: Owner,
   name: Text,
   item: Item,
@@ -200,7 +200,7 @@ pub proof fn holder_is_read_rightly(
 
   require owner.sums_up(history, book), kind_in(book, item.id) == kind
 
-  claim owner.as_holder(name, item, kind, today) == holder_of(name, item, book, today)
+  claim owner.as_item_owner(name, item, kind, today) == item_owner_of(name, item, book, today)
 
   address_is_read_rightly(owner, history, today)
   activity_is_read_rightly(owner, history, item, kind, book)

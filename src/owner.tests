@@ -1,5 +1,5 @@
 import ./fixtures { anns, book_of, date, on }
-import ./holders { jurisdiction_of }
+import ./item_owners { jurisdiction_of }
 import ./records { Action }
 
 const today = date("2022-01-01")
@@ -54,7 +54,7 @@ test "after the day of a death, only the estate can show interest" {
 
 fn jurisdiction_after(events: [Event]) -> Text {
   ann = ann_after(events)
-  jurisdiction_of([ann.as_holder("ann", anns("S1", "savings"), :deposit, today)], "Home")
+  jurisdiction_of([ann.as_item_owner("ann", anns("S1", "savings"), :deposit, today)], "Home")
 }
 
 test "money goes to the last known address, and failing that to the company's home" {

@@ -4,9 +4,9 @@ part of review
 // Money goes to the jurisdiction of the last known address that its own owners give it.
 spec fn follows_address(entry: Entry, book: Book, today: Date) -> Bool {
   opaque
-  holders = holders_of(entry.item, book, today)
-  entry.jurisdiction == rightful_jurisdiction(holders, book.policy.home)
-    and entry.is_reachable == every survivor in survivors_among(holders) { survivor.is_reachable }
+  owners = item_owners_of(entry.item, book, today)
+  entry.jurisdiction == rightful_jurisdiction(owners, book.policy.home)
+    and entry.is_reachable == every survivor in survivors_among(owners) { survivor.is_reachable }
 }
 
 // Nobody goes without a letter as unreachable unless each address that they ever had was followed
@@ -61,14 +61,14 @@ spec fn has_right_dates(entry: Entry, book: Book, today: Date) -> Bool {
   law = book.policy.jurisdictions.get(entry.jurisdiction) else return false
   if entry.balance.held == 0 { return entry.timeline is none }
   entry.timeline?.clock
-      == rightful_clock(entry.item, book.policy, holders_of(entry.item, book, today))
+      == rightful_clock(entry.item, book.policy, item_owners_of(entry.item, book, today))
     and (entry.timeline is not some(timeline)
       or law.is_first_report_for(timeline.clock.dormant_on, timeline.report_due))
 }
 
-pub spec fn rightful_clock(item: Item, policy: Policy, holders: [Holder]) -> DormancyClock? {
-  law = try policy.jurisdictions.get(rightful_jurisdiction(holders, policy.home))
-  earliest_clock(item, try law.dormancy.get(item.property_type), holders)
+pub spec fn rightful_clock(item: Item, policy: Policy, owners: [ItemOwner]) -> DormancyClock? {
+  law = try policy.jurisdictions.get(rightful_jurisdiction(owners, policy.home))
+  earliest_clock(item, try law.dormancy.get(item.property_type), owners)
 }
 
 // Money that a jurisdiction could take is on its way to a report, unless a survivor has an address
@@ -82,7 +82,7 @@ spec fn is_not_stranded(entry: Entry, book: Book, today: Date) -> Bool {
 
 spec fn has_addressed_survivor(item: Item, book: Book, today: Date) -> Bool {
   opaque
-  any survivor in survivors_among(holders_of(item, book, today)) {
+  any survivor in survivors_among(item_owners_of(item, book, today)) {
     any event in history_of(survivor.name, book, today) { gives_address(event.action) }
   }
 }
@@ -113,7 +113,7 @@ spec fn has_had_notice(entry: Entry, book: Book, today: Date) -> Bool {
   law = book.policy.jurisdictions.get(entry.jurisdiction) else return false
   timeline = entry.timeline else return false
   entry.balance.held < law.notice.waived_below
-    or every survivor in survivors_among(holders_of(entry.item, book, today)) {
+    or every survivor in survivors_among(item_owners_of(entry.item, book, today)) {
       (law.notice.waived_if_unreachable
           and is_unreachable(history_of(survivor.name, book, today), today))
         or has_had_letter(survivor.name, entry.item, law.notice, timeline.report_due, book, today)
@@ -164,7 +164,7 @@ spec fn has_right_notice(entry: Entry, book: Book, today: Date) -> Bool {
   opaque
   law = book.policy.jurisdictions.get(entry.jurisdiction) else return false
   timeline = entry.timeline else return entry.notices.size == 0
-  survivors = survivors_among(holders_of(entry.item, book, today))
+  survivors = survivors_among(item_owners_of(entry.item, book, today))
   timeline.notice.is_longest_of(entry.notices)
     and entry.notices.size == survivors.size
     and every i, own in entry.notices {

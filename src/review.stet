@@ -13,16 +13,16 @@ import ./clock {
 import ./history {
   casts_doubt_on_death, death_date, history_of, is_open_letter, is_unanswered, is_unreachable,
   kind_in, gives_address, last_address, last_interest_given, last_interest_in, standing_letters,
-  letters_that_count, return_dates, rightful_jurisdiction, shows_interest, holders_of, holder_of,
-  owners_of, past_of, survivors_among, last_interest_among, last_death_among, all_reachable,
-  rules_ignore_reachability,
+  letters_that_count, return_dates, rightful_jurisdiction, shows_interest, item_owners_of,
+  item_owner_of, owners_of, past_of, survivors_among, last_interest_among, last_death_among,
+  all_reachable, rules_ignore_reachability,
 }
-import ./holders { Holder, jurisdiction_of, last_interest_of, survivors_of }
+import ./item_owners { ItemOwner, jurisdiction_of, last_interest_of, survivors_of }
 import ./interest { is_company_action }
 import ./letters { Letters }
 import ./money { Amount, Money }
 import ./notice { NoticeFacts, OwnerNotice, longest_of, notice_of }
-import ./owner { Owner, holder_is_read_rightly, owners_by_name }
+import ./owner { Owner, item_owner_is_read_rightly, owners_by_name }
 import ./policy { Dormancy, NoticeRule, Policy }
 import ./records { Event, Item }
 import ./status { Status, Timeline }
@@ -121,18 +121,18 @@ pub fn review(book: Book, today: Date) -> List<Entry> {
 
   book.items.values().into_filtered(item => item.opened_on <= today).map(item => {
     kind = book.policy.property_types[item.property_type]
-    holders = item.owners()
-      .map(name => (owners.get(name) else unheard_of).as_holder(name, item, kind, today))
+    item_owners = item.owners()
+      .map(name => (owners.get(name) else unheard_of).as_item_owner(name, item, kind, today))
     prove every name in owners_of(item) {
-      (owners.get(name) else unheard_of).as_holder(name, item, kind, today)
-        == holder_of(name, item, book, today)
+      (owners.get(name) else unheard_of).as_item_owner(name, item, kind, today)
+        == item_owner_of(name, item, book, today)
     } by {
       prove (owners.get(name) else unheard_of).sums_up(history_of(name, book, today), book)
-      holder_is_read_rightly(owners.get(name) else unheard_of, name, item, kind, book, today)
+      item_owner_is_read_rightly(owners.get(name) else unheard_of, name, item, kind, book, today)
     }
 
     postings = by_item.get(item.id) else []
-    review_item(book, item, holders, letters, postings, today) catch e {
+    review_item(book, item, item_owners, letters, postings, today) catch e {
       reason: Reason = match e {
         Overdrawn(overdrawn) => :overdrawn(overdrawn)
         MissingPeriod(missing) => :missing_period(missing)
@@ -186,14 +186,14 @@ spec fn postings_to(item_id: Str, events: [Event]) -> [Event] {
 fn review_item(
   book: Book,
   item: Item,
-  holders: [Holder],
+  owners: [ItemOwner],
   letters: Letters,
   postings: [Event],
   today: Date,
 ) -> Entry {
   proved require postings == postings_to(item.id, past_of(book, today))
   proved require book.items.get(item.id) == item
-  proved require holders == holders_of(item, book, today)
+  proved require owners == item_owners_of(item, book, today)
   proved require letters.sums_up(past_of(book, today), book)
   claim if succeeds {
     result.item == item and is_accounted_for(result, book, today)
@@ -211,12 +211,12 @@ fn review_item(
   claim if succeeds and result.status is :handover { has_had_notice(result, book, today) }
   claim if succeeds and result.status is :handover { has_lain_dormant(result, book, today) }
 
-  survivors = survivors_of(holders)
-  proof holders_are_the_owners(item, book, today)
+  survivors = survivors_of(owners)
+  proof item_owners_match_histories(item, book, today)
   var entry = Entry {
     item,
     balance: balance_of(item, postings),
-    jurisdiction: jurisdiction_of(holders, book.policy.home),
+    jurisdiction: jurisdiction_of(owners, book.policy.home),
     is_reachable: survivors.all(survivor => survivor.is_reachable),
     status: :active,
   }
@@ -226,18 +226,18 @@ fn review_item(
   if entry.balance.held == 0 { return Entry { ..entry, status: :closed } }
   if law.exempt.has(item.property_type) { return Entry { ..entry, status: :exempt } }
 
-  entry.has_activity_after_death = holders.any(holder => holder.has_activity_after_death)
+  entry.has_activity_after_death = owners.any(owner => owner.has_activity_after_death)
 
   dormancy = law.dormancy.get(item.property_type)
     else fail MissingPeriod { jurisdiction: entry.jurisdiction, property_type: item.property_type }
-  prove every holder in holders { holder.mail_returned_on.is_sorted() }
+  prove every owner in owners { owner.mail_returned_on.is_sorted() }
   proof mail_is_awaited(item, book, today)
-  clock = clock_of(item, holders, dormancy) else return entry
-  prove if clock.dormant_on <= today { follows_silence(today, item, holders, dormancy) }
+  clock = clock_of(item, owners, dormancy) else return entry
+  prove if clock.dormant_on <= today { follows_silence(today, item, owners, dormancy) }
   proof silence_is_real(item, dormancy, book, today)
 
   report_due = law.first_report_for(clock.dormant_on)
-  last_interest = last_interest_of(holders)
+  last_interest = last_interest_of(owners)
   var notices = List<OwnerNotice>()
   notices.reserve(survivors.size)
   for done, survivor in survivors {
@@ -254,7 +254,7 @@ fn review_item(
       is_reachable: survivor.is_reachable,
     }
 
-    prove holders.has(survivor)
+    prove owners.has(survivor)
     proof timely_letters_count(facts, survivor.name, item, book, today, law.notice.window_days)
     notice = notice_of(facts, law.notice)
     own = OwnerNotice { owner: survivor.name, is_reachable: survivor.is_reachable, notice }

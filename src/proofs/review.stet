@@ -27,61 +27,60 @@ proof fn postings_have_the_sum(item_id: Text, events: [Event], amount: fn(Event)
     == postings_to(item_id, events).sum(amount)
 }
 
-proof fn holders_are_the_owners(item: Item, book: Book, today: Date) {
-  spec holders = holders_of(item, book, today)
-  claim every holder in holders {
-    history = history_of(holder.name, book, today)
-    owners_of(item).has(holder.name)
-      and holder.is_reachable == not is_unreachable(history, today)
-      and holder.mail_returned_on.is_sorted()
-      and (holder.address is none or any event in history { gives_address(event.action) })
+proof fn item_owners_match_histories(item: Item, book: Book, today: Date) {
+  spec owners = item_owners_of(item, book, today)
+  claim every owner in owners {
+    history = history_of(owner.name, book, today)
+    owners_of(item).has(owner.name)
+      and owner.is_reachable == not is_unreachable(history, today)
+      and owner.mail_returned_on.is_sorted()
+      and (owner.address is none or any event in history { gives_address(event.action) })
   }
 
-  claim (any holder in holders { holder.has_activity_after_death })
-    == any owner in owners_of(item) {
-      casts_doubt_on_death(item, book, history_of(owner, book, today))
-    }
+  claim (any owner in owners { owner.has_activity_after_death }) == any name in owners_of(item) {
+    casts_doubt_on_death(item, book, history_of(name, book, today))
+  }
 
-  prove every i, owner in owners_of(item) {
-    history = history_of(owner, book, today)
-    holders[i].name == owner
-      and holders[i].has_activity_after_death == casts_doubt_on_death(item, book, history)
+  prove every i, name in owners_of(item) {
+    history = history_of(name, book, today)
+    owners[i].name == name
+      and owners[i].has_activity_after_death == casts_doubt_on_death(item, book, history)
   }
 }
 
 proof fn mail_is_awaited(item: Item, book: Book, today: Date) {
-  spec holders = holders_of(item, book, today)
-  claim if addressed_survivors(holders).size > 0 { has_addressed_survivor(item, book, today) }
+  spec owners = item_owners_of(item, book, today)
+  claim if addressed_survivors(owners).size > 0 { has_addressed_survivor(item, book, today) }
 
-  holders_are_the_owners(item, book, today)
-  if addressed_survivors(holders).first() is some(survivor) {
-    prove survivors_among(holders).has(survivor) and holders.has(survivor)
+  item_owners_match_histories(item, book, today)
+  if addressed_survivors(owners).first() is some(survivor) {
+    prove survivors_among(owners).has(survivor) and owners.has(survivor)
   }
 }
 
 proof fn clock_waits_for_every_address(entry: Entry, rule: Dormancy, book: Book, today: Date) {
-  spec holders = holders_of(entry.item, book, today)
+  spec owners = item_owners_of(entry.item, book, today)
 
   require book.policy.jurisdictions.get(entry.jurisdiction) is some(law)
     and law.dormancy.get(entry.item.property_type) == rule
-  require entry.timeline?.clock == earliest_clock(entry.item, rule, holders)
+  require entry.timeline?.clock == earliest_clock(entry.item, rule, owners)
 
   claim waits_for_every_address(entry, book, today)
 
   if rule.trigger is :returned_mail and entry.timeline is some(timeline) {
-    prove every i, owner in owners_of(entry.item) {
-      is_past_mail_by(timeline.clock.started_on, entry.item, history_of(owner, book, today))
+    prove every i, name in owners_of(entry.item) {
+      is_past_mail_by(timeline.clock.started_on, entry.item, history_of(name, book, today))
     } by {
-      if holders[i].address is not none { clock_outwaits(holders[i], entry.item, rule, holders) }
-      wait_is_in_history(owner, timeline.clock.started_on, entry.item, book, today)
+      if owners[i].address is not none { clock_outwaits(owners[i], entry.item, rule, owners) }
+      wait_is_in_history(name, timeline.clock.started_on, entry.item, book, today)
     }
   }
 }
 
-proof fn wait_is_in_history(owner: Text, day: Date, item: Item, book: Book, today: Date) {
-  spec holder = holder_of(owner, item, book, today)
-  claim if holder.address is none or is_waited_out(holder, item, day) {
-    is_past_mail_by(day, item, history_of(owner, book, today))
+proof fn wait_is_in_history(name: Text, day: Date, item: Item, book: Book, today: Date) {
+  spec owner = item_owner_of(name, item, book, today)
+  claim if owner.address is none or is_waited_out(owner, item, day) {
+    is_past_mail_by(day, item, history_of(name, book, today))
   }
 }
 
@@ -92,7 +91,7 @@ proof fn listing_follows_notice(entry: Entry, book: Book, today: Date) {
   if entry.status is :handover
       and entry.timeline is some(timeline)
       and book.policy.jurisdictions.get(entry.jurisdiction) is some(law) {
-    prove every i, survivor in survivors_among(holders_of(entry.item, book, today)) {
+    prove every i, survivor in survivors_among(item_owners_of(entry.item, book, today)) {
       entry.balance.held < law.notice.waived_below
         or (law.notice.waived_if_unreachable
           and is_unreachable(history_of(survivor.name, book, today), today))
@@ -175,29 +174,29 @@ proof fn mailings_decide_slips(history: [Event], today: Date) {
   if is_unreachable(history, today) { latest_address_is_lost_last(history, today) }
 }
 
-proof fn letter_is_in_history(sent_on: Date, owner: Text, item: Item, book: Book, today: Date) {
+proof fn letter_is_in_history(sent_on: Date, name: Text, item: Item, book: Book, today: Date) {
   spec past = past_of(book, today)
 
-  require standing_letters(owner, item.id, past).has(sent_on)
+  require standing_letters(name, item.id, past).has(sent_on)
   require is_unanswered(sent_on, item, book, today)
 
   claim any at in 0..past.size {
-    is_open_letter(at, owner, item, book, today) and past[at].date == sent_on
+    is_open_letter(at, name, item, book, today) and past[at].date == sent_on
   }
 }
 
 proof fn timely_letters_count(
   facts: NoticeFacts,
-  owner: Text,
+  name: Text,
   item: Item,
   book: Book,
   today: Date,
   window_days: Int,
 ) {
-  require facts.letters == standing_letters(owner, item.id, past_of(book, today))
-  require facts.last_interest == last_interest_among(holders_of(item, book, today))
+  require facts.letters == standing_letters(name, item.id, past_of(book, today))
+  require facts.last_interest == last_interest_among(item_owners_of(item, book, today))
   claim facts.timely_letters(window_days)
-    == letters_that_count(owner, item, book, today, facts.report_due, window_days)
+    == letters_that_count(name, item, book, today, facts.report_due, window_days)
 
   prove every sent_on: Date {
     is_unanswered(sent_on, item, book, today)
@@ -208,26 +207,25 @@ proof fn timely_letters_count(
 }
 
 proof fn last_interest_answers(sent_on: Date, item: Item, book: Book, today: Date) {
-  spec holders = holders_of(item, book, today)
+  spec owners = item_owners_of(item, book, today)
   claim is_unanswered(sent_on, item, book, today)
-    == (last_interest_among(holders) is not some(shown_on) or shown_on < sent_on)
+    == (last_interest_among(owners) is not some(shown_on) or shown_on < sent_on)
 
-  prove every i, owner in owners_of(item) {
-    history = history_of(owner, book, today)
-    (holders[i].last_interest is not some(shown_on) or shown_on < sent_on)
+  prove every i, name in owners_of(item) {
+    history = history_of(name, book, today)
+    (owners[i].last_interest is not some(shown_on) or shown_on < sent_on)
       == every event in history {
         if shows_interest(event, item.id, book, death_date(history)) { event.date < sent_on }
       }
   } by {
-    prove holders[i].last_interest
-      == last_interest_in(item.id, book, history_of(owner, book, today))
+    prove owners[i].last_interest == last_interest_in(item.id, book, history_of(name, book, today))
   }
 }
 
-proof fn no_interest_is_missed(owner: Text, item: Item, book: Book, today: Date) {
-  spec history = history_of(owner, book, today)
+proof fn no_interest_is_missed(name: Text, item: Item, book: Book, today: Date) {
+  spec history = history_of(name, book, today)
   claim every event in book.events {
-    if event.owner == owner
+    if event.owner == name
         and event.date <= today
         and shows_interest(event, item.id, book, death_date(history)) {
       last_interest_in(item.id, book, history) is some(shown_on) and event.date <= shown_on
@@ -239,7 +237,7 @@ proof fn no_interest_is_missed(owner: Text, item: Item, book: Book, today: Date)
   }
 
   prove every event in book.events {
-    if event.owner == owner and event.date <= today { history.has(event) }
+    if event.owner == name and event.date <= today { history.has(event) }
   }
 
   prove every event in history {
@@ -250,39 +248,38 @@ proof fn no_interest_is_missed(owner: Text, item: Item, book: Book, today: Date)
 }
 
 proof fn silence_is_real(item: Item, rule: Dormancy, book: Book, today: Date) {
-  claim if follows_silence(today, item, holders_of(item, book, today), rule) {
+  claim if follows_silence(today, item, item_owners_of(item, book, today), rule) {
     is_dormant_under(rule, item, book, today)
   }
 
-  holders = holders_of(item, book, today)
-  quiet_since = later(item.payable_on, last_interest_among(holders))
+  owners = item_owners_of(item, book, today)
+  quiet_since = later(item.payable_on, last_interest_among(owners))
   if are_months_apart(quiet_since, today, rule.months) {
     all_have_been_silent(rule.months, item, book, today)
-  } else if follows_silence(today, item, holders, rule)
+  } else if follows_silence(today, item, owners, rule)
       and rule.months_after_death is some(months)
-      and last_death_among(holders) is not none {
+      and last_death_among(owners) is not none {
     // The period after a death needs the same silence, and has passed since each owner died.
     all_have_been_silent(months, item, book, today)
-    prove every i, owner in owners_of(item) {
-      death_date(history_of(owner, book, today)) is some(death)
+    prove every i, name in owners_of(item) {
+      death_date(history_of(name, book, today)) is some(death)
         and are_months_apart(death, today, months)
     }
   }
 }
 
 proof fn all_have_been_silent(months: Int, item: Item, book: Book, today: Date) {
-  spec holders = holders_of(item, book, today)
+  spec owners = item_owners_of(item, book, today)
 
-  require are_months_apart(later(item.payable_on, last_interest_among(holders)), today, months)
+  require are_months_apart(later(item.payable_on, last_interest_among(owners)), today, months)
 
-  claim every owner in owners_of(item) { has_been_silent_for(months, owner, item, book, today) }
+  claim every name in owners_of(item) { has_been_silent_for(months, name, item, book, today) }
 
-  prove every i, owner in owners_of(item) {
-    has_been_silent_for(months, owner, item, book, today)
+  prove every i, name in owners_of(item) {
+    has_been_silent_for(months, name, item, book, today)
   } by {
-    prove holders[i].last_interest
-      == last_interest_in(item.id, book, history_of(owner, book, today))
-    no_interest_is_missed(owner, item, book, today)
+    prove owners[i].last_interest == last_interest_in(item.id, book, history_of(name, book, today))
+    no_interest_is_missed(name, item, book, today)
   }
 }
 
@@ -298,53 +295,47 @@ proof fn dates_agree(entry: Entry, book: Book, other: Entry, other_book: Book, t
   }
 
   item = entry.item
-  prove every owner in owners_of(item) {
-    Holder { ..holder_of(owner, item, book, today), is_reachable: true }
-      == Holder { ..holder_of(owner, item, other_book, today), is_reachable: true }
+  prove every name in owners_of(item) {
+    ItemOwner { ..item_owner_of(name, item, book, today), is_reachable: true }
+      == ItemOwner { ..item_owner_of(name, item, other_book, today), is_reachable: true }
   } by {
-    history_without_company_actions(owner, book, today)
-    history_without_company_actions(owner, other_book, today)
-    holder_ignores_company_actions(item, book, book, history_of(owner, book, today))
-    holder_ignores_company_actions(item, other_book, book, history_of(owner, other_book, today))
+    history_without_company_actions(name, book, today)
+    history_without_company_actions(name, other_book, today)
+    owner_ignores_company_actions(item, book, book, history_of(name, book, today))
+    owner_ignores_company_actions(item, other_book, book, history_of(name, other_book, today))
   }
 
   // A mailing can make an owner reachable, but neither a jurisdiction nor a clock goes by that.
-  (holders, others) = (holders_of(item, book, today), holders_of(item, other_book, today))
-  prove all_reachable(holders) == all_reachable(others)
-  dates_ignore_reachability(item, book.policy, holders)
+  (owners, others) = (item_owners_of(item, book, today), item_owners_of(item, other_book, today))
+  prove all_reachable(owners) == all_reachable(others)
+  dates_ignore_reachability(item, book.policy, owners)
   dates_ignore_reachability(item, book.policy, others)
 }
 
-proof fn dates_ignore_reachability(item: Item, policy: Policy, holders: [Holder]) {
-  claim rightful_jurisdiction(all_reachable(holders), policy.home)
-    == rightful_jurisdiction(holders, policy.home)
-  claim rightful_clock(item, policy, all_reachable(holders))
-    == rightful_clock(item, policy, holders)
+proof fn dates_ignore_reachability(item: Item, policy: Policy, owners: [ItemOwner]) {
+  claim rightful_jurisdiction(all_reachable(owners), policy.home)
+    == rightful_jurisdiction(owners, policy.home)
+  claim rightful_clock(item, policy, all_reachable(owners)) == rightful_clock(item, policy, owners)
 
-  rules_ignore_reachability(holders, policy.home)
-  if policy.jurisdictions.get(rightful_jurisdiction(holders, policy.home)) is some(law)
+  rules_ignore_reachability(owners, policy.home)
+  if policy.jurisdictions.get(rightful_jurisdiction(owners, policy.home)) is some(law)
       and law.dormancy.get(item.property_type) is some(rule) {
-    clock_ignores_reachability(item, rule, holders)
+    clock_ignores_reachability(item, rule, owners)
   }
 }
 
-proof fn history_without_company_actions(owner: Text, book: Book, today: Date) {
-  claim without_company_actions(history_of(owner, book, today))
+proof fn history_without_company_actions(name: Text, book: Book, today: Date) {
+  claim without_company_actions(history_of(name, book, today))
     == in_order(without_company_actions(book.events).filter(event => event.date <= today))
-      .filter(event => event.owner == owner)
+      .filter(event => event.owner == name)
 
   past = book.events.filter(event => event.date <= today)
   filter_keeps_order(past, event => not is_company_action(event.action))
   filters_commute(book.events, event => event.date <= today)
-  filters_commute(in_order(past), event => event.owner == owner)
+  filters_commute(in_order(past), event => event.owner == name)
 }
 
-proof fn holder_ignores_company_actions(
-  item: Item,
-  book: Book,
-  other_book: Book,
-  history: [Event],
-) {
+proof fn owner_ignores_company_actions(item: Item, book: Book, other_book: Book, history: [Event]) {
   require identical(book.policy, other_book.policy), identical(book.items, other_book.items)
 
   spec rest = without_company_actions(history)

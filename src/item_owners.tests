@@ -1,7 +1,7 @@
 import ./fixtures { date }
 
-fn living(name: Str, address: Address? = none) -> Holder {
-  Holder {
+fn living(name: Str, address: Address? = none) -> ItemOwner {
+  ItemOwner {
     name,
     address,
     is_reachable: address is not none,
@@ -12,12 +12,12 @@ fn living(name: Str, address: Address? = none) -> Holder {
   }
 }
 
-fn dead(name: Str, day: Str, address: Address? = none) -> Holder {
-  Holder { ..living(name, address), died_on: date(day) }
+fn dead(name: Str, day: Str, address: Address? = none) -> ItemOwner {
+  ItemOwner { ..living(name, address), died_on: date(day) }
 }
 
-fn survivor_names(holders: [Holder]) -> Text {
-  survivors_of(holders).map(holder => holder.name).join(" ")
+fn survivor_names(owners: [ItemOwner]) -> Text {
+  survivors_of(owners).map(owner => owner.name).join(" ")
 }
 
 test "the survivors are the living, or else all who died on the last day" {
