@@ -18,7 +18,7 @@ pub data OwnerNotice { owner: Text, is_reachable: Bool, notice: Notice }
 pub data NoticeFacts {
   held: Amount,
   report_due: Date,
-  letters: List<Date>,   // those since their latest address and the last handover, in order
+  letters: List<Date>,   // those sent since their latest address and the last handover, in order
   last_interest: Date?,  // from any of the item's owners
   is_reachable: Bool,
 }

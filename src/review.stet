@@ -19,7 +19,7 @@ import ./history {
 }
 import ./item_owners { ItemOwner, jurisdiction_of, last_interest_of, survivors_of }
 import ./interest { is_company_action }
-import ./letters { Letters }
+import ./sent_letters { SentLetters }
 import ./money { Amount, Money }
 import ./notice { NoticeFacts, OwnerNotice, longest_of, notice_of }
 import ./owner { Owner, item_owner_is_read_rightly, owners_by_name }
@@ -115,7 +115,7 @@ pub fn review(book: Book, today: Date) -> List<Entry> {
 
   events = book.events_through(today)
   owners = owners_by_name(book, events)
-  letters = Letters.of(book, events)
+  sent = SentLetters.of(book, events)
   by_item = postings_by_item(events)
   unheard_of = Owner.of(book, [])
 
@@ -132,7 +132,7 @@ pub fn review(book: Book, today: Date) -> List<Entry> {
     }
 
     postings = by_item.get(item.id) else []
-    review_item(book, item, item_owners, letters, postings, today) catch e {
+    review_item(book, item, item_owners, sent, postings, today) catch e {
       reason: Reason = match e {
         Overdrawn(overdrawn) => :overdrawn(overdrawn)
         MissingPeriod(missing) => :missing_period(missing)
@@ -187,14 +187,14 @@ fn review_item(
   book: Book,
   item: Item,
   owners: [ItemOwner],
-  letters: Letters,
+  sent: SentLetters,
   postings: [Event],
   today: Date,
 ) -> Entry {
   proved require postings == postings_to(item.id, past_of(book, today))
   proved require book.items.get(item.id) == item
   proved require owners == item_owners_of(item, book, today)
-  proved require letters.sums_up(past_of(book, today), book)
+  proved require sent.sums_up(past_of(book, today), book)
   claim if succeeds {
     result.item == item and is_accounted_for(result, book, today)
   }
@@ -249,7 +249,7 @@ fn review_item(
     facts = NoticeFacts {
       held: entry.balance.held,
       report_due,
-      letters: letters.standing(survivor.name, item.id),
+      letters: sent.standing(survivor.name, item.id),
       last_interest,
       is_reachable: survivor.is_reachable,
     }

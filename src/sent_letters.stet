@@ -1,19 +1,19 @@
-// Which final letters still stand: those that went to their owner's latest address, and that no
-// handover has used up.
+// Which of the final letters that were sent still stand: those that went to their owner's latest
+// address, and that no handover has used up. Those that are still to send are in mailing_list.stet.
 import time { Date }
 import ./book { Book }
 import ./history { is_letter_to, is_owner, standing_letters, voids_letters_to }
 import ./records { Event }
 
 // Letters are kept out of the Owner, so that no clock can see them.
-pub type Letters { by_owner: Map<Text, Map<Text, List<Date>>> = Map() }
+pub type SentLetters { by_owner: Map<Text, Map<Text, List<Date>>> = Map() }
 
 // The events are in order. Dates alone couldn't say whether a letter came before or after a move or
 // a handover on the same day.
-pub fn Letters.of(book: Book, events: [Event]) -> Letters {
+pub fn SentLetters.of(book: Book, events: [Event]) -> SentLetters {
   claim result.sums_up(events, book)
 
-  var letters = Letters {}
+  var letters = SentLetters {}
   for done, event in events {
     // The letters that stand after the events so far.
     invariant letters.sums_up(events[..done], book)
@@ -26,12 +26,12 @@ pub fn Letters.of(book: Book, events: [Event]) -> Letters {
 }
 
 // When the letters to this owner about this item went out, in order.
-pub fn Letters.standing(self, owner: Str, item_id: Str) -> [Date] {
+pub fn SentLetters.standing(self, owner: Str, item_id: Str) -> [Date] {
   by_item = @by_owner.get(owner) else return []
   by_item.get(item_id) else []
 }
 
-fn Letters.record(edit self, book: Book, event: Event) {
+fn SentLetters.record(edit self, book: Book, event: Event) {
   claim every owner: Text {
     every id: Text {
       before = (old self).standing(owner, id)
@@ -56,7 +56,7 @@ fn Letters.record(edit self, book: Book, event: Event) {
   if event.action is :handover(id, _, _) { @use_up(id, book.items[id].owners()) }
 }
 
-fn Letters.use_up(edit self, item_id: Str, owners: [Text]) {
+fn SentLetters.use_up(edit self, item_id: Str, owners: [Text]) {
   claim every owner: Text {
     every id: Text {
       @standing(owner, id)
@@ -80,7 +80,7 @@ fn Letters.use_up(edit self, item_id: Str, owners: [Text]) {
   }
 }
 
-pub spec fn Letters.sums_up(self, events: [Event], book: Book) -> Bool {
+pub spec fn SentLetters.sums_up(self, events: [Event], book: Book) -> Bool {
   every owner: Text {
     every id: Text {
       if is_owner(owner, id, book) { @standing(owner, id) == standing_letters(owner, id, events) }
