@@ -61,7 +61,7 @@ fn end_of_waits(owners: [ItemOwner], item: Item, last_interest: Date?, quiet_sin
     var ended_on = first_unanswered_return(owner, item, last_interest)
 
     // A survivor is waited for even if they have died, as a sole owner is.
-    if owner.died_on != last_death and owner.died_on is some(death) {
+    if not owner.survives(last_death) and owner.died_on is some(death) {
       ended_on = min(death, ended_on else death)
     }
 

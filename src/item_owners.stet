@@ -46,12 +46,15 @@ pub fn last_death_of(owners: [ItemOwner]) -> Date? {
   latest
 }
 
-// Those who live, or if all have died, those who died last.
+// A survivor is an owner who lives, or if all have died, one who died last. `last_death` comes from
+// `last_death_of`, so while anyone lives it's none, and equals `died_on` for just the living.
+pub fn ItemOwner.survives(self, last_death: Date?) -> Bool { @died_on == last_death }
+
 pub fn survivors_of(owners: [ItemOwner]) -> List<ItemOwner> {
   claim result == survivors_among(owners)
 
   last_death = last_death_of(owners)
-  owners.filter(owner => owner.died_on == last_death)
+  owners.filter(owner => owner.survives(last_death))
 }
 
 // The jurisdiction that receives the item. An address still decides that after mail to it has come
@@ -71,7 +74,7 @@ pub fn jurisdiction_of(owners: [ItemOwner], home: Str) -> Text {
   }
 
   last_death = last_death_of(owners)
-  followed = owners.first_where(owner => owner.address is not none and owner.died_on == last_death)
+  followed = owners.first_where(owner => owner.address is not none and owner.survives(last_death))
     else owners.first_where(owner => owner.address is not none)
   if followed?.address is some(:within(name)) { name } else { home }
 }
