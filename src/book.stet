@@ -11,7 +11,9 @@ pub type Book {
   pub readonly policy: Policy,
   pub readonly items: Map<Text, Item> = Map(),  // by id
   pub readonly events: List<Event> = [],
-  positions_by_owner: Map<Text, List<Size>> = Map(),  // where every owner's events are in `events`
+  // Where each owner's events are in `events`. Its keys are also the register of known owners, so
+  // an owner gets an empty list with their first item, and an empty list mustn't be dropped.
+  positions_by_owner: Map<Text, List<Size>> = Map(),
   // All the money that ever came in. As this fits in an Amount, so does any balance or total.
   received: Amount = 0,
 }
@@ -64,6 +66,8 @@ pub fn Book.add_item(edit self, item: Item) fails Refusal {
   if item.id.is_blank() { fail Refusal.empty_id }
   check_names(item)
   @receive(item.amount)
+
+  // This registers the owners, so that `add_event` accepts their events.
   _ = @positions_by_owner.get_or_insert(item.owner, [])
   for name in item.joint { _ = @positions_by_owner.get_or_insert(name, []) }
   @items[item.id] = item
