@@ -1,10 +1,7 @@
 // When an item becomes dormant, if nothing else happens.
 import time { Date }
 import ./calendar { later, months_after }
-import ./history {
-  all_reachable, is_survivor, last_death_among, last_interest_among, rules_ignore_reachability,
-  survivors_among,
-}
+import ./history { is_survivor, last_death_among, last_interest_among, survivors_among }
 import ./item_owners { ItemOwner, last_death_of, last_interest_of }
 import ./policy { Dormancy, Months }
 import ./records { Item }
@@ -92,26 +89,6 @@ pub proof fn death_never_delays(item: Item, owners: [ItemOwner], rule: Dormancy)
   }
 }
 
-pub proof fn clock_ignores_reachability(item: Item, rule: Dormancy, owners: [ItemOwner]) {
-  claim earliest_clock(item, rule, all_reachable(owners)) == earliest_clock(item, rule, owners)
-
-  rules_ignore_reachability(owners, "")
-  shown_on = last_interest_among(owners)
-  quiet_since = max(item.payable_on, shown_on else item.payable_on)
-  waits_ignore_reachability(owners, owners, item, shown_on, quiet_since)
-}
-
-proof fn waits_ignore_reachability(
-  some_of: [ItemOwner],
-  owners: [ItemOwner],
-  item: Item,
-  shown_on: Date?,
-  start: Date,
-) {
-  claim last_wait_among(all_reachable(some_of), all_reachable(owners), item, shown_on, start)
-    == last_wait_among(some_of, owners, item, shown_on, start)
-}
-
 // Whichever clock decides, each owner with an address had died or had mail come back by its start.
 pub proof fn clock_outwaits(owner: ItemOwner, item: Item, rule: Dormancy, owners: [ItemOwner]) {
   require owners.has(owner), owner.address is not none, rule.trigger is :returned_mail
@@ -167,7 +144,7 @@ pub spec fn addressed_survivors(owners: [ItemOwner]) -> [ItemOwner] {
 
 // The latest of `start` and the ends of the waits for some of an item's owners, or none if one of
 // those goes on.
-spec fn last_wait_among(
+pub spec fn last_wait_among(
   some_of: [ItemOwner],
   owners: [ItemOwner],
   item: Item,

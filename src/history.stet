@@ -81,48 +81,6 @@ pub spec fn rightful_jurisdiction(owners: [ItemOwner], home: Text) -> Text {
   if followed?.address is some(:within(name)) { name } else { home }
 }
 
-// The same owners, but for all having a working address.
-pub spec fn all_reachable(owners: [ItemOwner]) -> [ItemOwner] {
-  owners.map(owner => ItemOwner { ..owner, is_reachable: true })
-}
-
-pub proof fn rules_ignore_reachability(owners: [ItemOwner], home: Text) {
-  spec others = all_reachable(owners)
-  claim survivors_among(others) == all_reachable(survivors_among(owners))
-  claim last_death_among(others) == last_death_among(owners)
-  claim last_interest_among(others) == last_interest_among(owners)
-  claim rightful_jurisdiction(others, home) == rightful_jurisdiction(owners, home)
-
-  filter_ignores_reachability(
-    owners,
-    owner => is_survivor(owner, others),
-    owner => is_survivor(owner, owners),
-  )
-  first_address_ignores_reachability(owners)
-  first_address_ignores_reachability(survivors_among(owners))
-}
-
-pub proof fn filter_ignores_reachability(
-  owners: [ItemOwner],
-  keep: fn(ItemOwner) -> Bool,
-  kept: fn(ItemOwner) -> Bool,
-) {
-  require every owner in owners {
-    keep(ItemOwner { ..owner, is_reachable: true }) == kept(owner)
-  }
-
-  claim all_reachable(owners).filter(keep) == all_reachable(owners.filter(kept))
-
-  if owners.size > 0 {
-    filter_ignores_reachability(owners[..owners.size - 1], keep, kept)
-  }
-}
-
-proof fn first_address_ignores_reachability(owners: [ItemOwner]) {
-  claim all_reachable(owners).first_where(owner => owner.address is not none)?.address
-    == owners.first_where(owner => owner.address is not none)?.address
-}
-
 pub spec fn gives_address(action: Action) -> Bool {
   action is :address_change(_) | :address_on_file(_)
 }

@@ -1,5 +1,5 @@
 // Where each of a book's items stands on a given day.
-part promises, proofs/review
+part promises, proofs/company_actions, proofs/review
 
 import time { Date, days_between }
 import ./balance { Balance, Overdrawn, balance_of, paid_back, paid_in, paid_over }
@@ -8,14 +8,13 @@ import ./calendar { OutsideCalendar, later }
 import ./chronology { filter_keeps_order, in_order, is_in_order }
 import ./clock {
   DormancyClock, addressed_survivors, are_months_apart, clock_of, earliest_clock, follows_silence,
-  clock_ignores_reachability, clock_outwaits, is_waited_out,
+  clock_outwaits, is_waited_out,
 }
 import ./history {
   casts_doubt_on_death, death_date, history_of, is_open_letter, is_unanswered, is_unreachable,
   kind_in, gives_address, last_address, last_interest_given, last_interest_in, standing_letters,
   letters_that_count, return_dates, rightful_jurisdiction, shows_interest, item_owners_of,
   item_owner_of, owners_of, past_of, survivors_among, last_interest_among, last_death_among,
-  all_reachable, rules_ignore_reachability,
 }
 import ./item_owners { ItemOwner, jurisdiction_of, last_interest_of, survivors_of }
 import ./interest { is_company_action }
@@ -24,6 +23,7 @@ import ./money { Amount, Money }
 import ./notice { NoticeFacts, OwnerNotice, longest_of, notice_of }
 import ./owner { Owner, item_owner_is_read_rightly, owners_by_name }
 import ./policy { Dormancy, NoticeRule, Policy }
+import ./proofs/reachability { all_reachable, dates_ignore_reachability }
 import ./records { Event, Item }
 import ./status { Status, Timeline }
 
