@@ -5,6 +5,7 @@ import time { Date }
 import ./chronology { filter_keeps_order, in_order, put_in_order }
 import ./money { Amount }
 import ./policy { Kind, Policy }
+import ./proofs/filters { filters_swap }
 import ./records { Event, Item }
 
 pub type Book {
@@ -95,7 +96,6 @@ pub fn Book.add_event(edit self, event: Event) fails Refusal {
 
 // What had happened by the end of that day, in order.
 internal fn Book.events_through(self, today: Date) -> List<Event> {
-  claim is_permutation(result, @events.filter(event => event.date <= today))
   claim result == in_order(@events.filter(event => event.date <= today))
 
   var past = @events.filter(event => event.date <= today)

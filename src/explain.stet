@@ -1,9 +1,12 @@
 // Says, for an auditor, why each event of an item's owners did or didn't refresh it.
+part proofs/explain
+
 import time { Date }
 import ./book { Book }
 import ./history { death_date, history_of, owners_of, past_of, shows_interest }
 import ./interest { judge }
 import ./owner { owners_by_name }
+import ./proofs/filters { narrower_filter_decides }
 import ./records { Event, Item }
 
 pub type Effect = refreshes | interest_elsewhere | company_action | news_from_others | after_death
@@ -53,27 +56,4 @@ pub fn explain(book: Book, item_id: Str, today: Date) -> List<Finding> {
 
     Finding { event, effect }
   })
-}
-
-proof fn history_is_kept(owner: Text, item: Item, book: Book, today: Date) {
-  require owners_of(item).has(owner)
-  claim past_of(book, today)
-      .filter(event => owners_of(item).has(event.owner))
-      .filter(event => event.owner == owner)
-    == history_of(owner, book, today)
-
-  narrower_filter_decides(
-    past_of(book, today),
-    event => owners_of(item).has(event.owner),
-    event => event.owner == owner,
-  )
-}
-
-proof fn narrower_filter_decides(
-  events: [Event],
-  wide: fn(Event) -> Bool,
-  narrow: fn(Event) -> Bool,
-) {
-  require every event in events { wide(event) or not narrow(event) }
-  claim events.filter(wide).filter(narrow) == events.filter(narrow)
 }

@@ -26,17 +26,6 @@ pub data NoticeFacts {
 // The first letter that counts starts the period, so that a reminder doesn't restart it. It does so
 // even where no letter was required, since the owner has been told that there's time to answer.
 pub fn notice_of(facts: NoticeFacts, rule: NoticeRule) -> Notice {
-  claim if succeeds and result is :sent(sent_on, ends_on) {
-    facts.letters.has(sent_on)
-      and days_between(sent_on, ends_on) == rule.days
-      and days_between(sent_on, facts.report_due) <= rule.window_days
-      and (facts.last_interest is not some(shown_on) or shown_on < sent_on)
-  }
-
-  claim if succeeds and result is :waived(_) {
-    facts.held < rule.waived_below or (rule.waived_if_unreachable and not facts.is_reachable)
-  }
-
   claim if succeeds {
     letters = facts.timely_letters(rule.window_days)
     result.follows(rule, letters, facts.held, facts.is_reachable, facts.report_due)

@@ -23,6 +23,7 @@ import ./money { Amount, Money }
 import ./notice { NoticeFacts, OwnerNotice, longest_of, notice_of }
 import ./owner { Owner, item_owner_is_read_rightly, owners_by_name }
 import ./policy { Dormancy, NoticeRule, Policy }
+import ./proofs/filters { filters_swap, narrower_filter_decides }
 import ./proofs/reachability { all_reachable, dates_ignore_reachability }
 import ./records { Event, Item }
 import ./status { Status, Timeline }

@@ -1,5 +1,7 @@
 // Which of the final letters that were sent still stand: those that went to their owner's latest
 // address, and that no handover has used up. Those that are still to send are in mailing_list.stet.
+part proofs/sent_letters
+
 import time { Date }
 import ./book { Book }
 import ./history { is_letter_to, is_owner, standing_letters, voids_letters_to }
@@ -19,7 +21,7 @@ pub fn SentLetters.of(book: Book, events: [Event]) -> SentLetters {
     invariant letters.sums_up(events[..done], book)
 
     letters.record(book, event)
-    proof one_more_event(events[..done], event)
+    proof standing_letters_after(events[..done], event)
   }
 
   letters
@@ -84,22 +86,6 @@ pub spec fn SentLetters.sums_up(self, events: [Event], book: Book) -> Bool {
   every owner: Text {
     every id: Text {
       if is_owner(owner, id, book) { @standing(owner, id) == standing_letters(owner, id, events) }
-    }
-  }
-}
-
-proof fn one_more_event(events: [Event], event: Event) {
-  claim every owner: Text {
-    every id: Text {
-      before = standing_letters(owner, id, events)
-      standing_letters(owner, id, events + [event])
-        == if voids_letters_to(owner, id, event) {
-          []
-        } else if is_letter_to(owner, id, event) {
-          before + [event.date]
-        } else {
-          before
-        }
     }
   }
 }

@@ -25,7 +25,3 @@ proof fn narrowing_keeps_order(events: [Event], keep: fn(Event) -> Bool, today: 
   filter_keeps_order(events.filter(event => event.date <= today), keep)
   filters_swap(events, keep, event => event.date <= today)
 }
-
-proof fn filters_swap(events: [Event], one: fn(Event) -> Bool, other: fn(Event) -> Bool) {
-  claim events.filter(one).filter(other) == events.filter(other).filter(one)
-}

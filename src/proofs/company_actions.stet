@@ -37,9 +37,20 @@ proof fn history_without_company_actions(name: Text, book: Book, today: Date) {
 
   past = book.events.filter(event => event.date <= today)
   filter_keeps_order(past, event => not is_company_action(event.action))
-  filters_commute(book.events, event => event.date <= today)
-  filters_commute(in_order(past), event => event.owner == name)
+  filters_swap(
+    book.events,
+    event => event.date <= today,
+    event => not is_company_action(event.action),
+  )
+  filters_swap(
+    in_order(past),
+    event => event.owner == name,
+    event => not is_company_action(event.action),
+  )
 }
+
+// The test that `without_company_actions` filters by.
+spec fn is_kept(event: Event) -> Bool { not is_company_action(event.action) }
 
 proof fn owner_ignores_company_actions(item: Item, book: Book, other_book: Book, history: [Event]) {
   require identical(book.policy, other_book.policy), identical(book.items, other_book.items)
@@ -53,16 +64,7 @@ proof fn owner_ignores_company_actions(item: Item, book: Book, other_book: Book,
 
   died_on = death_date(history)
   prove died_on == death_date(rest)
-  nothing_is_lost(history, event => gives_address(event.action))
-  nothing_is_lost(history, event => event.action is :returned_mail(_))
-  nothing_is_lost(history, event => shows_interest(event, item.id, book, died_on))
-}
-
-proof fn filters_commute(events: [Event], keep: fn(Event) -> Bool) {
-  claim without_company_actions(events.filter(keep)) == without_company_actions(events).filter(keep)
-}
-
-proof fn nothing_is_lost(events: [Event], keep: fn(Event) -> Bool) {
-  require every event in events { not (keep(event) and is_company_action(event.action)) }
-  claim without_company_actions(events).filter(keep) == events.filter(keep)
+  narrower_filter_decides(history, is_kept, event => gives_address(event.action))
+  narrower_filter_decides(history, is_kept, event => event.action is :returned_mail(_))
+  narrower_filter_decides(history, is_kept, event => shows_interest(event, item.id, book, died_on))
 }

@@ -66,16 +66,21 @@ proof fn sum_by_item(items: [Item], events: [Event], amount: fn(Event) -> Money)
   if events.last() is some(last) {
     rest = events[..events.size - 1]
     sum_by_item(items, rest, amount)
-    one_more_event(items, rest, last, amount)
+    event_adds_to_its_items(items, rest, last, amount)
   }
 }
 
-proof fn one_more_event(items: [Item], events: [Event], last: Event, amount: fn(Event) -> Money) {
+proof fn event_adds_to_its_items(
+  items: [Item],
+  events: [Event],
+  last: Event,
+  amount: fn(Event) -> Money,
+) {
   claim items.sum(item => naming(item, events + [last]).sum(amount))
     == items.sum(item => naming(item, events).sum(amount)) + amount(last) * times_named(last, items)
 
   if items.size > 0 {
-    one_more_event(items[..items.size - 1], events, last, amount)
+    event_adds_to_its_items(items[..items.size - 1], events, last, amount)
   }
 }
 
