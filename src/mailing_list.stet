@@ -73,7 +73,7 @@ spec fn is_letter_for(letter: Letter, own: OwnerNotice, entry: Entry) -> Bool {
       == (entry.item.id, entry.balance.held, entry.jurisdiction)
 }
 
-// An item needs a letter just when the mailing list has one for it.
+// Rule "The mailing list". An item needs a letter just when the mailing list has one for it.
 pub proof fn letters_match_the_statuses(book: Book, today: Date) {
   claim if review(book, today) returns entries {
     every entry in entries {

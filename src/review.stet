@@ -8,7 +8,7 @@ import ./calendar { OutsideCalendar, later }
 import ./chronology { filter_keeps_order, in_order, is_in_order }
 import ./clock {
   DormancyClock, addressed_survivors, are_months_apart, clock_of, earliest_clock, follows_silence,
-  clock_outwaits, is_waited_out,
+  clock_follows_silence, clock_outwaits, is_waited_out,
 }
 import ./history {
   casts_doubt_on_death, death_date, history_of, is_open_letter, is_unanswered, is_unreachable,
@@ -65,52 +65,58 @@ Unreviewable is Shown {
 }
 
 // Returns an entry for each item that had been opened by `today`. Later events are left out.
+// The claims cite the rules of NOTES.md, and their terms are defined in promises.stet.
 pub fn review(book: Book, today: Date) -> List<Entry> {
   claim if succeeds {
     result.map(entry => entry.item) == book.items.values().filter(item => item.opened_on <= today)
   }
 
+  // Rule "Notice".
   claim if succeeds {
     every entry in result {
-      if entry.status is :handover {
-        has_had_notice(entry, book, today) and has_lain_dormant(entry, book, today)
-      }
+      if entry.status is :handover { has_had_notice(entry, book, today) }
     }
   }
 
+  // Rule "Money". `totals_match_the_book` says the same of the totals.
   claim if succeeds {
     every entry in result { is_accounted_for(entry, book, today) }
   }
 
+  // Rule "Dormancy".
+  claim if succeeds {
+    every entry in result {
+      if entry.status is :handover { has_lain_dormant(entry, book, today) }
+    }
+  }
+
+  // Rule "Jurisdiction".
   claim if succeeds {
     every entry in result { follows_address(entry, book, today) }
   }
 
+  // Rule "Unreachable owners", for mail that follows a new address, and for slips.
   claim if succeeds {
-    every entry in result { spares_new_addresses(entry, book, today) }
+    every entry in result {
+      spares_new_addresses(entry, book, today) and forgives_slips(entry, book, today)
+    }
   }
 
+  // Rule "Returned mail", for owners who have an address, and for those who don't.
   claim if succeeds {
-    every entry in result { forgives_slips(entry, book, today) }
+    every entry in result {
+      waits_for_every_address(entry, book, today) and is_not_stranded(entry, book, today)
+    }
   }
 
-  claim if succeeds {
-    every entry in result { is_not_stranded(entry, book, today) }
-  }
-
-  claim if succeeds {
-    every entry in result { waits_for_every_address(entry, book, today) }
-  }
-
-  claim if succeeds {
-    every entry in result { has_right_warning(entry, book, today) }
-  }
-
+  // The rest of each entry is just what README.md says. Rules "Company actions" and "The mailing
+  // list" follow, by `company_actions_move_no_clock` and `letters_match_the_statuses`.
   claim if succeeds {
     every entry in result {
       has_right_dates(entry, book, today)
         and has_right_notice(entry, book, today)
         and has_right_status(entry, book, today)
+        and has_right_warning(entry, book, today)
     }
   }
 
@@ -133,7 +139,7 @@ pub fn review(book: Book, today: Date) -> List<Entry> {
     }
 
     postings = by_item.get(item.id) else []
-    review_item(book, item, item_owners, sent, postings, today) catch e {
+    entry = review_item(book, item, item_owners, sent, postings, today) catch e {
       reason: Reason = match e {
         Overdrawn(overdrawn) => :overdrawn(overdrawn)
         MissingPeriod(missing) => :missing_period(missing)
@@ -142,9 +148,13 @@ pub fn review(book: Book, today: Date) -> List<Entry> {
 
       fail Unreviewable { item: item.id, reason }
     }
+
+    proof exact_entry_keeps_the_rules(entry, book, today)
+    entry
   })
 }
 
+// Rule "Company actions".
 // Two books that differ only in the company's mailings, final letters and automatic postings give
 // an item the same clock and report date. If a posting empties an item, it has no clock to compare.
 pub proof fn company_actions_move_no_clock(book: Book, other_book: Book, today: Date) {
@@ -196,21 +206,7 @@ fn review_item(
   proved require book.items.get(item.id) == item
   proved require owners == item_owners_of(item, book, today)
   proved require sent.sums_up(past_of(book, today), book)
-  claim if succeeds {
-    result.item == item and is_accounted_for(result, book, today)
-  }
-
-  claim if succeeds { follows_address(result, book, today) }
-  claim if succeeds { spares_new_addresses(result, book, today) }
-  claim if succeeds { forgives_slips(result, book, today) }
-  claim if succeeds { is_not_stranded(result, book, today) }
-  claim if succeeds { waits_for_every_address(result, book, today) }
-  claim if succeeds { has_right_warning(result, book, today) }
-  claim if succeeds { has_right_dates(result, book, today) }
-  claim if succeeds { has_right_notice(result, book, today) }
-  claim if succeeds { has_right_status(result, book, today) }
-  claim if succeeds and result.status is :handover { has_had_notice(result, book, today) }
-  claim if succeeds and result.status is :handover { has_lain_dormant(result, book, today) }
+  claim if succeeds { result.item == item and is_exact(result, book, today) }
 
   survivors = survivors_of(owners)
   proof item_owners_match_histories(item, book, today)
@@ -234,8 +230,6 @@ fn review_item(
   prove every owner in owners { owner.mail_returned_on.is_sorted() }
   proof mail_is_awaited(item, book, today)
   clock = clock_of(item, owners, dormancy) else return entry
-  prove if clock.dormant_on <= today { follows_silence(today, item, owners, dormancy) }
-  proof silence_is_real(item, dormancy, book, today)
 
   report_due = law.first_report_for(clock.dormant_on)
   last_interest = last_interest_of(owners)
@@ -265,10 +259,5 @@ fn review_item(
 
   timeline = Timeline { clock, report_due, notice: longest_of(notices) }
   status = timeline.status(today, law.next_report(today))
-  timed = Entry { ..entry, status, timeline, notices }
-  proof listing_follows_notice(timed, book, today)
-  proof waiver_spares_new_addresses(timed, book, today)
-  proof notices_forgive_slips(timed, book, today)
-  proof clock_waits_for_every_address(timed, dormancy, book, today)
-  timed
+  Entry { ..entry, status, timeline, notices }
 }

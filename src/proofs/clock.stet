@@ -1,5 +1,11 @@
-// Why a returned-mail clock has waited for every owner who has an address.
+// Why a clock that has run out has waited for silence, and for every owner who has an address.
 part of clock
+
+pub proof fn clock_follows_silence(item: Item, rule: Dormancy, owners: [ItemOwner], today: Date) {
+  claim if earliest_clock(item, rule, owners) is some(clock) and clock.dormant_on <= today {
+    follows_silence(today, item, owners, rule)
+  }
+}
 
 // Whichever clock decides, each owner with an address had died or had mail come back by its start.
 pub proof fn clock_outwaits(owner: ItemOwner, item: Item, rule: Dormancy, owners: [ItemOwner]) {

@@ -1,6 +1,39 @@
 // Lemmas that lead from an owner's history back to the book's events.
 part of review
 
+// Each field is just what the book gives, and the entry lacks a clock only if it has to.
+spec fn is_exact(entry: Entry, book: Book, today: Date) -> Bool {
+  is_accounted_for(entry, book, today)
+    and follows_address(entry, book, today)
+    and is_not_stranded(entry, book, today)
+    and has_right_dates(entry, book, today)
+    and has_right_notice(entry, book, today)
+    and has_right_status(entry, book, today)
+    and has_right_warning(entry, book, today)
+}
+
+// The rest of what `review` claims follows from that, however the entry was worked out.
+proof fn exact_entry_keeps_the_rules(entry: Entry, book: Book, today: Date) {
+  require is_exact(entry, book, today)
+  claim if entry.status is :handover { has_had_notice(entry, book, today) }
+  claim if entry.status is :handover { has_lain_dormant(entry, book, today) }
+  claim spares_new_addresses(entry, book, today) and forgives_slips(entry, book, today)
+  claim waits_for_every_address(entry, book, today)
+
+  listing_follows_notice(entry, book, today)
+  waiver_spares_new_addresses(entry, book, today)
+  notices_forgive_slips(entry, book, today)
+  if entry.timeline is not none
+      and book.policy.jurisdictions.get(entry.jurisdiction) is some(law)
+      and law.dormancy.get(entry.item.property_type) is some(rule) {
+    owners = item_owners_of(entry.item, book, today)
+    prove entry.timeline?.clock == earliest_clock(entry.item, rule, owners)
+    clock_follows_silence(entry.item, rule, owners, today)
+    silence_is_real(entry.item, rule, book, today)
+    clock_waits_for_every_address(entry, rule, book, today)
+  }
+}
+
 proof fn postings_are_enough(balance: Balance, item: Item, book: Book, today: Date) {
   spec past = book.events.filter(event => event.date <= today)
 
