@@ -22,7 +22,7 @@ import ./sent_letters { SentLetters }
 import ./money { Amount, Money }
 import ./notice { NoticeFacts, OwnerNotice, longest_of, notice_of }
 import ./owner { Owner, item_owner_is_read_rightly, owners_by_name }
-import ./policy { Dormancy, NoticeRule, Policy }
+import ./policy { Dormancy, Jurisdiction, NoticeRule, Policy }
 import ./proofs/filters { filters_swap, narrower_filter_decides }
 import ./proofs/reachability { all_reachable, dates_ignore_reachability }
 import ./records { Event, Item }
@@ -209,55 +209,83 @@ fn review_item(
   claim if succeeds { result.item == item and is_exact(result, book, today) }
 
   survivors = survivors_of(owners)
-  proof item_owners_match_histories(item, book, today)
-  var entry = Entry {
-    item,
-    balance: balance_of(item, postings),
-    jurisdiction: jurisdiction_of(owners, book.policy.home),
-    is_reachable: survivors.all(survivor => survivor.is_reachable),
-    status: :active,
+  entry = untimed_entry(book.policy, item, owners, survivors, postings)
+  proof {
+    postings_are_enough(entry.balance, item, book, today)
+    item_owners_match_histories(item, book, today)
+    mail_is_awaited(item, book, today)
   }
 
-  proof postings_are_enough(entry.balance, item, book, today)
+  if entry.status is :closed | :exempt { return entry }
   law = book.policy.jurisdictions[entry.jurisdiction]
-  if entry.balance.held == 0 { return Entry { ..entry, status: :closed } }
-  if law.exempt.has(item.property_type) { return Entry { ..entry, status: :exempt } }
-
-  entry.has_activity_after_death = owners.any(owner => owner.has_activity_after_death)
-
-  dormancy = law.dormancy.get(item.property_type)
-    else fail MissingPeriod { jurisdiction: entry.jurisdiction, property_type: item.property_type }
-  prove every owner in owners { owner.mail_returned_on.is_sorted() }
-  proof mail_is_awaited(item, book, today)
-  clock = clock_of(item, owners, dormancy) else return entry
-
+  clock = clock_of(item, owners, period_for(entry, law)) else return entry
   report_due = law.first_report_for(clock.dormant_on)
-  last_interest = last_interest_of(owners)
-  var notices = List<OwnerNotice>()
-  notices.reserve(survivors.size)
-  for done, survivor in survivors {
-    invariant notices.size == done and every i, own in notices {
-      own.owner == survivors[i].name
-        and is_rightful(own, item, entry.balance.held, law.notice, report_due, book, today)
-    }
-
-    facts = NoticeFacts {
-      held: entry.balance.held,
-      report_due,
-      letters: sent.standing(survivor.name, item.id),
-      last_interest,
-      is_reachable: survivor.is_reachable,
-    }
-
-    prove owners.has(survivor)
-    proof timely_letters_count(facts, survivor.name, item, book, today, law.notice.window_days)
-    notice = notice_of(facts, law.notice)
-    own = OwnerNotice { owner: survivor.name, is_reachable: survivor.is_reachable, notice }
-    prove is_rightful(own, item, entry.balance.held, law.notice, report_due, book, today)
-    notices.push(own)
-  }
+  notices = notices_of(survivors, entry, last_interest_of(owners), sent, law.notice, report_due)
+  proof notices_are_rightful(notices, entry, sent, law.notice, report_due, book, today)
 
   timeline = Timeline { clock, report_due, notice: longest_of(notices) }
   status = timeline.status(today, law.next_report(today))
   Entry { ..entry, status, timeline, notices }
+}
+
+// All that doesn't depend on a clock. An item that could have one is active for now.
+fn untimed_entry(
+  policy: Policy,
+  item: Item,
+  owners: [ItemOwner],
+  survivors: [ItemOwner],
+  postings: [Event],
+) -> Entry {
+  balance = balance_of(item, postings)
+  jurisdiction = jurisdiction_of(owners, policy.home)
+  status = untimed_status(item, balance, policy.jurisdictions[jurisdiction])
+  Entry {
+    item,
+    balance,
+    jurisdiction,
+    is_reachable: survivors.all(survivor => survivor.is_reachable),
+    status,
+    has_activity_after_death: status is :active
+      and owners.any(owner => owner.has_activity_after_death),
+  }
+}
+
+fn untimed_status(item: Item, balance: Balance, law: Jurisdiction) -> Status {
+  if balance.held == 0 { return :closed }
+  if law.exempt.has(item.property_type) { :exempt } else { :active }
+}
+
+fn period_for(entry: Entry, law: Jurisdiction) -> Dormancy {
+  property_type = entry.item.property_type
+  law.dormancy.get(property_type)
+    else fail MissingPeriod { jurisdiction: entry.jurisdiction, property_type }
+}
+
+// Each survivor's own notice about the entry's item.
+fn notices_of(
+  survivors: [ItemOwner],
+  entry: Entry,
+  last_interest: Date?,
+  sent: SentLetters,
+  rule: NoticeRule,
+  report_due: Date,
+) -> List<OwnerNotice> {
+  claim if succeeds {
+    result.size == survivors.size and every i, own in result {
+      is_notice_for(survivors[i], own, entry, last_interest, sent, rule, report_due)
+    }
+  }
+
+  survivors.map(survivor => {
+    facts = NoticeFacts {
+      held: entry.balance.held,
+      report_due,
+      letters: sent.standing(survivor.name, entry.item.id),
+      last_interest,
+      is_reachable: survivor.is_reachable,
+    }
+
+    notice = notice_of(facts, rule)
+    OwnerNotice { owner: survivor.name, is_reachable: survivor.is_reachable, notice }
+  })
 }

@@ -218,6 +218,72 @@ proof fn letter_is_in_history(sent_on: Date, name: Text, item: Item, book: Book,
   }
 }
 
+spec fn is_notice_for(
+  survivor: ItemOwner,
+  own: OwnerNotice,
+  entry: Entry,
+  last_interest: Date?,
+  sent: SentLetters,
+  rule: NoticeRule,
+  due: Date,
+) -> Bool {
+  letters = facts_of(survivor, entry, last_interest, sent, due).timely_letters(rule.window_days)
+  own.owner == survivor.name
+    and own.is_reachable == survivor.is_reachable
+    and own.notice.follows(rule, letters, entry.balance.held, own.is_reachable, due)
+}
+
+spec fn facts_of(
+  survivor: ItemOwner,
+  entry: Entry,
+  last_interest: Date?,
+  sent: SentLetters,
+  report_due: Date,
+) -> NoticeFacts {
+  NoticeFacts {
+    held: entry.balance.held,
+    report_due,
+    letters: sent.standing(survivor.name, entry.item.id),
+    last_interest,
+    is_reachable: survivor.is_reachable,
+  }
+}
+
+proof fn notices_are_rightful(
+  notices: [OwnerNotice],
+  entry: Entry,
+  sent: SentLetters,
+  rule: NoticeRule,
+  due: Date,
+  book: Book,
+  today: Date,
+) {
+  spec item = entry.item
+  spec owners = item_owners_of(item, book, today)
+  spec survivors = survivors_among(owners)
+  spec shown_on = last_interest_among(owners)
+
+  require book.items.get(item.id) == item, sent.sums_up(past_of(book, today), book)
+  require notices.size == survivors.size and every i, own in notices {
+    is_notice_for(survivors[i], own, entry, shown_on, sent, rule, due)
+  }
+
+  claim every i, own in notices {
+    own.owner == survivors[i].name
+      and is_rightful(own, item, entry.balance.held, rule, due, book, today)
+  }
+
+  item_owners_match_histories(item, book, today)
+  prove every i, own in notices {
+    own.owner == survivors[i].name
+      and is_rightful(own, item, entry.balance.held, rule, due, book, today)
+  } by {
+    prove owners.has(survivors[i])
+    facts = facts_of(survivors[i], entry, shown_on, sent, due)
+    timely_letters_count(facts, own.owner, item, book, today, rule.window_days)
+  }
+}
+
 proof fn timely_letters_count(
   facts: NoticeFacts,
   name: Text,
