@@ -201,3 +201,21 @@ test "a column that speaks of joint owners is read, or refused by its heading" (
     }
   }
 }
+
+fn heading_problem(text: Str) -> Text { problem_with(policy_json, text, event_header) }
+
+test "of several mistakes in the headings, the same one is always reported first" {
+  expect heading_problem("memo,memo,Joint,\"a\nb\"")
+    == "items.csv: line 1: a cell has a line break in it, perhaps from a stray quote"
+  expect heading_problem("memo,memo,Joint")
+    == `items.csv: the heading "Joint" has to be exactly joint, or not contain that word`
+  expect heading_problem("memo,memo") == "items.csv: two columns have the same name, on line 1"
+  expect heading_problem("memo,item\n\"") == "items.csv: there's no column named owner"
+}
+
+test "a form feed beside a required heading is only refused once there's a row to read" {
+  headings = "item,owner,type,amount,opened,payable\u{c}\n"
+  expect heading_problem(headings) == "none"
+  expect heading_problem("{headings}S1,ann,savings,1,2020-01-15,2030-01-01")
+    .starts_with("items.csv: line 2: payable: there's no column with this name")
+}
