@@ -3,6 +3,7 @@ import csv
 import json
 import time { Date }
 import unclaimed { Action, Address, Amount, Book, Event, Item, Policy, Refusal }
+import ./csv_file { BadLine, decode_row, next_filled_row, read_headings }
 
 pub table File | file_name: Str {
   policy       | "policy.json"
@@ -38,92 +39,40 @@ fn read_policy(text: Str) -> Policy {
   policy
 }
 
+// Passes each of a file's rows to `add`. A mistake is reported with its file, and any line.
 fn for_each_row<Row: csv.Csv + Owned>(
   file: File,
   text: Str,
   optional_columns: [Str],
   add: fn(take Row) fails Refusal | BadCell,
 ) {
-  check_headings(file, text, optional_columns)
-  var rows = csv.named_reader(text, ',') catch e { fail BadInput { file, problem: "{e}" } }
-
-  // The header is checked even if there are no rows, or an empty file would pass for silence.
-  for column in csv.column_names<Row>() {
-    if not optional_columns.has(column) and not rows.names.any(name => name.trim() == column) {
-      fail BadInput { file, problem: "there's no column named {column}" }
-    }
-  }
-
   {
-    while next_row(edit rows) {
-      if rows.row.all(cell => cell.is_blank()) { continue }
-      add(rows.decode<Row>(csv.RecordOptions { allow_missing: optional_columns, trim_cells: true }))
-    }
-  } catch e {
-    problem = match e {
-      csv.ParseError(error) => "line {error.line}: {error.kind.message()}"
-      LineBreak(error) => "{error}"
-      csv.RecordError(error) => "line {error.line}: {describe_misfit(error)}"
-      Refusal(refusal) => "line {rows.line}: {refusal.message}"
-      BadCell(:missing(column)) => "line {rows.line}: this event needs its {column}"
-      BadCell(:unused(column)) => "line {rows.line}: this event takes no {column}"
-    }
+    var rows = read_headings(text, csv.column_names<Row>(), optional_columns)
+    while next_filled_row(edit rows) {
+      row = decode_row<Row>(rows, optional_columns)
+      add(row) catch e {
+        problem = match e {
+          Refusal(refusal) => refusal.message
+          BadCell(cell) => cell.message()
+        }
 
-    fail BadInput { file, problem }
-  }
-}
-
-// They're read as a plain row here, since a named reader doesn't say which line they began on.
-fn check_headings(file: File, text: Str, optional_columns: [Str]) {
-  var headings = csv.reader(text, ',')
-  _ = next_row(edit headings) catch e { fail BadInput { file, problem: "{e}" } }
-
-  // A column that may be left out wouldn't be missed if its heading were a little off.
-  for column in optional_columns {
-    for heading in headings.row {
-      if heading.lower_ascii().contains(column) and heading.trim_chars(cell_padding) != column {
-        problem = "the heading \"{heading}\" has to be exactly {column}, or not contain that word"
-        fail BadInput { file, problem }
+        fail BadLine { line: rows.line, problem }
       }
     }
+  } catch e {
+    fail BadInput { file, problem: "{e}" }
   }
-}
-
-// Just what `trim_cells` drops. `trim` drops more, and would pass a heading that's then ignored.
-const cell_padding = ascii_set(" \t")
-
-data LineBreak { line: Int }  // where its row begins
-
-LineBreak is Shown {
-  fn text(self) -> Text {
-    "line {@line}: a cell has a line break in it, perhaps from a stray quote"
-  }
-}
-
-// A row is one line. CSV lets a quoted cell go on, but then two ditto marks swallow the rows
-// between.
-fn next_row(edit rows: csv.Reader) -> Bool {
-  has_row = rows.next() catch e {
-    // A row that went wrong on a later line had already run past its own.
-    if e.line > rows.line { fail LineBreak { line: rows.line } }
-    fail e
-  }
-
-  if has_row and rows.row.any(cell => cell.bytes.find_in(line_breaks) is not none) {
-    fail LineBreak { line: rows.line }
-  }
-
-  has_row
-}
-
-const line_breaks = ascii_set("\r\n")
-
-fn describe_misfit(error: csv.RecordError) -> Text {
-  hint = if error.hint.is_empty() { "" } else { " ({error.hint})" }
-  "{error.column}: {error.message}{hint}"
 }
 
 type BadCell = missing(column: Text) | unused(column: Text)
+
+fn BadCell.message(self) -> Text {
+  match self {
+    :missing(column) => "this event needs its {column}"
+    :unused(column) => "this event takes no {column}"
+  }
+}
+
 type Id = Text where not it.is_empty(), "can't be blank"
 
 data ItemRow {
