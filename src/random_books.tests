@@ -216,7 +216,8 @@ test "a note warns of activity just when a death kept an event from refreshing i
   had_they_lived = book_under(policy, items, events.filter(event => event.action is not :death))
   today = day(rng.below(120))
   for entry in review(book, today) {
-    [[.., note]] = list_sheet([entry], today).rows else panic("an entry has one row")
+    [row] = list_sheet([entry], today).rows else panic("an entry has one row")
+    [.., note] = row.cells else panic("a row ends with its note")
     if entry.status is :exempt | :closed {
       expect note == ""
     } else {

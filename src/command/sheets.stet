@@ -1,19 +1,22 @@
 // Lays out what the library decided as rows and columns.
 import csv
 import time { Date }
-import unclaimed { Effect, Entry, Finding, Item, Letter, Totals }
+import unclaimed { Effect, Entry, Finding, Item, Letter, Money, Totals }
 import unicode
 
-pub data Sheet {
-  headings: List<Text>,
-  rows: List<List<Text>>,
-  joint_rows: Set<Int> = Set(),  // the positions of those that name several owners, as ann;bo
+pub data Sheet { headings: List<Text>, rows: List<Row> }
+
+pub data Row {
+  cells: List<Text>,
+  has_list: Bool = false,  // whether a cell is a list that's separated by semicolons, as in ann;bo
 }
 
 pub fn Sheet.to_table(take self) -> Text {
   alignments = @headings.map(heading => alignment_of(heading))
-  @rows.insert(0, @headings)
-  unicode.format_table(@rows, alignments)
+  var lines: List<List<Text>> = [@headings]
+  lines.reserve(@rows.size)
+  for row in take @rows { lines.push(row.cells) }
+  unicode.format_table(lines, alignments)
 }
 
 fn alignment_of(heading: Str) -> unicode.Align {
@@ -21,48 +24,46 @@ fn alignment_of(heading: Str) -> unicode.Align {
 }
 
 pub fn Sheet.to_csv(self) -> Text {
-  var writer = spreadsheet_writer(), text = ""
-  writer.write_row(@headings)
-  for at, row in @rows {
-    if @joint_rows.has(at) and is_safe_unquoted(row) {
-      text += writer.take_text()
-      csv.add_exact_row(edit text, row, ',', :lf)
-    } else {
-      writer.write_row(row)
-    }
-  }
-
-  text + writer.take_text()
+  var text = ""
+  add_csv_line(edit text, @headings)
+  for row in @rows { row.add_csv(edit text) }
+  text
 }
 
-fn spreadsheet_writer() -> csv.Writer { csv.Writer.for_people(',', line_ending: :lf) }
+// Any line with a semicolon gets quotes, since some spreadsheets start a new cell there. A row with
+// a list can do without them if each of those cells would be left as it is.
+fn Row.add_csv(self, edit text: Text) {
+  if @has_list and is_safe_unquoted(@cells) {
+    csv.add_exact_row(edit text, @cells, ',', :lf)
+  } else {
+    add_csv_line(edit text, @cells)
+  }
+}
 
-// The writer quotes any row with a semicolon, since some spreadsheets start a new cell there. A
-// joint item's row can do without that if the writer would leave each of those cells as it is.
-fn is_safe_unquoted(row: [Text]) -> Bool {
-  cells = row.flat_map(cell => cell.split(';').map(piece => copy piece))
-  var writer = spreadsheet_writer()
-  writer.write_row(cells)
-  writer.take_text() == cells.join(",") + "\n"
+fn is_safe_unquoted(cells: [Text]) -> Bool {
+  pieces = cells.flat_map(cell => cell.split(';').map(piece => copy piece))
+  var line = ""
+  add_csv_line(edit line, pieces)
+  line == pieces.join(",") + "\n"
+}
+
+// This marks any cell that a spreadsheet could run as a formula.
+fn add_csv_line(edit text: Text, cells: [Text]) {
+  csv.Writer.for_people(',', line_ending: :lf)
+    .append_to(edit text, writer => writer.write_row(cells))
 }
 
 // The most urgent items come first.
 pub fn list_sheet(take entries: List<Entry>, today: Date) -> Sheet {
   entries.sort_by_int(entry => Int(entry.status))
-  var joint_rows = Set<Int>()
-  for at, entry in entries {
-    if entry.item.is_joint() { _ = joint_rows.add(at) }
-  }
-
   Sheet {
     headings: ["status", "item", "owner", "held", "jurisdiction", "dormant", "report", "note"],
     rows: entries.map(entry => list_row(entry, today)),
-    joint_rows,
   }
 }
 
-fn list_row(entry: Entry, today: Date) -> List<Text> {
-  [
+fn list_row(entry: Entry, today: Date) -> Row {
+  cells: List<Text> = [
     entry.status.name,
     entry.item.id,
     entry.item.owners().join(";"),
@@ -73,6 +74,7 @@ fn list_row(entry: Entry, today: Date) -> List<Text> {
     date_cell(entry.timeline?.report_due),
     note_on(entry, today),
   ]
+  Row { cells, has_list: entry.item.is_joint() }
 }
 
 fn date_cell(date: Date?) -> Text {
@@ -112,40 +114,43 @@ pub fn letters_sheet(letters: [Letter]) -> Sheet {
   }
 }
 
-fn letter_row(letter: Letter) -> List<Text> {
+fn letter_row(letter: Letter) -> Row {
   note = if letter.is_reachable { "" } else { "no working address" }
-  [letter.owner, letter.item, "{letter.held}", letter.jurisdiction, "{letter.write_by}", note]
+  (held, write_by) = ("{letter.held}", "{letter.write_by}")
+  Row { cells: [letter.owner, letter.item, held, letter.jurisdiction, write_by, note] }
 }
 
 pub fn totals_sheet(totals: Totals) -> Sheet {
-  var rows: List<List<Text>> = [
-    ["kept", "", "{totals.kept}"],
-    ["returned", "", "{totals.returned}"],
-  ]
-  for name, amount in totals.to_hand_over { rows.push(["to_hand_over", name, "{amount}"]) }
-  for name, amount in totals.handed_over { rows.push(["handed_over", name, "{amount}"]) }
-  rows.push(["total", "", "{totals.sum()}"])
+  var rows: List<Row> = [money_row("kept", totals.kept), money_row("returned", totals.returned)]
+  for name, amount in totals.to_hand_over { rows.push(money_row("to_hand_over", amount, name)) }
+  for name, amount in totals.handed_over { rows.push(money_row("handed_over", amount, name)) }
+  rows.push(money_row("total", totals.sum()))
   Sheet { headings: ["money", "jurisdiction", "amount"], rows }
 }
 
-// Only a joint item's sheet says whose each event is.
-pub fn findings_sheet(findings: [Finding], item: Item) -> Sheet {
-  var sheet = Sheet {
-    headings: ["date", "event", "item", "refreshes"],
-    rows: findings.map(finding_row),
-  }
-
-  if item.is_joint() {
-    sheet.headings.insert(1, "owner")
-    for at, finding in findings { sheet.rows[at].insert(1, finding.event.owner) }
-  }
-
-  sheet
+fn money_row(label: Str, amount: Money, jurisdiction: Str = "") -> Row {
+  Row { cells: [label, jurisdiction, "{amount}"] }
 }
 
-fn finding_row(finding: Finding) -> List<Text> {
-  action = finding.event.action
-  ["{finding.event.date}", action.name, action.item() else "", describe(finding.effect)]
+type FindingColumn = date | owner | event | item | refreshes
+
+// Only a joint item's sheet says whose each event is.
+pub fn findings_sheet(findings: [Finding], item: Item) -> Sheet {
+  columns = FindingColumn.all.filter(column => column is not :owner or item.is_joint())
+  Sheet {
+    headings: columns.map(column => copy column.name),
+    rows: findings.map(finding => Row { cells: columns.map(column => column.cell(finding)) }),
+  }
+}
+
+fn FindingColumn.cell(self, finding: Finding) -> Text {
+  match self {
+    :date => "{finding.event.date}"
+    :owner => finding.event.owner
+    :event => finding.event.action.name
+    :item => finding.event.action.item() else ""
+    :refreshes => describe(finding.effect)
+  }
 }
 
 table describe(effect: Effect) -> Str {
