@@ -45,7 +45,9 @@ pub fn explain(book: Book, item_id: Str, today: Date) -> List<Finding> {
     history_is_kept(event.owner, item, book, today)
   }
 
-  events.map(event => {
+  var findings = List<Finding>()
+  findings.reserve(events.size)
+  for event in take events {
     effect: Effect = match judge(book, event, owners[event.owner].died_on) {
       :interest(reach) if reach.covers(item_id, kind) and event.date >= item.opened_on => :refreshes
       :interest(_) => :interest_elsewhere
@@ -54,6 +56,8 @@ pub fn explain(book: Book, item_id: Str, today: Date) -> List<Finding> {
       :after_death(_) => :after_death
     }
 
-    Finding { event, effect }
-  })
+    findings.push(Finding { event, effect })
+  }
+
+  findings
 }

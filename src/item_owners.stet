@@ -8,7 +8,7 @@ import ./records { Address }
 // One of an item's owners, with what their own events say about them and that item. It's worked out
 // from their `Owner`, which covers all of their items.
 pub data ItemOwner {
-  name: Text,
+  name: Str,
   address: Address?,  // the last known
   is_reachable: Bool,
   mail_returned_on: [Date],

@@ -209,7 +209,9 @@ fn review_item(
   claim if succeeds { result.item == item and is_exact(result, book, today) }
 
   survivors = survivors_of(owners)
-  entry = untimed_entry(book.policy, item, owners, survivors, postings)
+  jurisdiction = jurisdiction_of(owners, book.policy.home)
+  law = book.policy.jurisdictions[jurisdiction]
+  entry = untimed_entry(item, jurisdiction, law, owners, survivors, postings)
   proof {
     postings_are_enough(entry.balance, item, book, today)
     item_owners_match_histories(item, book, today)
@@ -217,7 +219,6 @@ fn review_item(
   }
 
   if entry.status is :closed | :exempt { return entry }
-  law = book.policy.jurisdictions[entry.jurisdiction]
   clock = clock_of(item, owners, period_for(entry, law)) else return entry
   report_due = law.first_report_for(clock.dormant_on)
   notices = notices_of(survivors, entry, last_interest_of(owners), sent, law.notice, report_due)
@@ -230,15 +231,15 @@ fn review_item(
 
 // All that doesn't depend on a clock. An item that could have one is active for now.
 fn untimed_entry(
-  policy: Policy,
   item: Item,
+  take jurisdiction: Text,
+  law: Jurisdiction,
   owners: [ItemOwner],
   survivors: [ItemOwner],
   postings: [Event],
 ) -> Entry {
   balance = balance_of(item, postings)
-  jurisdiction = jurisdiction_of(owners, policy.home)
-  status = untimed_status(item, balance, policy.jurisdictions[jurisdiction])
+  status = untimed_status(item, balance, law)
   Entry {
     item,
     balance,

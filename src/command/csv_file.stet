@@ -55,7 +55,7 @@ pub fn read_headings(text: Str, columns: [Text], optional_columns: [Str]) -> csv
 fn names_column(heading: Str, column: Str) -> Bool { heading.trim() == column }
 
 // Moves to the next row that has a filled cell, or returns false at the end of the file.
-pub fn next_filled_row(edit rows: csv.Reader) -> Bool {
+pub inline fn next_filled_row(edit rows: csv.Reader) -> Bool {
   loop {
     has_row = next_row(edit rows) catch csv.ParseError(e) {
       fail BadLine { line: e.line, problem: "{e.kind.message()}" }
@@ -66,7 +66,7 @@ pub fn next_filled_row(edit rows: csv.Reader) -> Bool {
   }
 }
 
-pub fn decode_row<Row: csv.Csv + Owned>(rows: csv.Reader, optional_columns: [Str]) -> Row {
+pub inline fn decode_row<Row: csv.Csv + Owned>(rows: csv.Reader, optional_columns: [Str]) -> Row {
   rows.decode<Row>(csv.RecordOptions {
     allow_missing: optional_columns,
     trim_cells: true,

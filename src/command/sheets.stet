@@ -1,7 +1,7 @@
 // Lays out what the library decided as rows and columns.
 import csv
 import time { Date }
-import unclaimed { Effect, Entry, Finding, Item, Letter, Money, Totals }
+import unclaimed { Effect, Entry, Event, Finding, Item, Letter, Money, Totals }
 import unicode
 
 pub data Sheet { headings: List<Text>, rows: List<Row> }
@@ -30,6 +30,13 @@ pub fn Sheet.to_csv(self) -> Text {
   text
 }
 
+// This marks any cell that a spreadsheet could run as a formula.
+const spreadsheet = csv.Writer.for_people(',', line_ending: :lf)
+
+fn add_csv_line(edit text: Text, cells: [Text]) {
+  spreadsheet.append_to(edit text, writer => writer.write_row(cells))
+}
+
 // Any line with a semicolon gets quotes, since some spreadsheets start a new cell there. A row with
 // a list can do without them if each of those cells would be left as it is.
 fn Row.add_csv(self, edit text: Text) {
@@ -47,12 +54,6 @@ fn is_safe_unquoted(cells: [Text]) -> Bool {
   line == pieces.join(",") + "\n"
 }
 
-// This marks any cell that a spreadsheet could run as a formula.
-fn add_csv_line(edit text: Text, cells: [Text]) {
-  csv.Writer.for_people(',', line_ending: :lf)
-    .append_to(edit text, writer => writer.write_row(cells))
-}
-
 // The most urgent items come first.
 pub fn list_sheet(take entries: List<Entry>, today: Date) -> Sheet {
   entries.sort_by_int(entry => Int(entry.status))
@@ -63,10 +64,11 @@ pub fn list_sheet(take entries: List<Entry>, today: Date) -> Sheet {
 }
 
 fn list_row(entry: Entry, today: Date) -> Row {
+  is_joint = entry.item.is_joint()
   cells: List<Text> = [
     entry.status.name,
     entry.item.id,
-    entry.item.owners().join(";"),
+    if is_joint { entry.item.owners().join(";") } else { entry.item.owner },
     "{entry.balance.held}",
     // A closed item's money may have gone somewhere else, before its owner moved.
     if entry.status is :closed { "" } else { entry.jurisdiction },
@@ -74,7 +76,7 @@ fn list_row(entry: Entry, today: Date) -> Row {
     date_cell(entry.timeline?.report_due),
     note_on(entry, today),
   ]
-  Row { cells, has_list: entry.item.is_joint() }
+  Row { cells, has_list: is_joint }
 }
 
 fn date_cell(date: Date?) -> Text {
@@ -132,25 +134,29 @@ fn money_row(label: Str, amount: Money, jurisdiction: Str = "") -> Row {
   Row { cells: [label, jurisdiction, "{amount}"] }
 }
 
-type FindingColumn = date | owner | event | item | refreshes
-
 // Only a joint item's sheet says whose each event is.
 pub fn findings_sheet(findings: [Finding], item: Item) -> Sheet {
-  columns = FindingColumn.all.filter(column => column is not :owner or item.is_joint())
   Sheet {
-    headings: columns.map(column => copy column.name),
-    rows: findings.map(finding => Row { cells: columns.map(column => column.cell(finding)) }),
+    headings: finding_cells(item, "date", "owner", "event", "item", "refreshes"),
+    rows: findings.map(finding => finding_row(finding, item)),
   }
 }
 
-fn FindingColumn.cell(self, finding: Finding) -> Text {
-  match self {
-    :date => "{finding.event.date}"
-    :owner => finding.event.owner
-    :event => finding.event.action.name
-    :item => finding.event.action.item() else ""
-    :refreshes => describe(finding.effect)
-  }
+fn finding_row(finding: Finding, item: Item) -> Row {
+  Event { date, owner, action } = finding.event
+  named = action.item() else ""
+  Row { cells: finding_cells(item, "{date}", owner, action.name, named, describe(finding.effect)) }
+}
+
+inline fn finding_cells(
+  item: Item,
+  take date: Text,
+  owner: Str,
+  event: Str,
+  named: Str,
+  effect: Str,
+) -> List<Text> {
+  if item.is_joint() { [date, owner, event, named, effect] } else { [date, event, named, effect] }
 }
 
 table describe(effect: Effect) -> Str {
