@@ -37,12 +37,7 @@ The claims in src/ cite these rules by their names.
 - An owner's first address stops a returned-mail clock that was running on silence, even if the item
   was already listed. Mail that came back before that address can still start it.
 - A mailing shows a slip even after its owner's death.
-- Every item needs a final letter, even with no address to send it to, unless the policy says that its
-  jurisdiction waives the letter.
-- A final letter counts if it went out once the window had opened, after the day of any owner's last
-  interest in the item, and not before its addressee's latest address or the item's last handover, even
-  earlier on the same day. The first such letter starts that owner's notice period, even if it comes
-  back, and even if it could have been waived. So it holds up a joint item with a small balance too.
+- One survivor's letter holds up a joint item for its notice period, even if the balance is small.
 - An `address_change` is also interest in its owner's deposits and credits, so on those it voids every
   owner's letters. On a check it voids only that owner's, as an `address_on_file` does on any item.
 - A letter to an owner who isn't a survivor is accepted, and counts for nobody.
@@ -63,7 +58,8 @@ The claims in src/ cite these rules by their names.
   refuses are ignored, and so is a period or an exemption for a property type that the policy doesn't
   list.
 - The spaces that are dropped around a heading are plain spaces and tabs, so `joint` with a no-break
-  space is refused. Empty headings may repeat, and so may ignored ones that differ in their spaces.
+  space is refused. A form feed beside a required heading is only refused if the file has a row. Empty
+  headings may repeat, and so may ignored ones that differ in their spaces.
 - An id or a name is blank if it has only spaces of any kind, such as tabs, no-break or zero-width ones.
 - A line break in a cell is an LF or a CR, even in a row that's otherwise blank.
 - Only the `joint` cell is split at `;`. An `owner` cell of `ann;bo` is one owner with that name.
