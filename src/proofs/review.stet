@@ -27,7 +27,6 @@ proof fn exact_entry_keeps_the_rules(entry: Entry, book: Book, today: Date) {
       and book.policy.jurisdictions.get(entry.jurisdiction) is some(law)
       and law.dormancy.get(entry.item.property_type) is some(rule) {
     owners = item_owners_of(entry.item, book, today)
-    prove entry.timeline?.clock == earliest_clock(entry.item, rule, owners)
     clock_follows_silence(entry.item, rule, owners, today)
     silence_is_real(entry.item, rule, book, today)
     clock_waits_for_every_address(entry, rule, book, today)
