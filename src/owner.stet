@@ -6,14 +6,14 @@ import ./book { Book }
 import ./calendar { later }
 import ./chronology { is_in_order }
 import ./history {
-  casts_doubt_on_death, death_date, is_unreachable, kind_in, last_activity_after, last_address,
-  last_interest_given, last_interest_in, shows_interest, return_dates, item_owner_of, history_of,
-  last_known_address, first_mailing_after, is_slip,
+  casts_doubt_on_death, death_date, first_mailing_after, history_of, is_slip, is_unreachable,
+  item_owner_of, kind_in, last_activity_after, last_address, last_interest_given, last_interest_in,
+  last_known_address, return_dates,
 }
-import ./item_owners { ItemOwner }
 import ./interest { Interest, is_company_action, judge }
-import ./records { Address, Event, Item }
+import ./item_owners { ItemOwner }
 import ./policy { Kind }
+import ./records { Address, Event, Item }
 
 pub type Owner {
   pub readonly interest: Interest,

@@ -7,18 +7,17 @@ import ./book { Book }
 import ./calendar { OutsideCalendar, later }
 import ./chronology { filter_keeps_order, in_order, is_in_order }
 import ./clock {
-  DormancyClock, addressed_survivors, are_months_apart, clock_of, earliest_clock, follows_silence,
-  clock_follows_silence, clock_outwaits, is_waited_out,
+  DormancyClock, addressed_survivors, are_months_apart, clock_follows_silence, clock_of,
+  clock_outwaits, earliest_clock, follows_silence, is_waited_out,
 }
 import ./history {
-  casts_doubt_on_death, death_date, history_of, is_open_letter, is_unanswered, is_unreachable,
-  kind_in, gives_address, last_address, last_interest_given, last_interest_in, standing_letters,
-  letters_that_count, return_dates, rightful_jurisdiction, shows_interest, item_owners_of,
-  item_owner_of, owners_of, past_of, survivors_among, last_interest_among, last_death_among,
+  casts_doubt_on_death, death_date, gives_address, history_of, is_open_letter, is_unanswered,
+  is_unreachable, item_owner_of, item_owners_of, last_address, last_death_among,
+  last_interest_among, last_interest_in, letters_that_count, owners_of, past_of, return_dates,
+  rightful_jurisdiction, shows_interest, standing_letters, survivors_among,
 }
-import ./item_owners { ItemOwner, jurisdiction_of, last_interest_of, survivors_of }
 import ./interest { is_company_action }
-import ./sent_letters { SentLetters }
+import ./item_owners { ItemOwner, jurisdiction_of, last_interest_of, survivors_of }
 import ./money { Amount, Money }
 import ./notice { NoticeFacts, OwnerNotice, longest_of, notice_of }
 import ./owner { Owner, item_owner_is_read_rightly, owners_by_name }
@@ -26,6 +25,7 @@ import ./policy { Dormancy, Jurisdiction, NoticeRule, Policy }
 import ./proofs/filters { filters_swap, narrower_filter_decides }
 import ./proofs/reachability { all_reachable, dates_ignore_reachability }
 import ./records { Event, Item }
+import ./sent_letters { SentLetters }
 import ./status { Status, Timeline }
 
 pub data Entry {
